@@ -1,14 +1,44 @@
-// The copies that one drive has in its care.
-import ./recordings { Gigabytes, Place, Recording }
+// The copies that one drive has in its care, and the only way for it to give one up.
+//
+// The drive asks other holders to pin their copies, and drops its own once those who confirm, its
+// witnesses, meet the recording's rule by themselves. A holder repeats its confirmation until it
+// hears that the drop is settled. Pins never expire, so safety doesn't depend on any clock.
+import ./events { Excuse, Refusal }
+import ./messages { Drop, Outbox }
+import ./recordings { DriveId, Gigabytes, Place, Recording }
 
+// How many turns a drive waits for pins before it gives up.
+pub const turns_to_confirm = 6
+
+pub data Attempt {
+  drop: Drop,
+  witnesses: List<Place> = [],
+  missing: Map<DriveId, Excuse>,
+  turns_left: Int = turns_to_confirm,
+}
+
+// All of this is on the drive's disk, except for `attempts`.
 pub type Custody {
   pub readonly place: Place,
   pub readonly capacity: Gigabytes,
   pub readonly copies: Set<Recording> = Set(),
   pub readonly used: Int = 0,
+  pub readonly pins: Set<Drop> = Set(),
+  pub readonly next_number: Int = 0,
+  pub readonly attempts: Map<Recording, Attempt> = Map(),
 }
   // A drive never holds more than fits on it.
   claim @used == @copies.keys().sum(recording => Int(recording.gigabytes)) and @used <= @capacity
+  // A pinned copy is on the drive, and isn't being dropped.
+  claim every pin in @pins {
+    @copies.has(pin.recording) and not @attempts.has(pin.recording)
+  }
+  claim every recording, attempt in @attempts {
+    @copies.has(recording)
+      and attempt.drop.recording == recording
+      and attempt.drop.drive == @place.drive
+      and attempt.drop.number < @next_number
+  }
 
 pub fn Custody.new(place: Place, capacity: Gigabytes) -> Custody { Custody { place, capacity } }
 
@@ -22,4 +52,114 @@ pub fn Custody.store(edit self, recording: Recording) -> Bool {
   @copies.add(recording)
   @used += recording.gigabytes
   true
+}
+
+// Forgetting an attempt settles it, since nothing can then complete it.
+pub fn Custody.restart(edit self) { @attempts.clear() }
+
+fn Custody.is_open(self, drop: Drop) -> Bool {
+  @attempts.get(drop.recording) is some(attempt) and attempt.drop == drop
+}
+
+// Whether this drive began the drop, and has since made it or given it up.
+pub fn Custody.has_settled(self, drop: Drop) -> Bool {
+  drop.drive == @place.drive and drop.number < @next_number and not @is_open(drop)
+}
+
+// Starts to drop a copy. `holders` only says who to ask, so it may be wrong in any way.
+pub fn Custody.propose_drop(edit self, recording: Recording, holders: [DriveId], edit out: Outbox) {
+  if not @copies.has(recording) or @attempts.has(recording) { return }
+  for pin in @pins {
+    if pin.recording == recording {
+      return out.report(:drop_refused(recording, :pinned_for(pin.drive)))
+    }
+  }
+
+  drop = Drop { drive: @place.drive, number: @next_number, recording }
+  attempt = Attempt { drop, missing: Map.of(holders, holder => (holder, Excuse.no_answer)) }
+  attempt.ask_for_pins(edit out)
+  @next_number += 1
+  @attempts[recording] = attempt
+}
+
+fn Attempt.ask_for_pins(self, edit out: Outbox) {
+  for holder, excuse in @missing {
+    if excuse is :no_answer { out.send(holder, :pin_request(@drop)) }
+  }
+}
+
+pub fn Custody.on_pin_request(edit self, drop: Drop, edit out: Outbox) {
+  if not @copies.has(drop.recording) { return out.send(drop.drive, :no_copy(drop)) }
+
+  // When two drives want to drop the same recording, the one with the lower number goes first.
+  if @attempts.has(drop.recording) {
+    if @place.drive <= drop.drive { return out.send(drop.drive, :dropping_too(drop)) }
+    @give_up(drop.recording, :gave_way_to(drop.drive), edit out)
+  }
+
+  @pins.add(drop)
+  out.send(drop.drive, :pinned(drop))
+}
+
+pub fn Custody.on_pinned(edit self, holder: Place, drop: Drop, edit out: Outbox) {
+  if @has_settled(drop) { return out.send(holder.drive, :settled(drop)) }
+  if not @is_open(drop) { return }
+
+  recording = drop.recording
+  edit attempt = @attempts[recording]
+  attempt.missing.swap_remove(holder.drive)
+  attempt.witnesses.push_unique(holder)
+  if not recording.rule.is_met_by(attempt.witnesses) {
+    return @give_up_if_all_answered(recording, edit out)
+  }
+
+  out.report(:dropped(recording, attempt.witnesses))
+  @settle(recording, edit out)
+  @copies.swap_remove(recording)
+  @used -= recording.gigabytes
+}
+
+pub fn Custody.on_declined(
+  edit self,
+  holder: DriveId,
+  drop: Drop,
+  excuse: Excuse,
+  edit out: Outbox,
+) {
+  if not @is_open(drop) { return }
+  edit answer = @attempts[drop.recording].missing.get(holder) else return
+  answer = excuse
+  @give_up_if_all_answered(drop.recording, edit out)
+}
+
+pub fn Custody.on_settled(edit self, drop: Drop) { @pins.swap_remove(drop) }
+
+// Repeats whatever is still unanswered, and gives up the drops that have waited too long.
+pub fn Custody.take_turn(edit self, edit out: Outbox) {
+  for pin in @pins { out.send(pin.drive, :pinned(pin)) }
+  for recording in @attempts.keys() { @wait_for_pins(recording, edit out) }
+}
+
+fn Custody.wait_for_pins(edit self, recording: Recording, edit out: Outbox) {
+  edit attempt = @attempts[recording]
+  attempt.turns_left -= 1
+  if attempt.turns_left > 0 { return attempt.ask_for_pins(edit out) }
+  @give_up(recording, :too_few(attempt.witnesses, attempt.missing), edit out)
+}
+
+fn Custody.give_up_if_all_answered(edit self, recording: Recording, edit out: Outbox) {
+  attempt = @attempts[recording]
+  if attempt.missing.any((_, excuse) => excuse is :no_answer) { return }
+  @give_up(recording, :too_few(attempt.witnesses, attempt.missing), edit out)
+}
+
+fn Custody.give_up(edit self, recording: Recording, take refusal: Refusal, edit out: Outbox) {
+  out.report(:drop_refused(recording, refusal))
+  @settle(recording, edit out)
+}
+
+// A holder whose confirmation never arrived is told when it repeats that confirmation.
+fn Custody.settle(edit self, recording: Recording, edit out: Outbox) {
+  attempt = @attempts.swap_remove(recording) else panic("only an open attempt is settled")
+  for witness in attempt.witnesses { out.send(witness.drive, :settled(attempt.drop)) }
 }

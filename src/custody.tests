@@ -1,3 +1,4 @@
+import ./messages { Letter, Message }
 import ./samples { place_of, session }
 
 test "a drive takes copies until it's exactly full" {
@@ -7,4 +8,94 @@ test "a drive takes copies until it's exactly full" {
   expect drive.store(session(2, gigabytes: 10))
   expect drive.store(session(0, gigabytes: 20))
   expect drive.used == 30
+}
+
+const tune = session(0, copies: 2, buildings: 2)
+
+fn holder(drive: DriveId) -> Custody {
+  var custody = Custody(place_of(drive, drive), 100)
+  _ = custody.store(tune)
+  custody
+}
+
+// Drive 1, which has asked drives 2 and 3 for pins.
+fn dropper() -> Custody {
+  var custody = holder(1), out = Outbox {}
+  custody.propose_drop(tune, [2, 3], edit out)
+  custody
+}
+
+fn drop_by(drive: DriveId, number: Int = 0) -> Drop { Drop { drive, number, recording: tune } }
+fn letter(to: DriveId, take message: Message) -> Letter { Letter { to, message } }
+
+test "a copy is dropped once enough holders have pinned theirs" {
+  var drive = dropper(), out = Outbox {}
+  drive.on_pinned(place_of(2, 2), drop_by(1), edit out)
+  drive.on_pinned(place_of(2, 2), drop_by(1), edit out)
+  expect drive.copies.has(tune)
+
+  drive.on_pinned(place_of(3, 3), drop_by(1), edit out)
+  expect drive.copies.is_empty() and drive.used == 0
+  expect out.events == [:dropped(tune, [place_of(2, 2), place_of(3, 3)])]
+  expect out.letters == [letter(2, :settled(drop_by(1))), letter(3, :settled(drop_by(1)))]
+}
+
+test "enough pins in too few buildings don't allow a drop" {
+  var drive = dropper(), out = Outbox {}
+  drive.on_pinned(place_of(2, 7), drop_by(1), edit out)
+  drive.on_pinned(place_of(3, 7), drop_by(1), edit out)
+  expect drive.copies.has(tune)
+  expect out.events == [:drop_refused(tune, :too_few([place_of(2, 7), place_of(3, 7)], Map()))]
+}
+
+test "a confirmation from before a restart doesn't count toward the next attempt" {
+  var drive = dropper(), out = Outbox {}
+  drive.on_pinned(place_of(2, 2), drop_by(1), edit out)
+  drive.restart()
+  drive.propose_drop(tune, [2, 3], edit out)
+  drive.on_pinned(place_of(3, 3), drop_by(1, number: 1), edit out)
+  drive.on_pinned(place_of(2, 2), drop_by(1), edit out)
+  expect drive.copies.has(tune)
+  expect out.letters.last() == letter(2, :settled(drop_by(1)))
+}
+
+test "a silent holder is asked again, until the drive gives up" {
+  var drive = dropper(), out = Outbox {}
+  drive.on_declined(2, drop_by(1), :no_copy, edit out)
+  for _ in 0..6 { drive.take_turn(edit out) }
+
+  expect out.letters == List.filled(5, letter(3, :pin_request(drop_by(1))))
+  missing: Map<DriveId, Excuse> = Map.of_pairs([(2, :no_copy), (3, :no_answer)])
+  expect out.events == [:drop_refused(tune, :too_few([], missing))]
+  expect drive.copies.has(tune) and drive.has_settled(drop_by(1))
+}
+
+test "a drive with no copy pins nothing" {
+  var drive = Custody(place_of(2, 2), 100), out = Outbox {}
+  drive.on_pin_request(drop_by(1), edit out)
+  expect drive.pins.is_empty() and out.letters == [letter(1, :no_copy(drop_by(1)))]
+}
+
+test "a pin outlasts restarts, time and word of other drops" {
+  var drive = holder(2), out = Outbox {}
+  drive.on_pin_request(drop_by(1, number: 1), edit out)
+  drive.restart()
+  drive.on_settled(drop_by(1, number: 0))
+  for _ in 0..100 { drive.take_turn(edit out) }
+
+  drive.propose_drop(tune, [1, 3], edit out)
+  expect out.letters == List.filled(101, letter(1, :pinned(drop_by(1, number: 1))))
+  expect out.events == [:drop_refused(tune, :pinned_for(1))]
+
+  drive.on_settled(drop_by(1, number: 1))
+  expect drive.pins.is_empty()
+}
+
+test "of two drives that drop at once, the lower number goes first" {
+  var drive = dropper(), out = Outbox {}
+  drive.on_pin_request(drop_by(2), edit out)
+  drive.on_pin_request(drop_by(0), edit out)
+  expect out.letters == [letter(2, :dropping_too(drop_by(2))), letter(0, :pinned(drop_by(0)))]
+  expect out.events == [:drop_refused(tune, :gave_way_to(0))]
+  expect drive.has_settled(drop_by(1))
 }

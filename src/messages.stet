@@ -1,0 +1,26 @@
+// What drives say to each other. Any message may be lost, repeated or delivered late.
+import ./events { Event }
+import ./recordings { DriveId, Recording }
+
+// One attempt by one drive to drop its copy. A drive never uses a number twice, so an answer about
+// an earlier attempt can't be mistaken for a fresh one.
+pub data Drop { drive: DriveId, number: Int, recording: Recording }
+
+pub type Message =
+  | pin_request(Drop)   // Keep your copy until I say that this drop is settled.
+  | pinned(Drop)        // I have a copy, and have pinned it for this drop.
+  | no_copy(Drop)       // I have nothing to pin.
+  | dropping_too(Drop)  // I'm trying to drop mine, and I go first.
+  | settled(Drop)       // This drop has happened, or it never will.
+
+pub data Letter { to: DriveId, message: Message }
+
+// What a drive sends and reports in one step. None of it leaves until the step's changes are on the
+// drive's disk, so a crash in the middle of a step is the same as a crash and some lost messages.
+pub data Outbox { letters: List<Letter> = [], events: List<Event> = [] }
+
+pub fn Outbox.send(edit self, to: DriveId, take message: Message) {
+  @letters.push(Letter { to, message })
+}
+
+pub fn Outbox.report(edit self, take event: Event) { @events.push(event) }
