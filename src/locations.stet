@@ -1,0 +1,88 @@
+// What one drive has heard about who holds what. It's often out of date, and is only for planning.
+//
+// Each drive writes its own record, and passes on those of the others. A higher version replaces a
+// lower one, so drives that have heard the same records agree, whatever order those came in.
+import ./recordings { DriveId, Place, Recording }
+
+pub data Contents {
+  staying: List<Recording> = [],
+  leaving: List<Recording> = [],  // The drive has these too, but wants to drop them.
+  room: Int = 0,                  // How many gigabytes it offers for further copies.
+}
+
+pub data Record { place: Place, version: Int, contents: Contents }
+
+// The drives that are said to hold one recording.
+pub data Holders { staying: List<Place> = [], leaving: List<Place> = [] }
+
+pub fn Holders.all(self) -> List<Place> { @staying + @leaving }
+
+pub type Locations {
+  owner: Place,
+  pub readonly records: Map<DriveId, Frozen<Record>> = Map(),
+  // An index of the records. It leaves out the owner, which knows its own copies firsthand.
+  pub readonly holders: Map<Recording, Holders> = Map(),
+}
+
+pub fn Locations.new(owner: Place) -> Locations { Locations { owner } }
+
+pub fn Locations.holders_of(self, recording: Recording) -> Holders {
+  @holders.get(recording) else Holders {}
+}
+
+// The other drives that are said to have room for a recording, and no copy of it.
+pub fn Locations.places_with_room(self, recording: Recording) -> List<Place> {
+  holders = @holders_of(recording).all()
+  @records.filter_map((_, record) => {
+    has_room = record.contents.room >= recording.gigabytes
+    if has_room and record.place != @owner and not holders.has(record.place) {
+      record.place
+    } else {
+      none
+    }
+  })
+}
+
+// Brings the owner's own record up to date.
+pub fn Locations.publish(edit self, take contents: Contents) {
+  var version = 1
+  if @records.get(@owner.drive) is some(last) {
+    if last.contents == contents { return }
+    version = last.version + 1
+  }
+
+  @records[@owner.drive] = Frozen.of(Record { place: @owner, version, contents })
+}
+
+pub fn Locations.learn(edit self, record: Frozen<Record>) {
+  place = record.place
+  if place.drive == @owner.drive { return }
+  if @records.get(place.drive) is some(known) and known.version >= record.version { return }
+
+  if @records.put(place.drive, record) is some(replaced) {
+    for recording in replaced.contents.staying {
+      @holders[recording].staying.retain(holder => holder.drive != place.drive)
+    }
+
+    for recording in replaced.contents.leaving {
+      @holders[recording].leaving.retain(holder => holder.drive != place.drive)
+    }
+  }
+
+  for recording in record.contents.staying {
+    @holders.get_or_insert(recording, Holders {}).staying.push(place)
+  }
+
+  for recording in record.contents.leaving {
+    @holders.get_or_insert(recording, Holders {}).leaving.push(place)
+  }
+}
+
+pub fn Locations.versions(self) -> Map<DriveId, Int> {
+  Map.of_pairs(@records.map((drive, record) => (drive, record.version)))
+}
+
+// The records that would be news to a drive that has these versions.
+pub fn Locations.newer_than(self, versions: Map<DriveId, Int>) -> List<Frozen<Record>> {
+  @records.values().filter(record => record.version > (versions.get(record.place.drive) else 0))
+}
