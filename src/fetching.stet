@@ -1,0 +1,62 @@
+// Which recordings a drive should fetch.
+//
+// All the drives that could help a recording would otherwise fetch it at once. So they form a line,
+// and each gives those ahead of it some turns before it steps in, in case they're unplugged.
+import random
+import ./custody { Custody }
+import ./locations { Locations }
+import ./recordings { Place, Recording, Rule, count_buildings }
+
+const turns_for_each_drive_ahead = 6
+
+// How long a recording has been stuck at this number of staying copies.
+data Shortage { copies: Int, turns: Int }
+
+pub type Fetcher { shortages: Map<Recording, Shortage> = Map() }
+
+pub fn Fetcher.new() -> Fetcher { Fetcher {} }
+
+fn adds_needed_building(place: Place, staying: [Place], rule: Rule) -> Bool {
+  staying.all(holder => holder.building != place.building)
+    and count_buildings(staying) < rule.buildings
+}
+
+fn would_help(place: Place, staying: [Place], rule: Rule) -> Bool {
+  staying.size < rule.copies or adds_needed_building(place, staying, rule)
+}
+
+// Drives in a needed building come first. Beyond that, each recording shuffles the drives in its
+// own way, which spreads the archive and is the same wherever it's worked out.
+fn position_in_line(place: Place, staying: [Place], recording: Recording) -> (Bool, u64) {
+  var shuffle = random.stream(recording.number, place.drive)
+  (not adds_needed_building(place, staying, recording.rule), shuffle.next())
+}
+
+fn drives_ahead(place: Place, staying: [Place], recording: Recording, locations: Locations) -> Int {
+  position = position_in_line(place, staying, recording)
+  locations.places_with_room(recording)
+    .count(other => position_in_line(other, staying, recording) < position)
+}
+
+// The recordings that it's now this drive's turn to fetch, whether or not it has room for them.
+// Those with the fewest copies come first.
+pub fn Fetcher.take_turn(edit self, custody: Custody, locations: Locations) -> List<Recording> {
+  earlier = replace(edit @shortages, Map())
+  var due = List<Recording>()
+  for recording, holders in locations.holders {
+    staying = holders.staying
+    if not would_help(custody.place, staying, recording.rule) { continue }
+    if custody.copies.has(recording) or holders.all().is_empty() { continue }
+
+    var shortage = Shortage { copies: staying.size, turns: 0 }
+    if earlier.get(recording) is some(last) and last.copies == shortage.copies {
+      shortage.turns = last.turns + 1
+    }
+
+    @shortages[recording] = shortage
+    ahead = drives_ahead(custody.place, staying, recording, locations)
+    if shortage.turns >= ahead * turns_for_each_drive_ahead { due.push(recording) }
+  }
+
+  due.sorted_by(recording => (locations.holders_of(recording).all().size, recording.number))
+}

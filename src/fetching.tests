@@ -1,0 +1,48 @@
+import ./locations { Contents }
+import ./samples { hearsay, holding, place_of, session }
+
+// How many turns an empty drive lets pass before it fetches anything.
+fn wait_of(place: Place, heard: [(Place, Contents)]) -> Int? {
+  var fetcher = Fetcher()
+  for turn in 0..100 {
+    if not fetcher.take_turn(holding(place, []), hearsay(place, heard)).is_empty() { return turn }
+  }
+
+  none
+}
+
+test "drives step in one after another, and those in a needed building go first" {
+  heard = [
+    (place_of(0, 0), Contents { staying: [session(0)] }),
+    (place_of(1, 0), Contents { room: 100 }),
+    (place_of(2, 1), Contents { room: 100 }),
+    (place_of(3, 1), Contents { room: 100 }),
+    (place_of(4, 1), Contents { room: 9 }),
+  ]
+  expect [2, 3].filter_map(drive => wait_of(place_of(drive, 1), heard)).sorted() == [0, 6]
+  expect wait_of(place_of(1, 0), heard) == 12
+}
+
+test "with enough copies, only another building helps" {
+  heard = [0, 1].map(drive => (place_of(drive, 0), Contents { staying: [session(0)] }))
+  expect wait_of(place_of(2, 0), heard) == none
+  expect wait_of(place_of(2, 1), heard) == 0
+}
+
+test "a copy that's leaving is replaced, and one that's staying isn't" {
+  staying = Contents { staying: [session(0)] }
+  leaving = Contents { leaving: [session(0)] }
+  expect wait_of(place_of(2, 2), [(place_of(0, 0), staying), (place_of(1, 1), staying)]) == none
+  expect wait_of(place_of(2, 2), [(place_of(0, 0), staying), (place_of(1, 1), leaving)]) == 0
+}
+
+test "the recording with the fewest copies comes first" {
+  (older, newer) = (session(0, copies: 3), session(1, copies: 3))
+  here = place_of(2, 2)
+  locations = hearsay(here, [
+    (place_of(0, 0), Contents { staying: [older, newer] }),
+    (place_of(1, 1), Contents { staying: [older] }),
+  ])
+  var fetcher = Fetcher()
+  expect fetcher.take_turn(holding(here, []), locations) == [newer, older]
+}
