@@ -3,7 +3,7 @@
 // Drives are numbered from 0.
 pub type DriveId = Size
 pub type BuildingId = distinct Int
-pub type Gigabytes = u32
+pub type Gigabytes = u32 where it >= 1
 
 // A drive, and the building where it's kept.
 pub data Place { drive: DriveId, building: BuildingId }

@@ -1,0 +1,132 @@
+// What a drive should fetch and drop to keep within its limit. A plan rests on hearsay, and is only
+// a proposal: a bad one can waste a transfer or get a drop refused, but can't lose a copy.
+import ./custody { Custody }
+import ./fetching { Fetcher }
+import ./locations { Locations }
+import ./recordings { Recording }
+
+// After each refusal a copy is left alone for twice as many turns, between these bounds.
+const shortest_rest = 8
+const longest_rest = 32
+
+pub data Plan {
+  fetches: List<Recording> = [],
+  drops: List<Recording> = [],
+  // The copies that other drives should replace.
+  leaving: List<Recording> = [],
+}
+
+data Rest { length: Int, turns_left: Int }
+
+pub type Planner { fetcher: Fetcher = Fetcher(), rests: Map<Recording, Rest> = Map() }
+
+pub fn Planner.new() -> Planner { Planner {} }
+
+// `limit` is how many gigabytes the drive wants to use.
+pub fn Planner.take_turn(edit self, custody: Custody, locations: Locations, limit: Int) -> Plan {
+  @rests.retain((recording, _) => custody.copies.has(recording))
+  for recording, edit rest in @rests {
+    if rest.turns_left > 0 and not custody.attempts.has(recording) { rest.turns_left -= 1 }
+  }
+
+  plan = if custody.used > limit {
+    @plan_to_shed(custody, locations, custody.used - limit)
+  } else {
+    due = @fetcher.take_turn(custody, locations)
+    @plan_to_fetch(due, custody, locations, limit - custody.used)
+  }
+
+  for recording in plan.drops {
+    if custody.attempts.has(recording) { continue }
+    length =
+      @rests.get(recording).map(last => min(last.length * 2, longest_rest)) else shortest_rest
+    @rests[recording] = Rest { length, turns_left: length }
+  }
+
+  plan
+}
+
+// Whether a drop of this copy was refused a short while ago.
+fn Planner.is_resting(self, recording: Recording, custody: Custody) -> Bool {
+  @rests.get(recording) is some(rest)
+    and rest.turns_left > 0
+    and not custody.attempts.has(recording)
+}
+
+// How soon a drive can expect to be rid of a copy, from best to worst.
+type Prospect = being_dropped | spare | shared_with_leavers | movable | refused | stuck
+
+fn Planner.prospect(
+  self,
+  recording: Recording,
+  custody: Custody,
+  locations: Locations,
+) -> Prospect {
+  if custody.attempts.has(recording) { return :being_dropped }
+  if @is_resting(recording, custody) { return :refused }
+
+  holders = locations.holders_of(recording)
+  if recording.rule.is_met_by(holders.staying) { return :spare }
+  if recording.rule.is_met_by(holders.all()) { return :shared_with_leavers }
+  if recording.rule.is_met_by(holders.all() + locations.places_with_room(recording)) {
+    return :movable
+  }
+
+  :stuck
+}
+
+fn Planner.plan_to_shed(self, custody: Custody, locations: Locations, excess: Int) -> Plan {
+  var copies =
+    custody.copies.map(recording => (@prospect(recording, custody, locations), recording))
+  copies.sort_by(((prospect, recording)) => (Int(prospect), recording.number))
+
+  var plan = Plan {}, freed = 0
+  for (prospect, recording) in copies {
+    if freed >= excess { break }
+    freed += recording.gigabytes
+    plan.leaving.push(recording)
+    if prospect is :being_dropped | :spare | :shared_with_leavers { plan.drops.push(recording) }
+  }
+
+  plan
+}
+
+// Fetches what fits, and makes room for the rest if dropping spare copies would be enough.
+fn Planner.plan_to_fetch(
+  self,
+  due: [Recording],
+  custody: Custody,
+  locations: Locations,
+  free: Int,
+) -> Plan {
+  var plan = Plan {}
+  if due.is_empty() { return plan }
+
+  // The next to go is last: one that's already being dropped, or else the oldest.
+  var spares = custody.copies.keys().filter(recording => {
+    @prospect(recording, custody, locations) is :being_dropped | :spare
+  })
+
+  spares.sort_by(recording => (custody.attempts.has(recording), -recording.number))
+
+  // `room` counts on the drops that are planned, and `room_now` doesn't.
+  var room = free, room_now = free
+  var spare_room = spares.sum(recording => Int(recording.gigabytes))
+  for recording in due {
+    if recording.gigabytes > room + spare_room { continue }
+    while recording.gigabytes > room {
+      spare = spares.pop() else panic("the spare copies add up to spare_room")
+      plan.drops.push(spare)
+      room += spare.gigabytes
+      spare_room -= spare.gigabytes
+    }
+
+    room -= recording.gigabytes
+    if recording.gigabytes <= room_now {
+      room_now -= recording.gigabytes
+      plan.fetches.push(recording)
+    }
+  }
+
+  plan
+}
