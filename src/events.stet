@@ -1,7 +1,12 @@
 // What can happen to a drive, as the report tells it.
 import ./recordings { DriveId, Place, Recording }
 
-pub type Event = dropped(Recording, witnesses: List<Place>) | drop_refused(Recording, Refusal)
+pub type Event =
+  | recorded(Recording)
+  | turned_away(Recording)
+  | fetched(Recording, source: DriveId)
+  | dropped(Recording, witnesses: List<Place>)
+  | drop_refused(Recording, Refusal)
 
 pub type Refusal =
   | pinned_for(DriveId)

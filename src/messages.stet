@@ -1,5 +1,6 @@
 // What drives say to each other. Any message may be lost, repeated or delivered late.
 import ./events { Event }
+import ./locations { Record }
 import ./recordings { DriveId, Recording }
 
 // One attempt by one drive to drop its copy. A drive never uses a number twice, so an answer about
@@ -7,11 +8,15 @@ import ./recordings { DriveId, Recording }
 pub data Drop { drive: DriveId, number: Int, recording: Recording }
 
 pub type Message =
-  | pin_request(Drop)   // Keep your copy until I say that this drop is settled.
-  | pinned(Drop)        // I have a copy, and have pinned it for this drop.
-  | no_copy(Drop)       // I have nothing to pin.
-  | dropping_too(Drop)  // I'm trying to drop mine, and I go first.
-  | settled(Drop)       // This drop has happened, or it never will.
+  | versions(Map<DriveId, Int>)    // These are the location records that I have.
+  | records(List<Frozen<Record>>)  // Here are newer ones.
+  | fetch(Recording)               // Send me a copy.
+  | audio(Recording)               // Here it is.
+  | pin_request(Drop)              // Keep your copy until I say that this drop is settled.
+  | pinned(Drop)                   // I have a copy, and have pinned it for this drop.
+  | no_copy(Drop)                  // I have nothing to pin.
+  | dropping_too(Drop)             // I'm trying to drop mine, and I go first.
+  | settled(Drop)                  // This drop has happened, or it never will.
 
 pub data Letter { to: DriveId, message: Message }
 

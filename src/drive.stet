@@ -1,0 +1,131 @@
+// The rules that each drive follows. A drive sees only its own state and the messages that reach
+// it.
+import ./custody { Custody }
+import ./locations { Contents, Locations }
+import ./messages { Message, Outbox }
+import ./planner { Planner }
+import ./recordings { Gigabytes, Place, Recording }
+
+// `reserve` is the room that the drive tries to keep free for new recordings.
+pub data Sizes { capacity: Gigabytes, reserve: u32 = 0 } where reserve <= capacity
+
+pub type Drive {
+  // These are on its disk.
+  pub readonly custody: Custody,
+  pub readonly is_being_freed: Bool = false,
+  locations: Locations,
+  reserve: Int,
+  drive_count: Int,
+  turns: Int = 0,
+  // These are lost when it loses power.
+  planner: Planner = Planner(),
+  awaited: Set<Recording> = Set(),
+}
+
+pub fn Drive.new(place: Place, sizes: Sizes, drive_count: Int) -> Drive {
+  Drive {
+    custody: Custody(place, sizes.capacity),
+    locations: Locations(place),
+    reserve: sizes.reserve,
+    drive_count,
+  }
+}
+
+// All that can happen to a drive.
+pub type Input =
+  | turn  // Some time has passed.
+  | message(sender: Place, Message)
+  | record(Recording)
+  | free  // The engineer wants the drive emptied.
+  | restart
+
+pub fn Drive.handle(edit self, input: Input) -> Outbox {
+  var out = Outbox {}
+  match input {
+    :turn => @take_turn(edit out)
+    :message(sender, message) => @receive(sender, message, edit out)
+    :record(recording) => @record(recording, edit out)
+    :free => @is_being_freed = true
+    :restart => @restart()
+  }
+
+  out
+}
+
+// How many gigabytes the drive wants to use. Only a new recording can take it past that.
+fn Drive.limit(self) -> Int {
+  if @is_being_freed { 0 } else { @custody.capacity - @reserve }
+}
+
+fn Drive.room(self) -> Int { max(@limit() - @custody.used, 0) }
+
+fn Drive.record(edit self, recording: Recording, edit out: Outbox) {
+  if not @custody.store(recording) { return out.report(:turned_away(recording)) }
+  @is_being_freed = false
+  out.report(:recorded(recording))
+}
+
+fn Drive.restart(edit self) {
+  @custody.restart()
+  @planner = Planner()
+  @awaited.clear()
+}
+
+fn Drive.receive(edit self, sender: Place, message: Message, edit out: Outbox) {
+  match message {
+    :versions(versions) => {
+      news = @locations.newer_than(versions)
+      if not news.is_empty() { out.send(sender.drive, :records(news)) }
+    }
+    :records(records) => for record in records { @locations.learn(record) }
+    :fetch(recording) => if @custody.copies.has(recording) {
+      out.send(sender.drive, :audio(recording))
+    }
+    :audio(recording) => @accept_copy(sender, recording, edit out)
+    :pin_request(drop) => @custody.on_pin_request(drop, edit out)
+    :pinned(drop) => @custody.on_pinned(sender, drop, edit out)
+    :no_copy(drop) => @custody.on_declined(sender.drive, drop, :no_copy, edit out)
+    :dropping_too(drop) => @custody.on_declined(sender.drive, drop, :dropping_too, edit out)
+    :settled(drop) => @custody.on_settled(drop)
+  }
+}
+
+// A late or repeated copy is ignored, or it could bring back one that was just dropped.
+fn Drive.accept_copy(edit self, sender: Place, recording: Recording, edit out: Outbox) {
+  was_awaited = @awaited.swap_remove(recording)
+  if was_awaited and recording.gigabytes <= @room() and @custody.store(recording) {
+    out.report(:fetched(recording, sender.drive))
+  }
+}
+
+fn Drive.take_turn(edit self, edit out: Outbox) {
+  @turns += 1
+  @custody.take_turn(edit out)
+
+  plan = @planner.take_turn(@custody, @locations, @limit())
+  for recording in plan.drops {
+    holders = @locations.holders_of(recording).all().map(holder => holder.drive)
+    @custody.propose_drop(recording, holders, edit out)
+  }
+
+  @awaited = Set.of(plan.fetches)
+  for recording in plan.fetches { @ask_for_copy(recording, edit out) }
+
+  staying = @custody.copies.difference(Set.of(plan.leaving)).into_list()
+  @locations.publish(Contents { staying, leaving: plan.leaving, room: @room() })
+  @ask_for_news(edit out)
+}
+
+// Each turn tries the next holder, since any of them may be unplugged.
+fn Drive.ask_for_copy(self, recording: Recording, edit out: Outbox) {
+  holders = @locations.holders_of(recording).all()
+  out.send(holders[@turns % holders.size].drive, :fetch(recording))
+}
+
+// Each turn asks the next of the other drives.
+fn Drive.ask_for_news(self, edit out: Outbox) {
+  others = @drive_count - 1
+  if others == 0 { return }
+  peer = (@custody.place.drive + 1 + @turns % others) % @drive_count
+  out.send(peer, :versions(@locations.versions()))
+}

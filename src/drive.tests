@@ -1,0 +1,70 @@
+import ./locations { Record }
+import ./messages { Letter }
+import ./samples { place_of, session }
+
+const tune = session(0)
+
+// Drive 0 of three, which has heard that these drives hold the tune.
+fn told_of(holders: [Size]) -> Drive {
+  var drive = Drive(place_of(0, 0), Sizes { capacity: 30, reserve: 10 }, 3)
+  records = holders.map(holder => {
+    Frozen.of(Record {
+      place: place_of(holder, holder),
+      version: 1,
+      contents: Contents { staying: [tune] },
+    })
+  })
+
+  _ = drive.handle(:message(place_of(1, 1), :records(records)))
+  drive
+}
+
+test "a new recording may use the reserve, but has to fit" {
+  var drive = told_of([])
+  large = session(1, gigabytes: 30)
+  expect drive.handle(:record(large)).events == [:recorded(large)]
+  expect drive.handle(:record(tune)).events == [:turned_away(tune)]
+}
+
+test "a drive takes a copy only once, and only if it asked" {
+  var drive = told_of([1])
+  arrival = Input.message(place_of(1, 1), :audio(tune))
+  expect drive.handle(arrival).events == []
+  expect drive.handle(:turn).letters.has(Letter { to: 1, message: :fetch(tune) })
+  expect drive.handle(arrival).events == [:fetched(tune, 1)]
+  expect drive.handle(arrival).events == []
+}
+
+test "a copy is turned down if the drive's plans changed while it was on its way" {
+  var drive = told_of([1])
+  _ = drive.handle(:turn)
+  _ = drive.handle(each(Input.free, Input.restart, Input.record(session(1, gigabytes: 11))))
+  expect drive.handle(:message(place_of(1, 1), :audio(tune))).events == []
+}
+
+test "records alone never get a copy dropped" {
+  var drive = told_of([1, 2])
+  _ = drive.handle(:record(tune))
+  _ = drive.handle(:free)
+  for _ in 0..100 { _ = drive.handle(:turn) }
+
+  expect drive.custody.next_number > 1
+  expect drive.custody.copies.has(tune)
+}
+
+test "a recording puts a freed drive back in service" {
+  var drive = told_of([])
+  _ = drive.handle(:free)
+  _ = drive.handle(:restart)
+  expect drive.is_being_freed
+  _ = drive.handle(:record(tune))
+  expect not drive.is_being_freed
+}
+
+test "a drive asks each of the others for news, even if it restarts after every turn" {
+  var drive = told_of([])
+  for peer in [2, 1, 2, 1] {
+    expect drive.handle(:turn).letters.map(letter => Int(letter.to)) == [peer]
+    _ = drive.handle(:restart)
+  }
+}
