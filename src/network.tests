@@ -1,0 +1,112 @@
+import random
+import ./samples { session }
+
+// Drives in these buildings, which each hold all the recordings and know that the others do.
+fn all_holding(recordings: [Recording], buildings: [Int]) -> Network {
+  var network = Network(buildings.map(building => (BuildingId(building), Sizes { capacity: 100 })))
+  for id in 0..buildings.size {
+    for recording in recordings { _ = network.prompt(id, :record(recording)) }
+  }
+
+  network.run_calmly(buildings.size)
+  network
+}
+
+fn Network.deliver_and_discard(edit self, ticket: Ticket) -> List<Event> {
+  events = @deliver(ticket)
+  @discard(ticket)
+  events
+}
+
+fn Network.deliver_all(edit self) {
+  while @in_flight.keys().min() is some(ticket) { _ = @deliver_and_discard(ticket) }
+}
+
+// Every drive takes its turn before any hears from another.
+fn Network.run_calmly(edit self, turns: Int) {
+  for _ in 0..turns {
+    for id in 0..@drives.size { _ = @prompt(id, :turn) }
+    @deliver_all()
+  }
+}
+
+fn Network.holders(self, recording: Recording) -> List<Int> {
+  @copies_of(recording).map(place => Int(place.drive))
+}
+
+fn Network.pin_count(self) -> Int { @drives.sum(drive => drive.custody.pins.size) }
+
+test "when two drives free the one spare copy at once, exactly one drops it" {
+  var network = all_holding([session(0)], [0, 1, 2])
+  for id in [1, 2] { _ = network.prompt(id, :free) }
+  network.run_calmly(50)
+  expect network.holders(session(0)) == [0, 2]
+  expect network.pin_count() == 0
+}
+
+test "the last copy in a building stays, however many are in the other" {
+  var network = all_holding([session(0)], [0, 0, 0, 1])
+  _ = network.prompt(3, :free)
+  network.run_calmly(50)
+  expect network.holders(session(0)) == [0, 1, 2, 3]
+}
+
+test "pins wait for a dropper that crashed, and go once it's back" {
+  var network = all_holding([session(0)], [0, 1, 2])
+  _ = network.prompt(0, :free)
+  _ = network.prompt(0, :turn)
+  for ticket in network.in_flight.keys() { _ = network.deliver(ticket) }
+  for ticket in network.in_flight.keys() { network.discard(ticket) }
+  for id in 0..3 { _ = network.prompt(id, :restart) }
+  expect network.pin_count() == 2
+
+  for id in [1, 2] { _ = network.prompt(id, :turn) }
+  network.deliver_all()
+  expect network.pin_count() == 0
+  expect network.holders(session(0)) == [0, 1, 2]
+}
+
+// This counts for itself, so that it shares no mistake with Rule.is_met_by.
+fn Network.has_enough(self, recording: Recording) -> Bool {
+  var copies = 0, buildings = Set<BuildingId>()
+  for drive in @drives {
+    if not drive.custody.copies.has(recording) { continue }
+    copies += 1
+    buildings.add(drive.custody.place.building)
+  }
+
+  copies >= recording.rule.copies and buildings.size >= recording.rule.buildings
+}
+
+test "no mix of restarts and lost, repeated or late messages leaves a recording short" {
+  recordings = [session(0, copies: 1, buildings: 1), session(1), session(2, copies: 3)]
+  var drops = 0
+  for seed in 0..60 {
+    var rng = random.new(seed), network = all_holding(recordings, [0, 0, 1, 2])
+    for _ in 0..1500 {
+      id = rng.below(4)
+      ticket = rng.choice(network.in_flight.keys())
+      events = match (rng.below(100), ticket) {
+        (0..=1, _) => network.prompt(id, :restart)
+        (2..=5, _) => network.prompt(id, :free)
+        (6..=7, _) => network.prompt(id, :record(recordings[rng.below(3)]))
+        (8..=74, some(chosen)) => network.deliver_and_discard(chosen)
+        (75..=84, some(chosen)) => network.deliver(chosen)
+        (85..=91, some(chosen)) => {
+          network.discard(chosen)
+          continue
+        }
+        else => network.prompt(id, :turn)
+      }
+
+      drops += events.count(event => event is :dropped(_, _))
+      expect recordings.all(recording => network.has_enough(recording))
+    }
+
+    network.run_calmly(60)
+    expect network.pin_count() == 0
+  }
+
+  // Drives that refused every drop would pass all of the above.
+  expect drops > 300
+}
