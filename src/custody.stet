@@ -4,8 +4,8 @@
 // witnesses, meet the recording's rule by themselves. A holder repeats its confirmation until it
 // hears that the drop is settled. Pins never expire, so safety doesn't depend on any clock.
 import ./events { Excuse, Refusal }
-import ./messages { Drop, Outbox }
-import ./recordings { DriveId, Gigabytes, Place, Recording }
+import ./messages { Drop, Message, Outbox }
+import ./recordings { DriveId, Gigabytes, Place, Recording, are_enough }
 
 // How many turns a drive waits for pins before it gives up.
 pub const turns_to_confirm = 6
@@ -40,6 +40,39 @@ pub type Custody {
       and attempt.drop.number < @next_number
   }
 
+// Each message that another drive will rely on is true of this one.
+pub spec fn Custody.stands_by(self, out: Outbox) -> Bool {
+  every letter in out.letters {
+    match letter.message {
+      :pinned(drop) => @pins.has(drop)
+      :settled(drop) => @has_settled(drop)
+      else => true
+    }
+  }
+}
+
+// The drop is open, and this holder has confirmed a pin for it.
+pub spec fn Custody.counts_on(self, holder: Place, drop: Drop) -> Bool {
+  @attempts.get(drop.recording) is some(attempt)
+    and attempt.drop == drop
+    and attempt.witnesses.has(holder)
+}
+
+// No copy or pin has gone, no witness has been added, and no settled drop has been reopened.
+pub spec fn Custody.risks_no_more_than(self, earlier: Custody) -> Bool {
+  @place == earlier.place
+    and (every recording in earlier.copies { @copies.has(recording) })
+    and (every pin in earlier.pins { @pins.has(pin) })
+    and (every drop: Drop {
+      if earlier.has_settled(drop) { @has_settled(drop) }
+    })
+    and every drop: Drop {
+      every holder: Place {
+        if @counts_on(holder, drop) { earlier.counts_on(holder, drop) }
+      }
+    }
+}
+
 pub fn Custody.new(place: Place, capacity: Gigabytes) -> Custody { Custody { place, capacity } }
 
 // Keeps a copy if it fits, and returns whether the drive now has one.
@@ -68,6 +101,9 @@ pub fn Custody.has_settled(self, drop: Drop) -> Bool {
 
 // Starts to drop a copy. `holders` only says who to ask, so it may be wrong in any way.
 pub fn Custody.propose_drop(edit self, recording: Recording, holders: [DriveId], edit out: Outbox) {
+  claim @risks_no_more_than(old self)
+  claim if (old self).stands_by(old out) { @stands_by(out) }
+
   if not @copies.has(recording) or @attempts.has(recording) { return }
   for pin in @pins {
     if pin.recording == recording {
@@ -89,6 +125,9 @@ fn Attempt.ask_for_pins(self, edit out: Outbox) {
 }
 
 pub fn Custody.on_pin_request(edit self, drop: Drop, edit out: Outbox) {
+  claim @risks_no_more_than(old self)
+  claim if (old self).stands_by(old out) { @stands_by(out) }
+
   if not @copies.has(drop.recording) { return out.send(drop.drive, :no_copy(drop)) }
 
   // When two drives want to drop the same recording, the one with the lower number goes first.
@@ -102,6 +141,8 @@ pub fn Custody.on_pin_request(edit self, drop: Drop, edit out: Outbox) {
 }
 
 pub fn Custody.on_pinned(edit self, holder: Place, drop: Drop, edit out: Outbox) {
+  claim if (old self).stands_by(old out) { @stands_by(out) }
+
   if @has_settled(drop) { return out.send(holder.drive, :settled(drop)) }
   if not @is_open(drop) { return }
 
@@ -126,6 +167,9 @@ pub fn Custody.on_declined(
   excuse: Excuse,
   edit out: Outbox,
 ) {
+  claim @risks_no_more_than(old self)
+  claim if (old self).stands_by(old out) { @stands_by(out) }
+
   if not @is_open(drop) { return }
   edit answer = @attempts[drop.recording].missing.get(holder) else return
   answer = excuse
@@ -136,11 +180,17 @@ pub fn Custody.on_settled(edit self, drop: Drop) { @pins.swap_remove(drop) }
 
 // Repeats whatever is still unanswered, and gives up the drops that have waited too long.
 pub fn Custody.take_turn(edit self, edit out: Outbox) {
+  claim @risks_no_more_than(old self)
+  claim if (old self).stands_by(old out) { @stands_by(out) }
+
   for pin in @pins { out.send(pin.drive, :pinned(pin)) }
   for recording in @attempts.keys() { @wait_for_pins(recording, edit out) }
 }
 
 fn Custody.wait_for_pins(edit self, recording: Recording, edit out: Outbox) {
+  claim @risks_no_more_than(old self)
+  claim if (old self).stands_by(old out) { @stands_by(out) }
+
   edit attempt = @attempts[recording]
   attempt.turns_left -= 1
   if attempt.turns_left > 0 { return attempt.ask_for_pins(edit out) }
@@ -160,6 +210,9 @@ fn Custody.give_up(edit self, recording: Recording, take refusal: Refusal, edit 
 
 // A holder whose confirmation never arrived is told when it repeats that confirmation.
 fn Custody.settle(edit self, recording: Recording, edit out: Outbox) {
+  claim @risks_no_more_than(old self)
+  claim if (old self).stands_by(old out) { @stands_by(out) }
+
   attempt = @attempts.swap_remove(recording) else panic("only an open attempt is settled")
   for witness in attempt.witnesses { out.send(witness.drive, :settled(attempt.drop)) }
 }

@@ -2,9 +2,9 @@
 // it.
 import ./custody { Custody }
 import ./locations { Contents, Locations }
-import ./messages { Message, Outbox }
+import ./messages { Drop, Message, Outbox }
 import ./planner { Planner }
-import ./recordings { Gigabytes, Place, Recording }
+import ./recordings { Gigabytes, Place, Recording, are_enough }
 
 // `reserve` is the room that the drive tries to keep free for new recordings.
 pub data Sizes { capacity: Gigabytes, reserve: u32 = 0 } where reserve <= capacity
@@ -40,6 +40,37 @@ pub type Input =
   | restart
 
 pub fn Drive.handle(edit self, input: Input) -> Outbox {
+  // A copy is only dropped on hearing of a pin, and only if the witnesses alone meet its rule.
+  claim every recording in old @custody.copies {
+    @custody.copies.has(recording)
+      or ((old @custody).attempts.get(recording) is some(attempt)
+        and input is :message(sender, :pinned(drop))
+        and drop == attempt.drop
+        and are_enough(attempt.witnesses + [sender], recording.rule))
+  }
+
+  // A holder only becomes a witness by its own word about that very drop, and never by a record.
+  claim every drop: Drop {
+    every holder: Place {
+      if @custody.counts_on(holder, drop) and not (old @custody).counts_on(holder, drop) {
+        input is :message(sender, :pinned(pin)) and sender == holder and pin == drop
+      }
+    }
+  }
+
+  // Nothing removes a pin but word that its drop is settled: not time, and not a restart.
+  claim every pin in old @custody.pins {
+    @custody.pins.has(pin) or (input is :message(_, :settled(drop)) and drop == pin)
+  }
+
+  // A settled drop stays settled.
+  claim every drop: Drop {
+    if (old @custody).has_settled(drop) { @custody.has_settled(drop) }
+  }
+
+  claim @custody.stands_by(result)
+  claim @custody.place == old @custody.place
+
   var out = Outbox {}
   match input {
     :turn => @take_turn(edit out)
@@ -99,6 +130,9 @@ fn Drive.accept_copy(edit self, sender: Place, recording: Recording, edit out: O
 }
 
 fn Drive.take_turn(edit self, edit out: Outbox) {
+  claim @custody.risks_no_more_than(old @custody)
+  claim if (old @custody).stands_by(old out) { @custody.stands_by(out) }
+
   @turns += 1
   @custody.take_turn(edit out)
 
