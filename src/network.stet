@@ -2,8 +2,8 @@
 // message may be delivered at any time, any number of times or never, but none can be forged.
 import ./drive { Drive, Input, Sizes }
 import ./events { Event }
-import ./messages { Message }
-import ./recordings { BuildingId, DriveId, Place, Recording }
+import ./messages { Drop, Message, Outbox }
+import ./recordings { BuildingId, DriveId, Place, Recording, are_enough, more_are_enough }
 
 // Messages are numbered in the order that they're sent.
 pub type Ticket = Int
@@ -14,6 +14,70 @@ pub type Network {
   pub readonly drives: List<Drive>,
   pub readonly in_flight: Map<Ticket, Envelope> = Map(),
   pub readonly next_ticket: Ticket = 0,
+}
+  // Whenever a copy goes, the copies that are really left on the drives meet the recording's rule.
+  claim every method { drops_leave_enough(old @drives, @drives) }
+  // A pin goes only once its drop has been made or can never be.
+  claim every method { pins_outlast_drops(old @drives, @drives) }
+  // Those two follow from these three, which hold between any two steps.
+  claim are_numbered(@drives)
+  claim witnesses_are_pinned(@drives)
+  claim every _, envelope in @in_flight { is_truthful(@drives, envelope.from, envelope.message) }
+
+pub spec fn places_holding(drives: [Drive], recording: Recording) -> [Place] {
+  drives.filter(drive => drive.custody.copies.has(recording)).map(drive => drive.custody.place)
+}
+
+spec fn drops_leave_enough(before: [Drive], after: [Drive]) -> Bool {
+  after.size == before.size and every id, drive in before {
+    every recording in drive.custody.copies {
+      after[id].custody.copies.has(recording)
+        or are_enough(places_holding(after, recording), recording.rule)
+    }
+  }
+}
+
+spec fn pins_outlast_drops(before: [Drive], after: [Drive]) -> Bool {
+  every id, drive in before {
+    every pin in drive.custody.pins { has_pin(after, id, pin) or is_settled(before, pin) }
+  }
+}
+
+spec fn has_pin(drives: [Drive], id: Int, drop: Drop) -> Bool {
+  0 <= id < drives.size and drives[id].custody.pins.has(drop)
+}
+
+spec fn is_settled(drives: [Drive], drop: Drop) -> Bool {
+  drop.drive < drives.size and drives[drop.drive].custody.has_settled(drop)
+}
+
+spec fn is_place(drives: [Drive], place: Place) -> Bool {
+  place.drive < drives.size and drives[place.drive].custody.place == place
+}
+
+spec fn are_numbered(drives: [Drive]) -> Bool {
+  every id, drive in drives { drive.custody.place.drive == id }
+}
+
+spec fn witnesses_are_pinned(drives: [Drive]) -> Bool {
+  every drive in drives {
+    every drop: Drop {
+      every holder: Place {
+        if drive.custody.counts_on(holder, drop) {
+          is_place(drives, holder) and has_pin(drives, holder.drive, drop)
+        }
+      }
+    }
+  }
+}
+
+// However late a message arrives, it's still true or it no longer matters.
+spec fn is_truthful(drives: [Drive], sender: Int, message: Message) -> Bool {
+  match message {
+    :pinned(drop) => has_pin(drives, sender, drop) or is_settled(drives, drop)
+    :settled(drop) => is_settled(drives, drop)
+    else => true
+  }
 }
 
 pub fn Network.new(drives: [(BuildingId, Sizes)]) -> Network {
@@ -41,8 +105,14 @@ pub fn Network.deliver(edit self, ticket: Ticket) -> List<Event> {
 pub fn Network.discard(edit self, ticket: Ticket) { @in_flight.swap_remove(ticket) }
 
 fn Network.step(edit self, id: DriveId, input: Input) -> List<Event> {
-  out = @drives[id].handle(input)
+  proved require is_genuine(@drives, input)
+
+  out = step_drive(edit @drives, id, input)
   for letter in out.letters {
+    invariant every _, envelope in @in_flight {
+      is_truthful(@drives, envelope.from, envelope.message)
+    }
+
     @in_flight[@next_ticket] = Envelope { from: id, to: letter.to, message: letter.message }
     @next_ticket += 1
   }
@@ -50,8 +120,75 @@ fn Network.step(edit self, id: DriveId, input: Input) -> List<Event> {
   out.events
 }
 
+spec fn is_genuine(drives: [Drive], input: Input) -> Bool {
+  if input is :message(sender, message) {
+    is_place(drives, sender) and is_truthful(drives, sender.drive, message)
+  } else {
+    true
+  }
+}
+
+fn step_drive(edit drives: List<Drive>, id: DriveId, input: Input) -> Outbox {
+  proved require are_numbered(drives) and witnesses_are_pinned(drives) and is_genuine(drives, input)
+  claim are_numbered(drives)
+  claim pins_outlast_drops(old drives, drives)
+  claim witnesses_are_pinned(drives)
+  claim drops_leave_enough(old drives, drives)
+  claim every letter in result.letters { is_truthful(drives, id, letter.message) }
+  claim every sender: DriveId {
+    every message: Message {
+      if is_truthful(old drives, sender, message) { is_truthful(drives, sender, message) }
+    }
+  }
+
+  spec before = drives
+  out = drives[id].handle(input)
+  prove every drop: Drop {
+    if is_settled(before, drop) { is_settled(drives, drop) }
+  }
+
+  prove pins_outlast_drops(before, drives)
+  prove every recording in before[id].custody.copies {
+    if not drives[id].custody.copies.has(recording) {
+      are_enough(places_holding(drives, recording), recording.rule)
+    }
+  } by {
+    // The drop wasn't settled, so each of its witnesses still has its pin, and with it its copy.
+    if before[id].custody.attempts.get(recording) is some(attempt)
+        and input is :message(sender, _) {
+      prove not is_settled(before, attempt.drop)
+      prove every holder in attempt.witnesses { before[id].custody.counts_on(holder, attempt.drop) }
+      spec witnesses = attempt.witnesses + [sender]
+      prove every holder in witnesses {
+        is_place(before, holder) and has_pin(before, holder.drive, attempt.drop)
+      }
+
+      prove every holder in witnesses {
+        is_place(drives, holder) and has_pin(drives, holder.drive, attempt.drop)
+      }
+
+      prove every holder in witnesses { places_holding(drives, recording).has(holder) } by {
+        pinned_copy_counts(drives, holder.drive, attempt.drop)
+      }
+
+      more_are_enough(witnesses, places_holding(drives, recording), recording.rule)
+    }
+  }
+
+  out
+}
+
+proof fn pinned_copy_counts(drives: [Drive], id: Int, drop: Drop) {
+  require has_pin(drives, id, drop)
+  claim places_holding(drives, drop.recording).has(drives[id].custody.place)
+
+  prove drives[id].custody.copies.has(drop.recording)
+}
+
 // Where a recording's copies really are, which no drive can know.
 pub fn Network.copies_of(self, recording: Recording) -> List<Place> {
+  claim result == places_holding(@drives, recording)
+
   var places = List<Place>()
   for drive in @drives {
     if drive.custody.copies.has(recording) { places.push(drive.custody.place) }
