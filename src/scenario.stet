@@ -1,0 +1,140 @@
+// A studio's drives and what its engineer does with them, read from text. README.md has the format.
+import ./drive { Sizes }
+import ./recordings { BuildingId, DriveId, Gigabytes, Recording, Rule }
+
+pub type Tick = u32
+pub type Action = record(Recording) | free | unplug | plug | crash
+
+pub data Cue { tick: Tick, drive: DriveId, action: Action }
+pub data DriveSetup { building: BuildingId, sizes: Sizes }
+
+// Each drive, building and recording is numbered by its position here.
+pub data Scenario {
+  drives: Map<Text, DriveSetup> = Map(),
+  buildings: Map<Text, BuildingId> = Map(),
+  recordings: Map<Text, Recording> = Map(),
+  cues: List<Cue> = [],  // in order of time
+}
+
+pub fn Scenario.drive_name(self, drive: DriveId) -> Str { @drives.key_at(drive) }
+
+pub fn Scenario.building_name(self, building: BuildingId) -> Str {
+  @buildings.key_at(Int(building))
+}
+
+pub fn Scenario.title(self, recording: Recording) -> Str { @recordings.key_at(recording.number) }
+
+pub data BadLine { number: Int, problem: Text }
+data Problem { text: Text }
+
+const default_rule = Rule { copies: 2, buildings: 2 }
+
+// How each kind of line is written, by the word that marks it.
+table usage(word: Str) -> Str {
+  "drive"  => "drive NAME in BUILDING holds N GB [keeps N GB free]"
+  "rule"   => "rule N copies in N buildings"
+  "record" => "at TICK record TITLE N GB on DRIVE"
+  "at"     => "at TICK record|free|unplug|plug|crash ..."
+  else     => "a line that starts with drive, rule or at"
+}
+
+pub fn parse(text: Str) -> Scenario {
+  var scenario = Scenario {}, rule = default_rule
+  for index, line in text.lines() {
+    read_line(edit scenario, edit rule, line.cut('#').0.words().list()) catch problem {
+      fail BadLine { number: index + 1, problem: problem.text }
+    }
+  }
+
+  scenario
+}
+
+fn read_line(edit scenario: Scenario, edit rule: Rule, words: [Str]) {
+  if words.any(word => word.char_list().any(c => c.is_unsafe_to_print())) {
+    fail Problem { text: "it has a control character" }
+  }
+
+  match words {
+    [] => {}
+    ["drive", name, "in", building, "holds", capacity, "GB"] =>
+      scenario.add_drive(name, building, read_sizes(capacity, "0"))
+    ["drive", name, "in", building, "holds", capacity, "GB", "keeps", reserve, "GB", "free"] =>
+      scenario.add_drive(name, building, read_sizes(capacity, reserve))
+    ["rule", copies, "copy" | "copies", "in", buildings, "building" | "buildings"] =>
+      rule = read_rule(copies, buildings)
+    ["at", tick, "record", title, size, "GB", "on", drive] => {
+      recording = scenario.add_recording(title, read_gigabytes(size), rule)
+      scenario.add_cue(read_number(tick), drive, :record(recording))
+    }
+    ["at", _, "record", ..] => fail expected("record")
+    ["at", tick, verb, drive] => scenario.add_cue(read_number(tick), drive, read_action(verb))
+    else => fail expected(words[0])
+  }
+}
+
+fn expected(word: Str) -> Problem { Problem { text: "expected {usage(word)}" } }
+
+fn read_action(verb: Str) -> Action {
+  match verb {
+    "free" => :free
+    "unplug" => :unplug
+    "plug" => :plug
+    "crash" => :crash
+    else => fail expected("at")
+  }
+}
+
+fn read_number(word: Str) -> u32 {
+  if word.parse_digits(10) is some(digits) and u32.of(digits) is some(number) { return number }
+  fail Problem { text: "{word} isn't a whole number from 0 to {u32.max_value()}" }
+}
+
+fn read_gigabytes(word: Str) -> Gigabytes {
+  Gigabytes.of(read_number(word)) else fail Problem { text: "a size has to be at least 1 GB" }
+}
+
+fn read_sizes(capacity_word: Str, reserve_word: Str) -> Sizes {
+  (capacity, reserve) = (read_gigabytes(capacity_word), read_number(reserve_word))
+  if reserve > capacity {
+    fail Problem { text: "a drive can't keep more free than it holds" }
+  }
+
+  Sizes { capacity, reserve }
+}
+
+fn read_rule(copies_word: Str, buildings_word: Str) -> Rule {
+  (copies, buildings) = (read_number(copies_word), read_number(buildings_word))
+  if not (1 <= buildings <= copies) {
+    fail Problem { text: "a rule needs at least 1 building, and a copy for each building" }
+  }
+
+  Rule { copies, buildings }
+}
+
+fn Scenario.add_drive(edit self, name: Str, building_name: Str, sizes: Sizes) {
+  if @drives.has(name) {
+    fail Problem { text: "there's already a drive called {name}" }
+  }
+
+  building = @buildings.get_or_insert(building_name, BuildingId(@buildings.size))
+  @drives[name] = DriveSetup { building, sizes }
+}
+
+fn Scenario.add_recording(edit self, title: Str, gigabytes: Gigabytes, rule: Rule) -> Recording {
+  if @recordings.has(title) {
+    fail Problem { text: "there's already a recording called {title}" }
+  }
+
+  recording = Recording { number: @recordings.size, gigabytes, rule }
+  @recordings[title] = recording
+  recording
+}
+
+fn Scenario.add_cue(edit self, tick: Tick, name: Str, action: Action) {
+  drive = @drives.position(name) else fail Problem { text: "no drive above is called {name}" }
+  if @cues.last() is some(last) and last.tick > tick {
+    fail Problem { text: "tick {tick} is earlier than tick {last.tick} above" }
+  }
+
+  @cues.push(Cue { tick, drive, action })
+}

@@ -1,0 +1,67 @@
+import ./samples { session }
+
+const every_kind_of_line = """
+  # Two drives
+  drive desk in studio holds 500 GB keeps 100 GB free
+  drive vault in annex holds 900 GB  # up the hill
+
+  at 1 record ska 40 GB on desk
+  rule 3 copies in 1 building
+  at 1 record dub 50 GB on vault
+  at 2 unplug vault
+  at 3 plug vault
+  at 4 crash desk
+  at 5 free desk
+  """
+
+test "every kind of line is read, and a rule covers the recordings below it" {
+  scenario = parse(every_kind_of_line)
+  expect scenario.buildings.keys() == ["studio", "annex"]
+  expect scenario.drives.values() == [
+    DriveSetup { building: BuildingId(0), sizes: Sizes { capacity: 500, reserve: 100 } },
+    DriveSetup { building: BuildingId(1), sizes: Sizes { capacity: 900 } },
+  ]
+  expect scenario.cues == [
+    Cue { tick: 1, drive: 0, action: :record(session(0, 40, copies: 2, buildings: 2)) },
+    Cue { tick: 1, drive: 1, action: :record(session(1, 50, copies: 3, buildings: 1)) },
+    Cue { tick: 2, drive: 1, action: :unplug },
+    Cue { tick: 3, drive: 1, action: :plug },
+    Cue { tick: 4, drive: 0, action: :crash },
+    Cue { tick: 5, drive: 0, action: :free },
+  ]
+}
+
+test "a mistake is reported with its line" {
+  (line, problem) = each(
+    ("erase desk", "expected a line that starts with drive, rule or at"),
+    ("drive bag holds 5 GB", "expected drive NAME in BUILDING holds N GB [keeps N GB free]"),
+    ("drive desk in van holds 5 GB", "there's already a drive called desk"),
+    ("drive bag in van holds 0 GB", "a size has to be at least 1 GB"),
+    ("drive bag in van holds 5 GB keeps 6 GB free", "a drive can't keep more free than it holds"),
+    ("drive b\u{1b}g in van holds 5 GB", "it has a control character"),
+    (
+      "rule 1 copy in 2 buildings",
+      "a rule needs at least 1 building, and a copy for each building",
+    ),
+    (
+      "rule 0 copies in 0 buildings",
+      "a rule needs at least 1 building, and a copy for each building",
+    ),
+    ("at 6 record ska 1 GB on desk", "there's already a recording called ska"),
+    ("at 6 record mento", "expected at TICK record TITLE N GB on DRIVE"),
+    ("at 6 erase desk", "expected at TICK record|free|unplug|plug|crash ..."),
+    ("at 6 free bag", "no drive above is called bag"),
+    ("at 4 free desk", "tick 4 is earlier than tick 5 above"),
+    ("at -1 free desk", "-1 isn't a whole number from 0 to 4294967295"),
+    ("at 4294967296 free desk", "4294967296 isn't a whole number from 0 to 4294967295"),
+  )
+  expect parse("{every_kind_of_line}\n{line}") fails bad and bad == BadLine { number: 12, problem }
+}
+
+test "any damage is either read or reported" (position: u16, letter: Char) {
+  at = Int(position) % every_kind_of_line.size
+  _ = parse("{every_kind_of_line[..at]}{letter}{every_kind_of_line[at + 1..]}") catch bad {
+    expect bad.number > every_kind_of_line[..at].count("\n")
+    return
+  }
+}
