@@ -7,6 +7,10 @@ pub type Event =
   | fetched(Recording, source: DriveId)
   | dropped(Recording, witnesses: List<Place>)
   | drop_refused(Recording, Refusal)
+  | asked_to_free
+  | crashed
+  | unplugged
+  | plugged_in
 
 pub type Refusal =
   | pinned_for(DriveId)

@@ -1,0 +1,135 @@
+import ./recordings { Recording }
+import ./scenario { parse }
+
+const rough = Faults {
+  loss: 20,
+  repeat: 20,
+  delay: 30,
+  max_delay: 15,
+  crash: 3,
+  unplug: 3,
+  max_away: 15,
+}
+
+// The desk is too small for all that's recorded on it, and the bag gets freed.
+const roomy = """
+  drive desk in studio holds 100 GB keeps 60 GB free
+  drive rack in studio holds 400 GB
+  drive bag in van holds 400 GB
+  drive vault in annex holds 400 GB
+  at 0 record one 50 GB on desk
+  at 0 record two 40 GB on desk
+  at 0 record three 70 GB on bag
+  at 200 record four 60 GB on desk
+  at 200 free bag
+  """
+
+const pair = """
+  drive desk in studio holds 100 GB
+  drive vault in annex holds 100 GB
+  at 0 record one 50 GB on desk
+  """
+
+test "given room, the drives get everything safe and free what was asked, despite faults" {
+  scenario = parse(roomy)
+  network = run(scenario, rough, each(0..30), 700).network
+  for _, recording in scenario.recordings {
+    expect Set.of(network.copies_of(recording).map(place => place.building)).size >= 2
+  }
+
+  expect network.drives[0].custody.used <= 40
+  expect network.drives[2].custody.used == 0
+  expect network.drives.all(drive => drive.custody.pins.is_empty())
+}
+
+test "a seed repeats its run" {
+  logs = [1, 1, 2].map(seed => run(parse(roomy), rough, seed, 100).log)
+  expect logs[0] == logs[1] and logs[0] != logs[2]
+}
+
+test "an unplugged drive hears nothing until it's plugged in" {
+  scenario = parse("{pair}\nat 0 unplug vault\nat 5 crash vault\nat 30 plug vault")
+  recording = scenario.recordings["one"]
+  expect run(scenario, Faults {}, 1, 60).log.map(entry => entry.event)
+    == [:recorded(recording), :unplugged, :plugged_in, :fetched(recording, 0)]
+}
+
+test "each kind of message fault can hit every message" {
+  lossy = run(parse(pair), Faults { loss: 100 }, 1, 20)
+  expect lossy.traffic == Traffic { lost: 42 } and lossy.log.size == 1
+
+  echoing = run(parse(pair), Faults { repeat: 100 }, 1, 20)
+  expect echoing.traffic == Traffic { repeated: echoing.network.next_ticket }
+  expect echoing.log.size == 2 and echoing.network.in_flight.is_empty()
+
+  slow = run(parse(pair), Faults { delay: 100, max_delay: 1_000_000 }, 1, 20)
+  expect slow.traffic == Traffic { delayed: 42 } and slow.network.in_flight.size == 42
+}
+
+// A small studio that's often short of room or buildings. All its cues come before tick 120.
+fn random_studio(seed: Int) -> Scenario {
+  var rng = random.new(seed), text = ""
+  drives = rng.between(1, 6)
+  for drive in 0..drives {
+    text.add("drive d{drive} in b{rng.below(3)} holds {rng.between(30, 150)} GB")
+    text.add(" keeps {rng.below(30)} GB free\n")
+  }
+
+  for tick in 0..120 by 8 {
+    copies = rng.between(1, 3)
+    text.add("rule {copies} copies in {rng.between(1, copies)} buildings\n")
+    text.add("at {tick} record r{tick} {rng.between(1, 30)} GB on d{rng.below(drives)}\n")
+    while rng.below(5) == 0 { text.add("at {tick} free d{rng.below(drives)}\n") }
+  }
+
+  parse(text)
+}
+
+// Replays a log on a plain list of who holds what, and checks each entry against the spec.
+fn audit(scenario: Scenario, simulation: Simulation) {
+  setups = scenario.drives.values()
+  var held = List<(DriveId, Recording)>()
+  for entry in simulation.log {
+    match entry.event {
+      :recorded(recording) => held.push((entry.drive, recording))
+      :fetched(recording, _) => {
+        expect not held.has((entry.drive, recording))
+        held.push((entry.drive, recording))
+      }
+      :dropped(recording, witnesses) => {
+        expect held.has((entry.drive, recording))
+        held.retain(other => other != (entry.drive, recording))
+        left = held.filter(other => other.1 == recording).map(other => other.0)
+        expect left.size >= recording.rule.copies
+        expect Set.of(left.map(drive => setups[drive].building)).size >= recording.rule.buildings
+        expect witnesses.all(witness => left.has(witness.drive))
+      }
+      else => {}
+    }
+
+    used = held.filter(other => other.0 == entry.drive).sum(other => Int(other.1.gigabytes))
+    expect used <= setups[entry.drive].sizes.capacity
+  }
+
+  for id, drive in simulation.network.drives {
+    expect drive.custody.copies == Set.of(held.filter(other => other.0 == id).map(other => other.1))
+  }
+}
+
+test "under any faults, the log matches the drives and shows no harmful drop" (
+  seed: Int,
+  faults: Faults,
+) {
+  scenario = random_studio(seed)
+  audit(scenario, run(scenario, faults, seed, 150))
+}
+
+test "even crowded drives come to rest, and don't pass copies around forever" {
+  seed = each(0..60)
+  scenario = random_studio(seed)
+  simulation = run(scenario, each(Faults {}, rough), seed, 1000)
+  audit(scenario, simulation)
+  expect not simulation.log.any(
+    entry => entry.tick > 800 and entry.event is :fetched(_, _) | :dropped(_, _)
+  )
+}
