@@ -19,7 +19,7 @@ pub fn at_risk(recordings: [Recording], network: Network) -> List<Recording> {
 }
 
 // A drive that's empty may still owe other drives the word that releases their pins.
-pub type Freeing = safe | still_holds(copies: Int) | pins_remain
+pub type Freeing = safe | still_holds(List<Recording>) | pins_remain
 
 pub fn freeing(id: DriveId, network: Network) -> Freeing {
   // A drive is called safe to free exactly when it has no copy, and no pin waits on it.
@@ -28,8 +28,11 @@ pub fn freeing(id: DriveId, network: Network) -> Freeing {
       every pin in drive.custody.pins { pin.drive != id }
     })
 
-  copies = network.drives[id].custody.copies.size
-  if copies > 0 { return :still_holds(copies) }
+  copies = network.drives[id].custody.copies
+  if not copies.is_empty() {
+    return :still_holds(copies.keys().sorted_by(held => held.number))
+  }
+
   is_awaited = network.drives.any(drive => drive.custody.pins.any(pin => pin.drive == id))
   if is_awaited { :pins_remain } else { :safe }
 }

@@ -29,5 +29,5 @@ test "a drive is safe to free only once it's empty and its pins are released" {
   var verdicts =
     List.filled_by(20, tick => freeing(0, run(scenario, Faults { delay: 100 }, 1, tick).network))
   verdicts.dedup()
-  expect verdicts == [:still_holds(1), :pins_remain, :safe]
+  expect verdicts == [:still_holds(scenario.recordings.values()), :pins_remain, :safe]
 }
