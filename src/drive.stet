@@ -1,7 +1,7 @@
 // The rules that each drive follows. A drive sees only its own state and the messages that reach
 // it.
 import ./custody { Custody }
-import ./locations { Contents, Locations }
+import ./locations { Contents, Locations, Record }
 import ./messages { Drop, Message, Outbox }
 import ./planner { Planner }
 import ./recordings { Gigabytes, Place, Recording, are_enough }
@@ -146,8 +146,16 @@ fn Drive.take_turn(edit self, edit out: Outbox) {
   for recording in plan.fetches { @ask_for_copy(recording, edit out) }
 
   staying = @custody.copies.difference(Set.of(plan.leaving)).into_list()
-  @locations.publish(Contents { staying, leaving: plan.leaving, room: @room() })
+  contents = Contents { staying, leaving: plan.leaving, room: @room() }
+  if @locations.publish(contents) is some(record) { @announce(record, edit out) }
   @ask_for_news(edit out)
+}
+
+// The others would hear in time by asking around, but a new recording shouldn't wait for that.
+fn Drive.announce(self, record: Frozen<Record>, edit out: Outbox) {
+  for peer in 0..@drive_count {
+    if peer != @custody.place.drive { out.send(peer, :records([record])) }
+  }
 }
 
 // Each turn tries the next holder, since any of them may be unplugged.

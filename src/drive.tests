@@ -1,4 +1,3 @@
-import ./locations { Record }
 import ./messages { Letter }
 import ./samples { place_of, session }
 
@@ -64,7 +63,18 @@ test "a recording puts a freed drive back in service" {
 test "a drive asks each of the others for news, even if it restarts after every turn" {
   var drive = told_of([])
   for peer in [2, 1, 2, 1] {
-    expect drive.handle(:turn).letters.map(letter => Int(letter.to)) == [peer]
+    questions = drive.handle(:turn).letters.filter(letter => letter.message is :versions(_))
+    expect questions.map(letter => Int(letter.to)) == [peer]
     _ = drive.handle(:restart)
+  }
+}
+
+test "a drive announces its record to all the others, once for each change" {
+  var drive = told_of([])
+  for number in 0..2 {
+    _ = drive.handle(:record(session(number)))
+    news = drive.handle(:turn).letters.filter(letter => letter.message is :records(_))
+    expect news.map(letter => Int(letter.to)) == [1, 2]
+    expect not drive.handle(:turn).letters.any(letter => letter.message is :records(_))
   }
 }

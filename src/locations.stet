@@ -43,15 +43,17 @@ pub fn Locations.places_with_room(self, recording: Recording) -> List<Place> {
   })
 }
 
-// Brings the owner's own record up to date.
-pub fn Locations.publish(edit self, take contents: Contents) {
+// Brings the owner's own record up to date, and returns it if it has changed.
+pub fn Locations.publish(edit self, take contents: Contents) -> ignorable Frozen<Record>? {
   var version = 1
   if @records.get(@owner.drive) is some(last) {
-    if last.contents == contents { return }
+    if last.contents == contents { return none }
     version = last.version + 1
   }
 
-  @records[@owner.drive] = Frozen.of(Record { place: @owner, version, contents })
+  record = Frozen.of(Record { place: @owner, version, contents })
+  @records[@owner.drive] = record
+  record
 }
 
 pub fn Locations.learn(edit self, record: Frozen<Record>) {

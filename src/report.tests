@@ -34,7 +34,7 @@ test "a whole report" {
 
     Faults
       drives    1 crash, 1 unplugging
-      messages  21 sent, 21 lost, 0 repeated, 0 delayed, 0 missed while unplugged
+      messages  25 sent, 25 lost, 0 repeated, 0 delayed, 0 missed while unplugged
 
     Drives
       desk   studio  60 of 100 GB  1 recording, NOT safe to free: it still holds ska

@@ -56,14 +56,14 @@ test "an unplugged drive hears nothing until it's plugged in" {
 
 test "each kind of message fault can hit every message" {
   lossy = run(parse(pair), Faults { loss: 100 }, 1, 20)
-  expect lossy.traffic == Traffic { lost: 42 } and lossy.log.size == 1
+  expect lossy.traffic == Traffic { lost: 44 } and lossy.log.size == 1
 
   echoing = run(parse(pair), Faults { repeat: 100 }, 1, 20)
   expect echoing.traffic == Traffic { repeated: echoing.network.next_ticket }
   expect echoing.log.size == 2 and echoing.network.in_flight.is_empty()
 
   slow = run(parse(pair), Faults { delay: 100, max_delay: 1_000_000 }, 1, 20)
-  expect slow.traffic == Traffic { delayed: 42 } and slow.network.in_flight.size == 42
+  expect slow.traffic == Traffic { delayed: 44 } and slow.network.in_flight.size == 44
 }
 
 // A small studio that's often short of room or buildings. All its cues come before tick 120.
