@@ -133,3 +133,25 @@ test "even crowded drives come to rest, and don't pass copies around forever" {
     entry => entry.tick > 800 and entry.event is :fetched(_, _) | :dropped(_, _)
   )
 }
+
+test "in the end, no drive has room for a copy that would help a recording" {
+  seed = each(0..100)
+  scenario = random_studio(seed)
+  network = run(scenario, Faults { loss: 20, delay: 20, max_delay: 5 }, seed, 600).network
+  for id, setup in scenario.drives.values() {
+    drive = network.drives[id]
+    if drive.is_being_freed { continue }
+    room = Int(setup.sizes.capacity) - setup.sizes.reserve - drive.custody.used
+    for _, recording in scenario.recordings {
+      places = network.copies_of(recording)
+      if places.is_empty() or drive.custody.copies.has(recording) or recording.gigabytes > room {
+        continue
+      }
+
+      lasting = places.filter(place => not network.drives[place.drive].is_being_freed)
+      buildings = Set.of(lasting.map(place => place.building))
+      expect lasting.size >= recording.rule.copies
+      expect buildings.size >= recording.rule.buildings or buildings.has(setup.building)
+    }
+  }
+}

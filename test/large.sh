@@ -1,0 +1,16 @@
+#!/bin/sh
+# Runs the built program, $PROGRAM, on years of sessions: 3,000 of them on 16 drives in 4 buildings.
+set -eu
+
+awk 'BEGIN {
+  print "drive desk in building-0 holds 20000 GB keeps 15000 GB free"
+  for (d = 1; d < 16; d++) print "drive drive-" d " in building-" d % 4 " holds 40000 GB"
+  print "rule 3 copies in 2 buildings"
+  for (s = 0; s < 3000; s++) print "at " s " record session-" s, 10 + s * 7 % 80, "GB on desk"
+  print "at 3000 free drive-1"
+  print "at 3000 free drive-2"
+}' > archive
+
+"$PROGRAM" archive --until 3600 > report
+[ "$(grep -c ' recorded ' report)" = 3000 ]
+[ "$(grep -c 'SAFE TO FREE' report)" = 2 ]
