@@ -16,3 +16,21 @@
 4. A pin outlives crashes and unplugging, and goes only when its drop can no longer happen.
 5. A drive never holds more than fits on it.
 6. The list of recordings at risk tells what's really on the drives, whatever they believe.
+
+## Other rules
+- A recording's rule is fixed when it's made, and a drive stays in its building.
+- A spare copy stays until its room is wanted: for the reserve, for a recording that's short, or to
+  free the drive.
+- A new recording may use a drive's reserve, and a fetched copy may not, even if it's at risk.
+- A recording that doesn't fit is turned away and not tried again. It's listed as at risk.
+- A drive that's into its reserve, or being freed, has others replace the copies that it wants rid
+  of. But no drive moves a needed copy to make room for a fetch, so a nearly full archive can stay at
+  risk where a full reshuffle would fit.
+- A drop waits 6 ticks for its pins. After a refusal it rests for 8 ticks, doubling up to 32.
+- A drive that's being freed doesn't try a drop that its records say must fail. The report lists
+  what it still holds, and that alone doesn't change the exit code.
+- A freed drive stays empty until something is recorded on it.
+- `record` and `free` plug their drive in. A drive that the scenario unplugs doesn't come back by
+  itself, and one that crashes restarts at once.
+- A transfer is one message, which arrives whole or not at all, whatever the recording's size.
+- The drives and the recordings at risk are reported as of the last tick.
