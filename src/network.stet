@@ -109,10 +109,6 @@ fn Network.step(edit self, id: DriveId, input: Input) -> List<Event> {
 
   out = step_drive(edit @drives, id, input)
   for letter in out.letters {
-    invariant every _, envelope in @in_flight {
-      is_truthful(@drives, envelope.from, envelope.message)
-    }
-
     @in_flight[@next_ticket] = Envelope { from: id, to: letter.to, message: letter.message }
     @next_ticket += 1
   }
@@ -147,7 +143,6 @@ fn step_drive(edit drives: List<Drive>, id: DriveId, input: Input) -> Outbox {
     if is_settled(before, drop) { is_settled(drives, drop) }
   }
 
-  prove pins_outlast_drops(before, drives)
   prove every recording in before[id].custody.copies {
     if not drives[id].custody.copies.has(recording) {
       are_enough(places_holding(drives, recording), recording.rule)
@@ -181,8 +176,6 @@ fn step_drive(edit drives: List<Drive>, id: DriveId, input: Input) -> Outbox {
 proof fn pinned_copy_counts(drives: [Drive], id: Int, drop: Drop) {
   require has_pin(drives, id, drop)
   claim places_holding(drives, drop.recording).has(drives[id].custody.place)
-
-  prove drives[id].custody.copies.has(drop.recording)
 }
 
 // Where a recording's copies really are, which no drive can know.

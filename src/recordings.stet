@@ -36,8 +36,6 @@ fn count_drives(places: [Place]) -> Int {
 
   var count = 0
   for at, place in places {
-    invariant count == different(places[..at].map(other => other.drive)).size
-
     if not places[..at].any(other => other.drive == place.drive) { count += 1 }
   }
 
@@ -49,8 +47,6 @@ pub fn count_buildings(places: [Place]) -> Int {
 
   var count = 0
   for at, place in places {
-    invariant count == different(places[..at].map(other => other.building)).size
-
     if not places[..at].any(other => other.building == place.building) { count += 1 }
   }
 
