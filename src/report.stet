@@ -6,23 +6,13 @@ import ./scenario { Scenario }
 import ./simulation { Simulation }
 import ./verdicts
 
-pub type Report {
-  scenario: read Scenario,
-  run: read Simulation,
-  at_risk: List<Recording>,
-  turned_away: List<Recording>,
-}
+pub type Report { scenario: read Scenario, run: read Simulation, at_risk: List<Recording> }
 
 pub fn Report.new(scenario: read Scenario, run: read Simulation) -> Report {
-  at_risk = verdicts.at_risk(verdicts.archive(run.log), run.network)
-  turned_away = run.log.filter_map(entry => {
-    if entry.event is :turned_away(recording) { recording } else { none }
-  })
-
-  Report { scenario, run, at_risk, turned_away }
+  Report { scenario, run, at_risk: verdicts.at_risk(scenario, run.tick, run.network) }
 }
 
-pub fn Report.is_all_safe(self) -> Bool { @at_risk.is_empty() and @turned_away.is_empty() }
+pub fn Report.is_all_safe(self) -> Bool { @at_risk.is_empty() }
 
 pub fn Report.render(self, lists_outages: Bool) -> Text {
   [
@@ -138,22 +128,20 @@ fn Report.freeing(self, id: DriveId) -> Text {
   }
 }
 
+// Those that are on no drive come first.
 fn Report.risks(self) -> List<List<Text>> {
-  var rows = List<List<Text>>()
-  for recording in @turned_away {
-    rows.push([@scenario.title(recording), "was turned away, and is on no drive"])
-  }
+  @at_risk
+    .sorted_by(recording => not @run.network.copies_of(recording).is_empty())
+    .map(recording => [@scenario.title(recording), @shortfall(recording)])
+}
 
-  for recording in @at_risk {
-    places = @run.network.copies_of(recording)
-    has = spread(places.size, count_buildings(places))
-    rows.push([
-      @scenario.title(recording),
-      "has {has} ({@names(places)}), and needs {needs(recording)}",
-    ])
-  }
+fn Report.shortfall(self, recording: Recording) -> Text {
+  places = @run.network.copies_of(recording)
 
-  rows
+  // A last copy is never dropped, so a recording that has none never had one.
+  if places.is_empty() { return "was turned away, and is on no drive" }
+  has = spread(places.size, count_buildings(places))
+  "has {has} ({@names(places)}), and needs {needs(recording)}"
 }
 
 fn needs(recording: Recording) -> Text { spread(recording.rule.copies, recording.rule.buildings) }

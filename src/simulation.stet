@@ -33,14 +33,16 @@ pub type Simulation {
   pub readonly network: Network,
   pub readonly log: List<Entry> = [],
   pub readonly traffic: Traffic = Traffic {},
+  pub readonly tick: Int = 0,
   faults: Faults,
   rng: random.Rng,
   presence: List<Presence>,
-  tick: Int = 0,
   jobs_by_tick: Map<Int, List<Job>> = Map(),
 }
 
-pub fn run(scenario: Scenario, faults: Faults, seed: Int, last_tick: Int) -> Simulation {
+pub fn run(scenario: Scenario, faults: Faults, seed: Int, last_tick: Size) -> Simulation {
+  claim result.tick == last_tick
+
   var simulation = Simulation {
     network: Network(scenario.drives.map((_, setup) => (setup.building, setup.sizes))),
     faults,

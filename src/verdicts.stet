@@ -1,21 +1,34 @@
 // The answers at the end of a run. They go by what's really on the drives, not by their records.
 import ./network { Network, places_holding }
 import ./recordings { DriveId, Recording, are_enough }
-import ./simulation { Entry }
+import ./scenario { Scenario }
 
-// The recordings that some drive accepted, oldest first.
-pub fn archive(log: [Entry]) -> List<Recording> {
-  log.filter_map(entry => if entry.event is :recorded(recording) { recording } else { none })
+// The scenario has the recording made by this tick, whether or not a drive took it.
+pub spec fn is_recorded_by(scenario: Scenario, tick: Int, recording: Recording) -> Bool {
+  any cue in scenario.cues { cue.tick <= tick and cue.action == :record(recording) }
 }
 
-pub fn at_risk(recordings: [Recording], network: Network) -> List<Recording> {
-  // A recording is listed exactly when it's short of copies or buildings.
-  claim every recording in recordings {
+pub spec fn is_short(recording: Recording, network: Network) -> Bool {
+  not are_enough(places_holding(network.drives, recording), recording.rule)
+}
+
+// This goes by the scenario and not by the log, so that it can't miss a recording that never
+// reached a drive. The oldest comes first.
+pub fn at_risk(scenario: Scenario, tick: Int, network: Network) -> List<Recording> {
+  // A recording is listed exactly when it has been made, and is short of copies or buildings.
+  claim every recording: Recording {
     result.has(recording)
-      == not are_enough(places_holding(network.drives, recording), recording.rule)
+      == (is_recorded_by(scenario, tick, recording) and is_short(recording, network))
   }
 
-  recordings.filter(recording => not recording.rule.is_met_by(network.copies_of(recording)))
+  var short = List<Recording>()
+  for cue in scenario.cues {
+    if cue.tick <= tick and cue.action is :record(recording) {
+      if not recording.rule.is_met_by(network.copies_of(recording)) { short.push(recording) }
+    }
+  }
+
+  short
 }
 
 // A drive that's empty may still owe other drives the word that releases their pins.

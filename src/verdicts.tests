@@ -12,10 +12,13 @@ test "a recording is at risk if it lacks copies or buildings, and an unplugged c
     rule 3 copies in 1 building
     at 0 record two-copies 10 GB on desk
     at 19 unplug rack
+    at 20 record last-minute 10 GB on desk
+    at 21 record not-yet 10 GB on desk
     """)
   outcome = run(scenario, Faults {}, 1, 20)
-  expect at_risk(archive(outcome.log), outcome.network).map(recording => scenario.title(recording))
-    == ["one-building", "two-copies"]
+  expect at_risk(scenario, outcome.tick, outcome.network)
+      .map(recording => scenario.title(recording))
+    == ["one-building", "too-large", "two-copies", "last-minute"]
 }
 
 test "a drive is safe to free only once it's empty and its pins are released" {
