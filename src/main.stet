@@ -8,6 +8,7 @@ import system
 import ./report { Report }
 import ./scenario
 import ./simulation { Faults, Percent, Span }
+import ./verdicts
 
 const ticks_after_last_cue = 200
 
@@ -45,6 +46,15 @@ fn complain(exit_code: u8, message: Str) -> u8 {
 }
 
 fn main() -> u8 {
+  // It exits with 0 only if every recording really meets its rule, and with 1 only if one doesn't.
+  claim if result <= 1 {
+    any simulation.run(studio, _, _, last_tick) returned run {
+      (result == 0) == verdicts.is_all_safe(studio, last_tick, run.network)
+    }
+  }
+
+  claim simulation.run.calls.size <= 1
+
   options = cli.read<Options>("safe-to-free") catch e { return cli.report(e) }
   text = io.read_text(options.file.path()) catch e { return complain(2, "{e}") }
   studio = scenario.parse(text) catch bad { return complain(2, "line {bad.number}: {bad.problem}") }

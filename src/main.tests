@@ -24,6 +24,18 @@ test "the exit code says whether a recording is at risk" with scenarios {
   })
 }
 
+test "a recording that was turned away fails the run, though all the others are safe"
+    with scenarios {
+  with_files(() => {
+    scenarios.write_file("full", "{pair}\nat 100 record dub 41 GB on desk")
+    full = run_command("full")
+    expect full.exit_code == 1
+    expect full.stdout.ends_with("Recordings at risk\n  dub  was turned away, and is on no drive\n")
+    expect run_command("full --until 100").exit_code == 1
+    expect run_command("full --until 99").exit_code == 0
+  })
+}
+
 test "the options reach the simulation" with scenarios {
   with_files(() => {
     expect not run_command("pair --until 4").stdout.contains("ska")

@@ -12,6 +12,12 @@ pub spec fn is_short(recording: Recording, network: Network) -> Bool {
   not are_enough(places_holding(network.drives, recording), recording.rule)
 }
 
+pub spec fn is_all_safe(scenario: Scenario, tick: Int, network: Network) -> Bool {
+  every cue in scenario.cues {
+    if cue.tick <= tick and cue.action is :record(recording) { not is_short(recording, network) }
+  }
+}
+
 // This goes by the scenario and not by the log, so that it can't miss a recording that never
 // reached a drive. The oldest comes first.
 pub fn at_risk(scenario: Scenario, tick: Int, network: Network) -> List<Recording> {
@@ -20,6 +26,8 @@ pub fn at_risk(scenario: Scenario, tick: Int, network: Network) -> List<Recordin
     result.has(recording)
       == (is_recorded_by(scenario, tick, recording) and is_short(recording, network))
   }
+
+  claim result.is_empty() == is_all_safe(scenario, tick, network)
 
   var short = List<Recording>()
   for cue in scenario.cues {

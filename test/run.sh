@@ -14,3 +14,8 @@ code=0
 "$PROGRAM" "$example" --loss 100 > cut-off || code=$?
 [ "$code" = 1 ]
 [ "$(grep -c ' dropped ' cut-off)" = 0 ]
+
+code=0
+"$PROGRAM" "$example" > /dev/full 2> complaint || code=$?
+[ "$code" = 3 ]
+grep -q 'the report is incomplete' complaint
