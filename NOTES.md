@@ -29,6 +29,8 @@
 - A drop waits 6 ticks for its pins. After a refusal it rests for 8 ticks, doubling up to 32.
 - A drive that's being freed doesn't try a drop that its records say must fail. The report lists
   what it still holds, and that alone doesn't change the exit code.
+- An empty drive isn't safe to free while a pin waits on it, or while one of its requests for a pin
+  is still on its way. Only that drive could release the pin.
 - A freed drive stays empty until something is recorded on it.
 - `record` and `free` plug their drive in. A drive that the scenario unplugs doesn't come back by
   itself, and one that crashes restarts at once.

@@ -28,6 +28,18 @@ pub spec fn places_holding(drives: [Drive], recording: Recording) -> [Place] {
   drives.filter(drive => drive.custody.copies.has(recording)).map(drive => drive.custody.place)
 }
 
+// The drive has no copy, no pin waits on it, and none of its requests for a pin can still arrive.
+pub spec fn is_safe_to_free(drives: [Drive], in_flight: Map<Ticket, Envelope>, id: Int) -> Bool {
+  0 <= id < drives.size
+    and drives[id].custody.copies.is_empty()
+    and (every drive in drives {
+      every pin in drive.custody.pins { pin.drive != id }
+    })
+    and every _, envelope in in_flight {
+      if envelope.message is :pin_request(drop) { drop.drive != id }
+    }
+}
+
 spec fn drops_leave_enough(before: [Drive], after: [Drive]) -> Bool {
   after.size == before.size and every id, drive in before {
     every recording in drive.custody.copies {

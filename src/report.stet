@@ -125,6 +125,7 @@ fn Report.freeing(self, id: DriveId) -> Text {
     :safe => "SAFE TO FREE"
     :still_holds(copies) => "NOT safe to free: it still holds {copies.map(recording => @scenario.title(recording)).join(", ")}"
     :pins_remain => "NOT safe to free: it has yet to release its pins on other drives"
+    :request_on_its_way => "NOT safe to free: one of its requests for a pin is still on its way"
   }
 }
 

@@ -1,5 +1,5 @@
 // The answers at the end of a run. They go by what's really on the drives, not by their records.
-import ./network { Network, places_holding }
+import ./network { Network, is_safe_to_free, places_holding }
 import ./recordings { DriveId, Recording, are_enough }
 import ./scenario { Scenario }
 
@@ -39,15 +39,12 @@ pub fn at_risk(scenario: Scenario, tick: Int, network: Network) -> List<Recordin
   short
 }
 
-// A drive that's empty may still owe other drives the word that releases their pins.
-pub type Freeing = safe | still_holds(List<Recording>) | pins_remain
+// A drive that's empty may still owe other drives the word that releases their pins. That includes
+// a pin that's yet to be made, for a request that's late.
+pub type Freeing = safe | still_holds(List<Recording>) | pins_remain | request_on_its_way
 
 pub fn freeing(id: DriveId, network: Network) -> Freeing {
-  // A drive is called safe to free exactly when it has no copy, and no pin waits on it.
-  claim (result is :safe)
-    == (network.drives[id].custody.copies.is_empty() and every drive in network.drives {
-      every pin in drive.custody.pins { pin.drive != id }
-    })
+  claim (result is :safe) == is_safe_to_free(network.drives, network.in_flight, id)
 
   copies = network.drives[id].custody.copies
   if not copies.is_empty() {
@@ -55,5 +52,11 @@ pub fn freeing(id: DriveId, network: Network) -> Freeing {
   }
 
   is_awaited = network.drives.any(drive => drive.custody.pins.any(pin => pin.drive == id))
-  if is_awaited { :pins_remain } else { :safe }
+  if is_awaited { return :pins_remain }
+
+  is_asking = network.in_flight.any((_, envelope) => {
+    envelope.message is :pin_request(drop) and drop.drive == id
+  })
+
+  if is_asking { :request_on_its_way } else { :safe }
 }
