@@ -44,6 +44,7 @@ pub type Custody {
 pub spec fn Custody.stands_by(self, out: Outbox) -> Bool {
   every letter in out.letters {
     match letter.message {
+      :pin_request(drop) => drop.drive == @place.drive and @copies.has(drop.recording)
       :pinned(drop) => @pins.has(drop)
       :settled(drop) => @has_settled(drop)
       else => true
@@ -141,7 +142,7 @@ pub fn Custody.on_pin_request(edit self, drop: Drop, edit out: Outbox) {
 }
 
 pub fn Custody.on_pinned(edit self, holder: Place, drop: Drop, edit out: Outbox) {
-  claim if (old self).stands_by(old out) { @stands_by(out) }
+  claim if (old out).letters.is_empty() { @stands_by(out) }
 
   if @has_settled(drop) { return out.send(holder.drive, :settled(drop)) }
   if not @is_open(drop) { return }

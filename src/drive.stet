@@ -68,6 +68,21 @@ pub fn Drive.handle(edit self, input: Input) -> Outbox {
     if (old @custody).has_settled(drop) { @custody.has_settled(drop) }
   }
 
+  // Only a new recording may use the reserve, or put a drive that's being freed back in service.
+  claim if @custody.used > old @custody.used and input is not :record(_) {
+    @custody.used + @reserve <= @custody.capacity
+  }
+
+  claim if old @is_being_freed { @is_being_freed or input is :record(_) }
+  claim if old @is_being_freed and @is_being_freed {
+    every recording in @custody.copies { (old @custody).copies.has(recording) }
+  }
+
+  // A pin is only made on request.
+  claim every pin in @custody.pins {
+    (old @custody).pins.has(pin) or (input is :message(_, :pin_request(drop)) and drop == pin)
+  }
+
   claim @custody.stands_by(result)
   claim @custody.place == old @custody.place
 

@@ -19,7 +19,11 @@ pub type Network {
   claim every method { drops_leave_enough(old @drives, @drives) }
   // A pin goes only once its drop has been made or can never be.
   claim every method { pins_outlast_drops(old @drives, @drives) }
-  // Those two follow from these three, which hold between any two steps.
+  // A drive that's safe to free stays so, until a new recording puts it back in service.
+  claim every method {
+    freed_drives_stay_safe(old @drives, old @in_flight, @drives, @in_flight)
+  }
+  // The first two follow from these three, which hold between any two steps.
   claim are_numbered(@drives)
   claim witnesses_are_pinned(@drives)
   claim every _, envelope in @in_flight { is_truthful(@drives, envelope.from, envelope.message) }
@@ -35,9 +39,11 @@ pub spec fn is_safe_to_free(drives: [Drive], in_flight: Map<Ticket, Envelope>, i
     and (every drive in drives {
       every pin in drive.custody.pins { pin.drive != id }
     })
-    and every _, envelope in in_flight {
-      if envelope.message is :pin_request(drop) { drop.drive != id }
-    }
+    and not is_asking(in_flight, id)
+}
+
+spec fn is_asking(in_flight: Map<Ticket, Envelope>, id: Int) -> Bool {
+  any _, envelope in in_flight { envelope.message is :pin_request(drop) and drop.drive == id }
 }
 
 spec fn drops_leave_enough(before: [Drive], after: [Drive]) -> Bool {
@@ -52,6 +58,19 @@ spec fn drops_leave_enough(before: [Drive], after: [Drive]) -> Bool {
 spec fn pins_outlast_drops(before: [Drive], after: [Drive]) -> Bool {
   every id, drive in before {
     every pin in drive.custody.pins { has_pin(after, id, pin) or is_settled(before, pin) }
+  }
+}
+
+spec fn freed_drives_stay_safe(
+  before: [Drive],
+  in_flight_before: Map<Ticket, Envelope>,
+  after: [Drive],
+  in_flight_after: Map<Ticket, Envelope>,
+) -> Bool {
+  after.size == before.size and every id, drive in before {
+    if drive.is_being_freed and is_safe_to_free(before, in_flight_before, id) {
+      is_safe_to_free(after, in_flight_after, id) or not after[id].is_being_freed
+    }
   }
 }
 
@@ -118,9 +137,17 @@ pub fn Network.discard(edit self, ticket: Ticket) { @in_flight.swap_remove(ticke
 
 fn Network.step(edit self, id: DriveId, input: Input) -> List<Event> {
   proved require is_genuine(@drives, input)
+  proved require if input is :message(_, :pin_request(drop)) { is_asking(@in_flight, drop.drive) }
 
   out = step_drive(edit @drives, id, input)
   for letter in out.letters {
+    invariant every other: DriveId {
+      if is_asking(@in_flight, other) {
+        is_asking(old @in_flight, other)
+          or (other == id and not @drives[id].custody.copies.is_empty())
+      }
+    }
+
     @in_flight[@next_ticket] = Envelope { from: id, to: letter.to, message: letter.message }
     @next_ticket += 1
   }
