@@ -23,6 +23,8 @@ pub type Drive {
 }
 
 pub fn Drive.new(place: Place, sizes: Sizes, drive_count: Int) -> Drive {
+  claim result.reserve == sizes.reserve
+
   Drive {
     custody: Custody(place, sizes.capacity),
     locations: Locations(place),
@@ -63,9 +65,13 @@ pub fn Drive.handle(edit self, input: Input) -> Outbox {
     @custody.pins.has(pin) or (input is :message(_, :settled(drop)) and drop == pin)
   }
 
-  // A settled drop stays settled.
+  // A settled drop stays settled, and is never made.
   claim every drop: Drop {
     if (old @custody).has_settled(drop) { @custody.has_settled(drop) }
+  }
+
+  claim if input is :message(_, :pinned(drop)) and (old @custody).has_settled(drop) {
+    @custody.copies == old @custody.copies
   }
 
   // Only a new recording may use the reserve, or put a drive that's being freed back in service.
@@ -84,7 +90,8 @@ pub fn Drive.handle(edit self, input: Input) -> Outbox {
   }
 
   claim @custody.stands_by(result)
-  claim @custody.place == old @custody.place
+  claim @custody.place == old @custody.place and @custody.capacity == old @custody.capacity
+  claim @reserve == old @reserve
 
   var out = Outbox {}
   match input {

@@ -17,13 +17,17 @@ pub type Network {
 }
   // Whenever a copy goes, the copies that are really left on the drives meet the recording's rule.
   claim every method { drops_leave_enough(old @drives, @drives) }
+  // So a recording that meets its rule is never short again.
+  claim every method { enough_stay_enough(old @drives, @drives) }
+  // No drive moves to another building, or grows.
+  claim every method { are_same_drives(old @drives, @drives) }
   // A pin goes only once its drop has been made or can never be.
   claim every method { pins_outlast_drops(old @drives, @drives) }
   // A drive that's safe to free stays so, until a new recording puts it back in service.
   claim every method {
     freed_drives_stay_safe(old @drives, old @in_flight, @drives, @in_flight)
   }
-  // The first two follow from these three, which hold between any two steps.
+  // The rules about drops and pins follow from these three, which hold between any two steps.
   claim are_numbered(@drives)
   claim witnesses_are_pinned(@drives)
   claim every _, envelope in @in_flight { is_truthful(@drives, envelope.from, envelope.message) }
@@ -52,6 +56,21 @@ spec fn drops_leave_enough(before: [Drive], after: [Drive]) -> Bool {
       after[id].custody.copies.has(recording)
         or are_enough(places_holding(after, recording), recording.rule)
     }
+  }
+}
+
+spec fn enough_stay_enough(before: [Drive], after: [Drive]) -> Bool {
+  every recording: Recording {
+    if are_enough(places_holding(before, recording), recording.rule) {
+      are_enough(places_holding(after, recording), recording.rule)
+    }
+  }
+}
+
+pub spec fn are_same_drives(before: [Drive], after: [Drive]) -> Bool {
+  after.size == before.size and every id, drive in before {
+    after[id].custody.place == drive.custody.place
+      and after[id].custody.capacity == drive.custody.capacity
   }
 }
 
@@ -169,6 +188,8 @@ fn step_drive(edit drives: List<Drive>, id: DriveId, input: Input) -> Outbox {
   claim pins_outlast_drops(old drives, drives)
   claim witnesses_are_pinned(drives)
   claim drops_leave_enough(old drives, drives)
+  claim are_same_drives(old drives, drives)
+  claim enough_stay_enough(old drives, drives) by { no_recording_falls_short(old drives, drives) }
   claim every letter in result.letters { is_truthful(drives, id, letter.message) }
   claim every sender: DriveId {
     every message: Message {
@@ -202,7 +223,7 @@ fn step_drive(edit drives: List<Drive>, id: DriveId, input: Input) -> Outbox {
       }
 
       prove every holder in witnesses { places_holding(drives, recording).has(holder) } by {
-        pinned_copy_counts(drives, holder.drive, attempt.drop)
+        copy_counts(drives, holder.drive, recording)
       }
 
       more_are_enough(witnesses, places_holding(drives, recording), recording.rule)
@@ -212,9 +233,37 @@ fn step_drive(edit drives: List<Drive>, id: DriveId, input: Input) -> Outbox {
   out
 }
 
-proof fn pinned_copy_counts(drives: [Drive], id: Int, drop: Drop) {
-  require has_pin(drives, id, drop)
-  claim places_holding(drives, drop.recording).has(drives[id].custody.place)
+proof fn copy_counts(drives: [Drive], id: Int, recording: Recording) {
+  require 0 <= id < drives.size, drives[id].custody.copies.has(recording)
+  claim places_holding(drives, recording).has(drives[id].custody.place)
+}
+
+proof fn no_recording_falls_short(before: [Drive], after: [Drive]) {
+  require are_same_drives(before, after), drops_leave_enough(before, after)
+  claim enough_stay_enough(before, after)
+
+  prove every recording: Recording {
+    if are_enough(places_holding(before, recording), recording.rule) {
+      are_enough(places_holding(after, recording), recording.rule)
+    }
+  } by {
+    // Either a copy was dropped, which left enough, or they're all still there.
+    if not are_enough(places_holding(after, recording), recording.rule) {
+      prove every id, drive in before {
+        if drive.custody.copies.has(recording) {
+          places_holding(after, recording).has(drive.custody.place)
+        }
+      } by {
+        if drive.custody.copies.has(recording) { copy_counts(after, id, recording) }
+      }
+
+      more_are_enough(
+        places_holding(before, recording),
+        places_holding(after, recording),
+        recording.rule,
+      )
+    }
+  }
 }
 
 // Where a recording's copies really are, which no drive can know.

@@ -1,6 +1,6 @@
 // Plays a scenario on a network, with random faults that a seed repeats exactly.
 import random
-import ./drive { Input }
+import ./drive { Drive, Input }
 import ./events { Event }
 import ./network { Network, Ticket }
 import ./recordings { DriveId }
@@ -40,8 +40,17 @@ pub type Simulation {
   jobs_by_tick: Map<Int, List<Job>> = Map(),
 }
 
+// The drives are the scenario's, each in the building and of the size that it was given there.
+spec fn are_as_declared(drives: [Drive], scenario: Scenario) -> Bool {
+  drives.size == scenario.drives.size and every id, setup in scenario.drives.values() {
+    drives[id].custody.place.building == setup.building
+      and drives[id].custody.capacity == setup.sizes.capacity
+  }
+}
+
 pub fn run(scenario: Scenario, faults: Faults, seed: Int, last_tick: Size) -> Simulation {
   claim result.tick == last_tick
+  claim are_as_declared(result.network.drives, scenario)
 
   var simulation = Simulation {
     network: Network(scenario.drives.map((_, setup) => (setup.building, setup.sizes))),
