@@ -41,6 +41,11 @@ pub type Input =
   | free  // The engineer wants the drive emptied.
   | restart
 
+// It has nothing in memory, so each drop that it had begun is off.
+pub spec fn Drive.is_freshly_started(self) -> Bool {
+  @custody.attempts.is_empty() and @planner == Planner() and @awaited.is_empty()
+}
+
 pub fn Drive.handle(edit self, input: Input) -> Outbox {
   // A copy is only dropped on hearing of a pin, and only if the witnesses alone meet its rule.
   claim every recording in old @custody.copies {
@@ -89,6 +94,7 @@ pub fn Drive.handle(edit self, input: Input) -> Outbox {
     (old @custody).pins.has(pin) or (input is :message(_, :pin_request(drop)) and drop == pin)
   }
 
+  claim if input is :restart { @is_freshly_started() }
   claim @custody.stands_by(result)
   claim @custody.place == old @custody.place and @custody.capacity == old @custody.capacity
   claim @reserve == old @reserve

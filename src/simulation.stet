@@ -99,6 +99,8 @@ fn Simulation.plug_in(edit self, drive: DriveId) {
 }
 
 fn Simulation.unplug(edit self, drive: DriveId, absence: Presence) {
+  claim if (old self).is_plugged_in(drive) { @network.drives[drive].is_freshly_started() }
+
   if @is_plugged_in(drive) {
     @note(drive, :unplugged)
     @prompt(drive, :restart)
@@ -108,6 +110,8 @@ fn Simulation.unplug(edit self, drive: DriveId, absence: Presence) {
 }
 
 fn Simulation.crash(edit self, drive: DriveId) {
+  claim if (old self).is_plugged_in(drive) { @network.drives[drive].is_freshly_started() }
+
   if not @is_plugged_in(drive) { return }
   @note(drive, :crashed)
   @prompt(drive, :restart)

@@ -54,6 +54,63 @@ test "an unplugged drive hears nothing until it's plugged in" {
     == [:recorded(recording), :unplugged, :plugged_in, :fetched(recording, 0)]
 }
 
+// The vault replaces the desk's copy while the desk is away. At tick 50 the desk asks for pins, the
+// bag confirms one, and the drop then waits for the vault.
+const mid_drop = """
+  drive desk in studio holds 100 GB
+  drive bag in van holds 100 GB
+  drive vault in annex holds 100 GB
+  at 0 unplug vault
+  at 0 record one 60 GB on desk
+  at 10 free desk
+  at 20 unplug desk
+  at 20 plug vault
+  at 50 unplug vault
+  at 50 plug desk
+  """
+
+// The desk's open drops and the bag's pins after tick 54, by their numbers.
+fn drops_and_pins(cues: Str) -> (List<Int>, List<Int>) {
+  drives = run(parse("{mid_drop}\n{cues}"), Faults {}, 1, 54).network.drives
+  (
+    drives[0].custody.attempts.map((_, attempt) => attempt.drop.number),
+    drives[1].custody.pins.map(pin => pin.number),
+  )
+}
+
+test "a drop that nothing interrupts stays open" { expect drops_and_pins("") == ([0], [0]) }
+
+test "a crash restarts its drive, which calls off the drop and begins another" {
+  expect drops_and_pins("at 54 crash desk") == ([1], [1])
+}
+
+test "unplugging restarts its drive, which calls off the drop and leaves the pin waiting" {
+  expect drops_and_pins("at 54 unplug desk") == ([], [0])
+  expect drops_and_pins("at 54 unplug desk\nat 54 plug desk") == ([1], [1])
+}
+
+test "a holder keeps its pin through a crash or an unplugging" {
+  cues = each("at 54 crash bag", "at 54 unplug bag")
+  expect drops_and_pins("at 54 unplug desk\n{cues}") == ([], [0])
+}
+
+test "random crashes and unpluggings call off drops too" {
+  scenario = parse("""
+    drive desk in studio holds 100 GB
+    drive vault in annex holds 100 GB
+    rule 1 copy in 1 building
+    at 0 record one 50 GB on desk
+    at 0 free desk
+    """)
+
+  // A pin takes at least two ticks to confirm, and these drives never stay up for that long.
+  slow = Faults { delay: 100, max_delay: 2 }
+  restless = each(Faults { ..slow, crash: 100 }, Faults { ..slow, unplug: 100 })
+  desk = run(scenario, restless, 1, 300).network.drives[0].custody
+  expect desk.next_number > 50 and desk.used == 50
+  expect run(scenario, slow, 1, 300).network.drives[0].custody.used == 0
+}
+
 test "each kind of message fault can hit every message" {
   lossy = run(parse(pair), Faults { loss: 100 }, 1, 20)
   expect lossy.traffic == Traffic { lost: 44 } and lossy.log.size == 1
