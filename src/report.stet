@@ -1,12 +1,16 @@
 // Puts a finished run into words.
 import unicode
 import ./events { Event, Excuse, Refusal }
+import ./network { is_safe_to_free }
 import ./recordings { DriveId, Place, Recording, count_buildings }
 import ./scenario { Scenario }
 import ./simulation { Simulation }
 import ./verdicts
 
 pub type Report { scenario: read Scenario, run: read Simulation, at_risk: List<Recording> }
+  claim every recording: Recording {
+    @at_risk.has(recording) == verdicts.is_at_risk(recording, @scenario, @run.tick, @run.network)
+  }
 
 pub fn Report.new(scenario: read Scenario, run: read Simulation) -> Report {
   Report { scenario, run, at_risk: verdicts.at_risk(scenario, run.tick, run.network) }
@@ -105,6 +109,10 @@ fn Report.faults(self) -> List<List<Text>> {
 }
 
 fn Report.drive_row(self, id: DriveId) -> List<Text> {
+  // The row of a drive that's being freed has its own name, and ends with its own verdict.
+  claim result.size == 4 and result[0] == @scenario.drive_name(id)
+  claim if @run.network.drives[id].is_being_freed { result[3].ends_with(@freeing(id)) }
+
   drive = @run.network.drives[id]
   custody = drive.custody
   var state = "{custody.copies.size.with_noun("recording", "recordings")}"
@@ -121,6 +129,12 @@ fn Report.drive_row(self, id: DriveId) -> List<Text> {
 }
 
 fn Report.freeing(self, id: DriveId) -> Text {
+  claim if is_safe_to_free(@run.network.drives, @run.network.in_flight, id) {
+    result == "SAFE TO FREE"
+  } else {
+    result.starts_with("NOT safe to free: ")
+  }
+
   match verdicts.freeing(id, @run.network) {
     :safe => "SAFE TO FREE"
     :still_holds(copies) => "NOT safe to free: it still holds {copies.map(recording => @scenario.title(recording)).join(", ")}"
@@ -131,6 +145,12 @@ fn Report.freeing(self, id: DriveId) -> Text {
 
 // Those that are on no drive come first.
 fn Report.risks(self) -> List<List<Text>> {
+  // Each recording that's at risk has a row under its title, and there are no other rows.
+  claim result.size == @at_risk.size
+  claim every recording in @at_risk {
+    any row in result { row.size == 2 and row[0] == @scenario.title(recording) }
+  }
+
   @at_risk
     .sorted_by(recording => not @run.network.copies_of(recording).is_empty())
     .map(recording => [@scenario.title(recording), @shortfall(recording)])

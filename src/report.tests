@@ -1,3 +1,4 @@
+import ./samples { random_studio }
 import ./scenario { parse }
 import ./simulation { Faults }
 
@@ -71,4 +72,134 @@ test "a refusal names the drive that was freeing space at the same time" {
   text = report_of("{one_spare}\nat 50 plug desk\nat 52 free vault", 90, Faults { delay: 100 })
   expect text.contains("ska: desk is dropping it too, and goes first")
   expect text.count("dropped") == 1
+}
+
+test "each other kind of refusal has its words" {
+  scenario = parse(one_spare)
+  run = simulation.run(scenario, Faults {}, 1, 0)
+  missing: Map<DriveId, Excuse> = Map.of_pairs([(1, :no_copy), (2, :dropping_too)])
+  (refusal, words) = each(
+    (Refusal.pinned_for(1), "this copy is pinned for bag"),
+    (
+      Refusal.too_few([], missing),
+      "needs 2 copies in 2 buildings; pinned on no drive; bag no longer has it; vault is dropping it too",
+    ),
+  )
+  expect Report(scenario, run).reason(scenario.recordings["ska"], refusal) == words
+}
+
+// The rows under a heading, each with single spaces between its words.
+fn rows_under(heading: Str, text: Str) -> List<Text> {
+  body = text.cut_text("\n{heading}\n").1 else panic("the report has no such section")
+  body.cut_text("\n\n").0.lines().map(line => line.words().list().join(" "))
+}
+
+test "a drive reads as safe to free only once nothing is left that could wait on it" {
+  scenario = """
+    drive desk in studio holds 100 GB
+    drive rack in studio holds 100 GB
+    rule 1 copy in 1 building
+    at 0 record ska 10 GB on desk
+    at 0 free desk
+    """
+  faults = Faults { repeat: 100, delay: 100, max_delay: 4 }
+  var rows = List.filled_by(40, tick => rows_under("Drives", report_of(scenario, tick, faults))[0])
+  rows.dedup()
+
+  // A late request makes a new pin, which the desk then has to release too.
+  empty = "desk studio 0 of 100 GB 0 recordings"
+  pinned = "{empty}, NOT safe to free: it has yet to release its pins on other drives"
+  asking = "{empty}, NOT safe to free: one of its requests for a pin is still on its way"
+  expect rows == [
+    "desk studio 10 of 100 GB 1 recording, NOT safe to free: it still holds ska",
+    pinned,
+    asking,
+    pinned,
+    asking,
+    "{empty}, SAFE TO FREE",
+  ]
+}
+
+// These two models work from the drives and the scenario, and share no helper with the report.
+fn expected_drives(scenario: Scenario, run: Simulation) -> List<Text> {
+  var awaited = Set<DriveId>(), asking = Set<DriveId>(), rows = List<Text>()
+  for drive in run.network.drives { awaited.extend(drive.custody.pins.map(pin => pin.drive)) }
+
+  for _, envelope in run.network.in_flight {
+    if envelope.message is :pin_request(_) { asking.add(envelope.from) }
+  }
+
+  for id, setup in scenario.drives.values() {
+    drive = run.network.drives[id]
+    held = scenario.recordings.keys()
+      .filter(title => drive.custody.copies.has(scenario.recordings[title]))
+    used = held.sum(title => Int(scenario.recordings[title].gigabytes))
+    pins = drive.custody.pins.size
+    var row = "d{id} {scenario.buildings.keys()[Int(setup.building)]}"
+    row.add(" {used} of {setup.sizes.capacity} GB {held.size.with_noun("recording", "recordings")}")
+    if pins > 0 { row.add(", {pins.with_noun("pin", "pins")}") }
+    if not run.is_plugged_in(id) { row.add(", unplugged") }
+    if drive.is_being_freed {
+      row.add(
+        if not held.is_empty() {
+          ", NOT safe to free: it still holds {held.join(", ")}"
+        } else if awaited.has(id) {
+          ", NOT safe to free: it has yet to release its pins on other drives"
+        } else if asking.has(id) {
+          ", NOT safe to free: one of its requests for a pin is still on its way"
+        } else {
+          ", SAFE TO FREE"
+        }
+      )
+    }
+
+    rows.push(row)
+  }
+
+  rows
+}
+
+fn expected_risks(scenario: Scenario, run: Simulation, last_tick: Int) -> List<Text> {
+  setups = scenario.drives.values()
+  var nowhere = List<Text>(), short = List<Text>()
+  for cue in scenario.cues.filter(cue => cue.tick <= last_tick) {
+    :record(recording) = cue.action else continue
+    holders = List
+      .filled_by(setups.size, id => id)
+      .filter(id => run.network.drives[id].custody.copies.has(recording))
+    buildings = Set.of(holders.map(id => setups[id].building)).size
+    rule = recording.rule
+    if holders.is_empty() {
+      expect run.log.any(entry => entry.event == :turned_away(recording))
+      nowhere.push("r{cue.tick} was turned away, and is on no drive")
+    } else if holders.size < rule.copies or buildings < rule.buildings {
+      has = "{in_words(holders.size, buildings)} ({holders.map(id => "d{id}").join(", ")})"
+      short.push("r{cue.tick} has {has}, and needs {in_words(rule.copies, rule.buildings)}")
+    }
+  }
+
+  if nowhere.is_empty() and short.is_empty() { ["none"] } else { nowhere + short }
+}
+
+fn in_words(copies: Int, buildings: Int) -> Text {
+  "{copies.with_noun("copy", "copies")} in {buildings.with_noun("building", "buildings")}"
+}
+
+test "whenever a run stops, the printed drives and risks are what's really there" {
+  (seed, last_tick) = (each(0..25), each(0, 20, 45, 70, 100, 150))
+  scenario = random_studio(seed)
+  faults = Faults {
+    loss: 20,
+    repeat: 20,
+    delay: 50,
+    max_delay: 15,
+    crash: 3,
+    unplug: 3,
+    max_away: 9,
+  }
+
+  run = simulation.run(scenario, faults, seed, last_tick)
+  text = Report(scenario, run).render(false)
+  expect rows_under("Drives", text) == expected_drives(scenario, run)
+  expect rows_under("Recordings at risk", text) == expected_risks(scenario, run, last_tick)
 }

@@ -1,7 +1,9 @@
 // Short ways to write the values that many tests need.
+import random
 import ./custody { Custody }
 import ./locations { Contents, Locations, Record }
 import ./recordings { BuildingId, DriveId, Gigabytes, Place, Recording, Rule }
+import ./scenario { Scenario, parse }
 
 pub fn place_of(drive: DriveId, building: Int) -> Place {
   Place { drive, building: BuildingId(building) }
@@ -30,4 +32,23 @@ pub fn hearsay(owner: Place, heard: [(Place, Contents)]) -> Locations {
   }
 
   locations
+}
+
+// A small studio that's often short of room or buildings. All its cues come before tick 120.
+pub fn random_studio(seed: Int) -> Scenario {
+  var rng = random.new(seed), text = ""
+  drives = rng.between(1, 6)
+  for drive in 0..drives {
+    text.add("drive d{drive} in b{rng.below(3)} holds {rng.between(30, 150)} GB")
+    text.add(" keeps {rng.below(30)} GB free\n")
+  }
+
+  for tick in 0..120 by 8 {
+    copies = rng.between(1, 3)
+    text.add("rule {copies} copies in {rng.between(1, copies)} buildings\n")
+    text.add("at {tick} record r{tick} {rng.between(1, 30)} GB on d{rng.below(drives)}\n")
+    while rng.below(5) == 0 { text.add("at {tick} free d{rng.below(drives)}\n") }
+  }
+
+  parse(text)
 }

@@ -1,4 +1,5 @@
 import ./recordings { Recording }
+import ./samples { random_studio }
 import ./scenario { parse }
 
 const rough = Faults {
@@ -121,25 +122,6 @@ test "each kind of message fault can hit every message" {
 
   slow = run(parse(pair), Faults { delay: 100, max_delay: 1_000_000 }, 1, 20)
   expect slow.traffic == Traffic { delayed: 44 } and slow.network.in_flight.size == 44
-}
-
-// A small studio that's often short of room or buildings. All its cues come before tick 120.
-fn random_studio(seed: Int) -> Scenario {
-  var rng = random.new(seed), text = ""
-  drives = rng.between(1, 6)
-  for drive in 0..drives {
-    text.add("drive d{drive} in b{rng.below(3)} holds {rng.between(30, 150)} GB")
-    text.add(" keeps {rng.below(30)} GB free\n")
-  }
-
-  for tick in 0..120 by 8 {
-    copies = rng.between(1, 3)
-    text.add("rule {copies} copies in {rng.between(1, copies)} buildings\n")
-    text.add("at {tick} record r{tick} {rng.between(1, 30)} GB on d{rng.below(drives)}\n")
-    while rng.below(5) == 0 { text.add("at {tick} free d{rng.below(drives)}\n") }
-  }
-
-  parse(text)
 }
 
 // Replays a log on a plain list of who holds what, and checks each entry against the spec.

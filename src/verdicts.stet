@@ -3,13 +3,19 @@ import ./network { Network, is_safe_to_free, places_holding }
 import ./recordings { DriveId, Recording, are_enough }
 import ./scenario { Scenario }
 
-// The scenario has the recording made by this tick, whether or not a drive took it.
-pub spec fn is_recorded_by(scenario: Scenario, tick: Int, recording: Recording) -> Bool {
-  any cue in scenario.cues { cue.tick <= tick and cue.action == :record(recording) }
+spec fn is_short(recording: Recording, network: Network) -> Bool {
+  not are_enough(places_holding(network.drives, recording), recording.rule)
 }
 
-pub spec fn is_short(recording: Recording, network: Network) -> Bool {
-  not are_enough(places_holding(network.drives, recording), recording.rule)
+// The scenario has the recording made by this tick, whether or not a drive took it, and it's short.
+pub spec fn is_at_risk(
+  recording: Recording,
+  scenario: Scenario,
+  tick: Int,
+  network: Network,
+) -> Bool {
+  is_short(recording, network)
+    and any cue in scenario.cues { cue.tick <= tick and cue.action == :record(recording) }
 }
 
 pub spec fn is_all_safe(scenario: Scenario, tick: Int, network: Network) -> Bool {
@@ -23,8 +29,7 @@ pub spec fn is_all_safe(scenario: Scenario, tick: Int, network: Network) -> Bool
 pub fn at_risk(scenario: Scenario, tick: Int, network: Network) -> List<Recording> {
   // A recording is listed exactly when it has been made, and is short of copies or buildings.
   claim every recording: Recording {
-    result.has(recording)
-      == (is_recorded_by(scenario, tick, recording) and is_short(recording, network))
+    result.has(recording) == is_at_risk(recording, scenario, tick, network)
   }
 
   claim result.is_empty() == is_all_safe(scenario, tick, network)
