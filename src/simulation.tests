@@ -1,6 +1,6 @@
 import ./recordings { Recording }
 import ./samples { random_studio }
-import ./scenario { parse }
+import ./scenario { Action, parse }
 
 const rough = Faults {
   loss: 20,
@@ -124,13 +124,25 @@ test "each kind of message fault can hit every message" {
   expect slow.traffic == Traffic { delayed: 44 } and slow.network.in_flight.size == 44
 }
 
+fn used_on(drive: DriveId, held: [(DriveId, Recording)]) -> Int {
+  held.filter(other => other.0 == drive).sum(other => Int(other.1.gigabytes))
+}
+
 // Replays a log on a plain list of who holds what, and checks each entry against the spec.
 fn audit(scenario: Scenario, simulation: Simulation) {
   setups = scenario.drives.values()
-  var held = List<(DriveId, Recording)>()
+  var held = List<(DriveId, Recording)>(), away = Set<DriveId>()
   for entry in simulation.log {
+    // Nothing happens on a drive that's unplugged, until it's plugged in.
+    expect away.has(entry.drive) == (entry.event is :plugged_in)
+
     match entry.event {
+      :unplugged => away.add(entry.drive)
+      :plugged_in => away.swap_remove(entry.drive)
       :recorded(recording) => held.push((entry.drive, recording))
+      :turned_away(recording) => {
+        expect used_on(entry.drive, held) + recording.gigabytes > setups[entry.drive].sizes.capacity
+      }
       :fetched(recording, _) => {
         expect not held.has((entry.drive, recording))
         held.push((entry.drive, recording))
@@ -146,13 +158,26 @@ fn audit(scenario: Scenario, simulation: Simulation) {
       else => {}
     }
 
-    used = held.filter(other => other.0 == entry.drive).sum(other => Int(other.1.gigabytes))
-    expect used <= setups[entry.drive].sizes.capacity
+    expect used_on(entry.drive, held) <= setups[entry.drive].sizes.capacity
   }
 
   for id, drive in simulation.network.drives {
     expect drive.custody.copies == Set.of(held.filter(other => other.0 == id).map(other => other.1))
+    expect simulation.is_plugged_in(id) == not away.has(id)
   }
+
+  // Each recording and each request to free is played once, at its own tick and on its own drive.
+  played = simulation.log.filter_map(entry => {
+    action: Action? = match entry.event {
+      :recorded(recording) | :turned_away(recording) => :record(recording)
+      :asked_to_free => :free
+      else => none
+    }
+
+    Cue { tick: u32(entry.tick), drive: entry.drive, action: try action }
+  })
+
+  expect played == scenario.cues.filter(cue => cue.action is :record(_) | :free)
 }
 
 test "under any faults, the log matches the drives and shows no harmful drop" (
