@@ -70,6 +70,16 @@ test "a silent holder is asked again, until the drive gives up" {
   expect drive.copies.has(tune) and drive.has_settled(drop_by(1))
 }
 
+test "a drop is refused at once when the last holder declines" {
+  var drive = dropper(), out = Outbox {}
+  drive.on_pinned(place_of(2, 2), drop_by(1), edit out)
+  drive.on_declined(3, drop_by(1), :dropping_too, edit out)
+
+  missing: Map<DriveId, Excuse> = Map.of_pairs([(3, :dropping_too)])
+  expect out.events == [:drop_refused(tune, :too_few([place_of(2, 2)], missing))]
+  expect out.letters == [letter(2, :settled(drop_by(1)))]
+}
+
 test "a drive with no copy pins nothing" {
   var drive = Custody(place_of(2, 2), 100), out = Outbox {}
   drive.on_pin_request(drop_by(1), edit out)

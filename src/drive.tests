@@ -51,6 +51,18 @@ test "records alone never get a copy dropped" {
   expect drive.custody.copies.has(tune)
 }
 
+test "a drop waits 6 turns for its pins, and then rests for 8, doubling up to 32" {
+  var drive = told_of([1, 2]), refusals = List<Int>()
+  _ = drive.handle(:record(tune))
+  _ = drive.handle(:free)
+  for turn in 0..130 {
+    if drive.handle(:turn).events is [:drop_refused(_, _)] { refusals.push(turn) }
+  }
+
+  // The turn that gives a drop up is also the first of its rest.
+  expect refusals == [6, 19, 40, 77, 114]
+}
+
 test "a recording puts a freed drive back in service" {
   var drive = told_of([])
   _ = drive.handle(:free)

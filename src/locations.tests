@@ -25,6 +25,13 @@ test "a record travels secondhand, and is sent only to a drive that lacks it" {
   expect third.holders_of(session(0)) == Holders {}
 }
 
+test "a drive takes nobody's word about itself" {
+  var locations = Locations(place_of(0, 0))
+  contents = Contents { staying: [session(0)] }
+  locations.learn(Frozen.of(Record { place: place_of(0, 0), version: 9, contents }))
+  expect locations.records.is_empty() and locations.holders_of(session(0)) == Holders {}
+}
+
 type Few = Int where 1 <= it <= 4
 
 // Each version of a drive's record names other sessions.

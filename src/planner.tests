@@ -1,4 +1,5 @@
 import ./locations { Contents }
+import ./messages { Outbox }
 import ./samples { hearsay, holding, place_of, session }
 
 // What drive 0 has heard of the others, which are each in a building of their own.
@@ -33,6 +34,37 @@ test "spare copies make way for a recording that's short, but only if it would t
   expect first_plan([spare], 30, others) == Plan { fetches: [needy] }
   expect first_plan([spare], 20, others) == Plan { drops: [spare] }
   expect first_plan([spare], 19, others) == Plan {}
+}
+
+test "a drive that's exactly at its limit makes room, and its oldest spare copy goes first" {
+  (older, newer, needy) = (session(0), session(1), session(2))
+  others = [Contents { staying: [older, newer, needy] }, Contents { staying: [older, newer] }]
+  expect first_plan(each([older, newer], [newer, older]), 20, others) == Plan { drops: [older] }
+}
+
+test "two fetches don't count on the same room" {
+  (spare, first, second) = (session(0), session(1), session(2))
+  others = [Contents { staying: [spare, first, second] }, Contents { staying: [spare] }]
+  expect first_plan([spare], 20, others) == Plan { fetches: [first], drops: [spare] }
+}
+
+test "a drop that's under way is kept to, and no second copy is dropped in its place" {
+  (older, newer) = (session(0), session(1))
+  var custody = holding(place_of(0, 0), [older, newer]), out = Outbox {}, planner = Planner()
+  custody.propose_drop(newer, [1, 2], edit out)
+  locations = heard_of(List.filled(2, Contents { staying: [older, newer] }))
+  expect planner.take_turn(custody, locations, 10) == Plan { drops: [newer], leaving: [newer] }
+}
+
+test "a copy that was dropped and has come back starts without a rest" {
+  tune = session(0)
+  locations = heard_of(List.filled(2, Contents { staying: [tune] }))
+  var planner = Planner()
+  drops = [1, 0, 1].map(count => {
+    planner.take_turn(holding(place_of(0, 0), List.filled(count, tune)), locations, 0).drops.size
+  })
+
+  expect drops == [1, 0, 1]
 }
 
 test "a drop that keeps being refused is tried less often" {

@@ -31,6 +31,11 @@ test "every kind of line is read, and a rule covers the recordings below it" {
   ]
 }
 
+test "a drive may keep all of its room free" {
+  scenario = parse("drive desk in studio holds 5 GB keeps 5 GB free")
+  expect scenario.drives["desk"].sizes == Sizes { capacity: 5, reserve: 5 }
+}
+
 test "a mistake is reported with its line" {
   (line, problem) = each(
     ("erase desk", "expected a line that starts with drive, rule or at"),

@@ -55,6 +55,11 @@ test "an unplugged drive hears nothing until it's plugged in" {
     == [:recorded(recording), :unplugged, :plugged_in, :fetched(recording, 0)]
 }
 
+test "each message to an unplugged drive is counted as missed" {
+  alone = run(parse("{pair}\nat 0 unplug vault"), Faults {}, 1, 20)
+  expect alone.traffic == Traffic { missed: 22 } and alone.network.next_ticket == 22
+}
+
 // The vault replaces the desk's copy while the desk is away. At tick 50 the desk asks for pins, the
 // bag confirms one, and the drop then waits for the vault.
 const mid_drop = """
@@ -115,6 +120,7 @@ test "random crashes and unpluggings call off drops too" {
 test "each kind of message fault can hit every message" {
   lossy = run(parse(pair), Faults { loss: 100 }, 1, 20)
   expect lossy.traffic == Traffic { lost: 44 } and lossy.log.size == 1
+  expect lossy.network.in_flight.is_empty()
 
   echoing = run(parse(pair), Faults { repeat: 100 }, 1, 20)
   expect echoing.traffic == Traffic { repeated: echoing.network.next_ticket }
