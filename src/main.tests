@@ -45,8 +45,10 @@ test "the options reach the simulation" with scenarios {
     // Each drive goes every other tick, and the desk once more after it's plugged in to record.
     expect run_command("pair --unplug 100 --max-away 1").stdout.contains("207 unpluggings")
     expect run_command("pair --repeat 0").stdout.contains(" 0 repeated")
+    expect not run_command("pair --repeat 100").stdout.contains(" 0 repeated")
     expect run_command("pair --delay 100 --max-delay 4294967295").exit_code == 1
     expect run_command("pair -v").stdout.contains("plugged in")
+    expect not run_command("pair").stdout.contains("plugged in")
     expect run_command("pair --seed 1") == run_command("pair")
     expect run_command("pair --seed 2") != run_command("pair")
   })
