@@ -120,6 +120,10 @@ pub fn Custody.propose_drop(edit self, recording: Recording, holders: [DriveId],
 }
 
 fn Attempt.ask_for_pins(self, edit out: Outbox) {
+  claim every letter in out.letters {
+    (old out).letters.has(letter) or (letter.message is :pin_request(drop) and drop == @drop)
+  }
+
   for holder, excuse in @missing {
     if excuse is :no_answer { out.send(holder, :pin_request(@drop)) }
   }

@@ -166,6 +166,9 @@ fn Drive.take_turn(edit self, edit out: Outbox) {
 
   plan = @planner.take_turn(@custody, @locations, @limit())
   for recording in plan.drops {
+    // Saying this keeps the proof quick.
+    invariant if (old @custody).stands_by(old out) { @custody.stands_by(out) }
+
     holders = @locations.holders_of(recording).all().map(holder => holder.drive)
     @custody.propose_drop(recording, holders, edit out)
   }
@@ -181,6 +184,8 @@ fn Drive.take_turn(edit self, edit out: Outbox) {
 
 // The others would hear in time by asking around, but a new recording shouldn't wait for that.
 fn Drive.announce(self, record: Frozen<Record>, edit out: Outbox) {
+  claim if @custody.stands_by(old out) { @custody.stands_by(out) }
+
   for peer in 0..@drive_count {
     if peer != @custody.place.drive { out.send(peer, :records([record])) }
   }
@@ -188,12 +193,16 @@ fn Drive.announce(self, record: Frozen<Record>, edit out: Outbox) {
 
 // Each turn tries the next holder, since any of them may be unplugged.
 fn Drive.ask_for_copy(self, recording: Recording, edit out: Outbox) {
+  claim if @custody.stands_by(old out) { @custody.stands_by(out) }
+
   holders = @locations.holders_of(recording).all()
   out.send(holders[@turns % holders.size].drive, :fetch(recording))
 }
 
 // Each turn asks the next of the other drives.
 fn Drive.ask_for_news(self, edit out: Outbox) {
+  claim if @custody.stands_by(old out) { @custody.stands_by(out) }
+
   others = @drive_count - 1
   if others == 0 { return }
   peer = (@custody.place.drive + 1 + @turns % others) % @drive_count
