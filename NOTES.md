@@ -6,6 +6,9 @@
   count, and pins that are held for its drops stay. Writing a drive off would take a person's word.
 - **Do copies on unplugged drives count?** They count toward a recording's rule, since they exist.
   They can't be confirmed while the drive is away, so they don't let another drive start to drop.
+- **How would a real drive know that it's safe to free?** The verdict waits until none of the drive's
+  requests for a pin is on its way, since a late one makes a pin that only that drive can release. The
+  simulation can see that. Real drives would need a limit on how late a message can be.
 
 ## Rules that must always hold
 1. Freeing space never leaves a recording with fewer copies, or in fewer buildings, than it needs,
@@ -15,7 +18,10 @@
 3. A pinned copy stays where it is.
 4. A pin outlives crashes and unplugging, and goes only when its drop can no longer happen.
 5. A drive never holds more than fits on it.
-6. The list of recordings at risk tells what's really on the drives, whatever they believe.
+6. The list of recordings at risk tells what's really on the drives, whatever they believe. It
+   misses no recording in the scenario, and the exit code agrees with it.
+7. A drive that's called safe to free can be taken away for good. It has no copy, and no pin will
+   ever wait on it.
 
 ## Other rules
 - A recording's rule is fixed when it's made, and a drive stays in its building.
@@ -29,8 +35,7 @@
 - A drop waits 6 ticks for its pins. After a refusal it rests for 8 ticks, doubling up to 32.
 - A drive that's being freed doesn't try a drop that its records say must fail. The report lists
   what it still holds, and that alone doesn't change the exit code.
-- An empty drive isn't safe to free while a pin waits on it, or while one of its requests for a pin
-  is still on its way. Only that drive could release the pin.
+- Unplugging a drive calls off the drops that it had begun, as a crash does.
 - A freed drive stays empty until something is recorded on it.
 - `record` and `free` plug their drive in. A drive that the scenario unplugs doesn't come back by
   itself, and one that crashes restarts at once.

@@ -51,22 +51,47 @@ src/custody.stet has those steps, src/planner.stet and src/fetching.stet choose 
 src/drive.stet joins them into a node. src/network.stet states the rules about all the drives together.
 
 ## What's proved
-These hold for any number of drives, whatever their records say, however messages are lost, repeated
-or reordered, and whenever drives restart:
+These hold at each step of the network, for any number of drives, whatever their records say, however
+messages are lost, repeated or reordered, and whenever drives restart:
 - When a copy is dropped, the copies that are really left meet the recording's rule, both for copies
-  and for buildings.
+  and for buildings. A recording that meets its rule is never short again.
 - A drive counts a holder toward a drop only on that holder's own confirmation of that very drop.
-- A pinned copy stays on its drive, and the pin stays until its drop is settled.
-- A drive never holds more than its capacity.
+- A pinned copy stays on its drive, and the pin stays until its drop is settled. A settled drop is
+  never made afterward.
+- A drive never holds more than its capacity, and only a new recording can use its reserve.
+- A drive that's being freed gains no copy. Once it's safe to free, it stays so until something is
+  recorded on it. *Safe to free* means that it's empty, no pin waits on it, and none of its requests
+  for a pin can still arrive.
 
 They assume that no message is forged, that disks survive, and that a drive saves each step whole
 before that step's messages leave.
 
-Two of the report's decisions are proved too. A recording is judged at risk exactly when its real
-copies fall short, and a drive is judged safe to free exactly when it's empty and no pin waits on it.
+These hold for a run and its report, for any scenario once it's read:
+- The drives that are judged have the buildings and capacities that the scenario gave them.
+- Each recording that the scenario has made by the last tick either really meets its rule or is
+  judged at risk, never both. That includes one that was turned away. Each one at risk gets a row
+  under its title.
+- If a run exits with 0, all those recordings meet their rules, and if it exits with 1, one doesn't.
+- The row of a drive that's being freed ends with its verdict. That's "SAFE TO FREE" if the drive is,
+  and otherwise begins with "NOT safe to free".
+- When the simulation crashes or unplugs a drive that's plugged in, the drive restarts with nothing
+  in memory, so the drops that it had begun are off.
+
+The report's proofs stop at its rows. Looking up names, laying the rows out and printing them are only
+tested.
 
 ## What's only tested
 - That anything gets done: given room, recordings reach their rules, drives are freed, pins are
   released and transfers come to an end. Drives that never dropped a copy would pass the proofs.
-- Merging location records, and choosing what to fetch and drop.
-- Reading scenarios, drawing the faults, collecting the recordings to judge, and wording the report.
+- Merging location records, choosing what to fetch and drop, and how long a drop waits and rests.
+- Reading scenarios and options, choosing the last tick, and exit codes 2 and 3.
+- That the simulation plays each cue, draws each kind of fault, and leaves an unplugged drive idle.
+- That the timeline tells what happened. It's replayed on a plain list, and compared with the drives.
+- The printed text, with its counts and reasons. Its drives and recordings at risk are compared with a
+  plain model, for runs that stop at many different ticks.
+
+## What's checked as it runs
+Indexes, sums and two of the code's own assumptions are checked on each use: that a drop being
+settled is open, and that the planner has the spare copies that it counted. So is the rule that a
+message reaches a drive only through the network. A failure would stop the run with exit code 101.
+No proof says that a run ends, or that it never stops in this way.
