@@ -225,3 +225,15 @@ test "in the end, no drive has room for a copy that would help a recording" {
     }
   }
 }
+
+test "a drive that keeps restarting still steps in for those on the shelf" {
+  var text = "drive desk in studio holds 100 GB\ndrive rack in studio holds 100 GB\n"
+  for shelf in 0..8 {
+    text.add("drive s{shelf} in annex holds 100 GB\nat 20 unplug s{shelf}\n")
+  }
+
+  scenario = parse("{text}rule 2 copies in 2 buildings\nat 30 record ska 10 GB on desk")
+  faults = each(Faults { crash: 20 }, Faults { unplug: 20 })
+  network = run(scenario, faults, 1, 230).network
+  expect network.copies_of(scenario.recordings["ska"]).map(place => Int(place.drive)) == [0, 1]
+}
