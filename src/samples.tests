@@ -52,3 +52,22 @@ pub fn random_studio(seed: Int) -> Scenario {
 
   parse(text)
 }
+
+// A studio whose drives are unplugged one after another, often just as the others hear of a new
+// recording on them. Only another recording brings one back. All its cues come before tick 120.
+pub fn shelving_studio(seed: Int, drives: Int, capacity: Int) -> Scenario {
+  var rng = random.new(seed), text = ""
+  for drive in 0..drives {
+    text.add("drive d{drive} in b{rng.below(3)} holds {capacity} GB\n")
+  }
+
+  for tick in 10..120 by 10 {
+    (copies, drive) = (rng.between(2, 3), rng.below(drives))
+    text.add("rule {copies} copies in {rng.between(1, copies)} buildings\n")
+    text.add("at {tick} record r{tick} {rng.between(1, 30)} GB on d{drive}\n")
+    if rng.below(3) == 0 { text.add("at {tick + 1} unplug d{drive}\n") }
+    for _ in 0..drives / 4 { text.add("at {tick + 1} unplug d{rng.below(drives)}\n") }
+  }
+
+  parse(text)
+}

@@ -1,5 +1,5 @@
 import ./recordings { Recording }
-import ./samples { random_studio }
+import ./samples { random_studio, shelving_studio }
 import ./scenario { Action, parse }
 
 const rough = Faults {
@@ -204,19 +204,21 @@ test "even crowded drives come to rest, and don't pass copies around forever" {
   )
 }
 
-test "in the end, no drive has room for a copy that would help a recording" {
-  seed = each(0..100)
-  scenario = random_studio(seed)
-  network = run(scenario, Faults { loss: 20, delay: 20, max_delay: 5 }, seed, 600).network
+// The scenario unplugs the drive, and never brings it back.
+fn is_shelved(drive: DriveId, scenario: Scenario) -> Bool {
+  scenario.cues.last_where(cue => cue.drive == drive) is some(last) and last.action is :unplug
+}
+
+// No drive that's in use has room for a copy that it could get, and that would help a recording.
+fn expect_no_useful_room(scenario: Scenario, network: Network) {
   for id, setup in scenario.drives.values() {
     drive = network.drives[id]
-    if drive.is_being_freed { continue }
+    if drive.is_being_freed or is_shelved(id, scenario) { continue }
     room = Int(setup.sizes.capacity) - setup.sizes.reserve - drive.custody.used
     for _, recording in scenario.recordings {
       places = network.copies_of(recording)
-      if places.is_empty() or drive.custody.copies.has(recording) or recording.gigabytes > room {
-        continue
-      }
+      if places.all(place => is_shelved(place.drive, scenario)) { continue }
+      if drive.custody.copies.has(recording) or recording.gigabytes > room { continue }
 
       lasting = places.filter(place => not network.drives[place.drive].is_being_freed)
       buildings = Set.of(lasting.map(place => place.building))
@@ -224,6 +226,20 @@ test "in the end, no drive has room for a copy that would help a recording" {
       expect buildings.size >= recording.rule.buildings or buildings.has(setup.building)
     }
   }
+}
+
+test "in the end, no drive has room for a copy that would help a recording" {
+  seed = each(0..100)
+  scenario = random_studio(seed)
+  faults = Faults { loss: 20, delay: 20, max_delay: 5 }
+  expect_no_useful_room(scenario, run(scenario, faults, seed, 600).network)
+}
+
+test "no useful room is left, however often drives restart and whichever are on the shelf" {
+  (seed, crash, unplug) = (each(0..4), each(0, 10, 100), each(0, 30))
+  scenario = shelving_studio(seed, drives: 10, capacity: 1000)
+  faults = Faults { crash, unplug, max_away: 3 }
+  expect_no_useful_room(scenario, run(scenario, faults, seed, 600).network)
 }
 
 test "a drive that keeps restarting still steps in for those on the shelf" {
