@@ -32,6 +32,8 @@
 - A drive that's into its reserve, or being freed, has others replace the copies that it wants rid
   of. But no drive moves a needed copy to make room for a fetch, so a nearly full archive can stay at
   risk where a full reshuffle would fit.
+- Drives that could fetch a recording form a line, and each waits 6 ticks for each one ahead of it.
+  A restart doesn't begin that wait again.
 - A drop waits 6 ticks for its pins. After a refusal it rests for 8 ticks, doubling up to 32.
 - A drive that's being freed doesn't try a drop that its records say must fail. The report lists
   what it still holds, and that alone doesn't change the exit code.

@@ -74,8 +74,8 @@ These hold for a run and its report, for any scenario once it's read:
 - If a run exits with 0, all those recordings meet their rules, and if it exits with 1, one doesn't.
 - The row of a drive that's being freed ends with its verdict. That's "SAFE TO FREE" if the drive is,
   and otherwise begins with "NOT safe to free".
-- When the simulation crashes or unplugs a drive that's plugged in, the drive restarts with nothing
-  in memory, so the drops that it had begun are off.
+- When the simulation crashes or unplugs a drive that's plugged in, the drive restarts, and the
+  drops that it had begun are off.
 
 The report's proofs stop at its rows. Looking up names, laying the rows out and printing them are only
 tested.

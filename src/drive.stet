@@ -10,15 +10,15 @@ import ./recordings { Gigabytes, Place, Recording, are_enough }
 pub data Sizes { capacity: Gigabytes, reserve: u32 = 0 } where reserve <= capacity
 
 pub type Drive {
-  // These are on its disk.
+  // These are on its disk, but for what `custody` and `planner` forget when they restart.
   pub readonly custody: Custody,
   pub readonly is_being_freed: Bool = false,
   locations: Locations,
   reserve: Int,
   drive_count: Int,
   turns: Int = 0,
-  // These are lost when it loses power.
   planner: Planner = Planner(),
+  // This is lost when it loses power.
   awaited: Set<Recording> = Set(),
 }
 
@@ -43,7 +43,7 @@ pub type Input =
 
 // It has nothing in memory, so each drop that it had begun is off.
 pub spec fn Drive.is_freshly_started(self) -> Bool {
-  @custody.attempts.is_empty() and @planner == Planner() and @awaited.is_empty()
+  @custody.attempts.is_empty() and @planner.has_no_rests() and @awaited.is_empty()
 }
 
 pub fn Drive.handle(edit self, input: Input) -> Outbox {
@@ -126,7 +126,7 @@ fn Drive.record(edit self, recording: Recording, edit out: Outbox) {
 
 fn Drive.restart(edit self) {
   @custody.restart()
-  @planner = Planner()
+  @planner.restart()
   @awaited.clear()
 }
 

@@ -18,9 +18,14 @@ pub data Plan {
 
 data Rest { length: Int, turns_left: Int }
 
+// `fetcher` is on the drive's disk, or a drive that often restarts would never get its turn.
 pub type Planner { fetcher: Fetcher = Fetcher(), rests: Map<Recording, Rest> = Map() }
 
 pub fn Planner.new() -> Planner { Planner {} }
+
+pub fn Planner.restart(edit self) { @rests.clear() }
+
+pub spec fn Planner.has_no_rests(self) -> Bool { @rests.is_empty() }
 
 // `limit` is how many gigabytes the drive wants to use.
 pub fn Planner.take_turn(edit self, custody: Custody, locations: Locations, limit: Int) -> Plan {
