@@ -253,3 +253,18 @@ test "a drive that keeps restarting still steps in for those on the shelf" {
   network = run(scenario, faults, 1, 230).network
   expect network.copies_of(scenario.recordings["ska"]).map(place => Int(place.drive)) == [0, 1]
 }
+
+test "a recording that can't be reached doesn't keep the last room from one that can" {
+  scenario = parse("""
+    drive laptop in van holds 60 GB
+    drive desk in studio holds 60 GB
+    drive vault in annex holds 100 GB
+    at 0 unplug vault
+    at 0 record ska 60 GB on laptop
+    at 0 record dub 60 GB on desk
+    at 10 unplug laptop
+    at 20 plug vault
+    """)
+  vault = run(scenario, Faults {}, 1, 220).network.drives[2]
+  expect vault.custody.copies.map(recording => scenario.title(recording)) == ["dub"]
+}
