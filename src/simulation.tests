@@ -242,6 +242,12 @@ test "no useful room is left, however often drives restart and whichever are on 
   expect_no_useful_room(scenario, run(scenario, faults, seed, 600).network)
 }
 
+test "no useful room is left, even if there's too little for what's on the shelf" {
+  seed = each(0..40)
+  scenario = shelving_studio(seed, drives: 5, capacity: 60)
+  expect_no_useful_room(scenario, run(scenario, Faults { loss: 20 }, seed, 400).network)
+}
+
 test "a drive that keeps restarting still steps in for those on the shelf" {
   var text = "drive desk in studio holds 100 GB\ndrive rack in studio holds 100 GB\n"
   for shelf in 0..8 {
