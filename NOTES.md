@@ -34,6 +34,8 @@
   risk where a full reshuffle would fit.
 - Drives that could fetch a recording form a line, and each waits 6 ticks for each one ahead of it.
   A restart doesn't begin that wait again.
+- A drive keeps room for a copy that it's fetching through 32 requests. After that it goes on
+  asking, but another copy may take the room.
 - A drop waits 6 ticks for its pins. After a refusal it rests for 8 ticks, doubling up to 32.
 - A drive that's being freed doesn't try a drop that its records say must fail. The report lists
   what it still holds, and that alone doesn't change the exit code.

@@ -8,9 +8,11 @@ import ./locations { Locations }
 import ./recordings { Place, Recording, Rule, count_buildings }
 
 const turns_for_each_drive_ahead = 6
+const requests_until_overdue = 32
 
-// How long a recording has been stuck at this number of staying copies.
-data Shortage { copies: Int, turns: Int }
+// How long a recording has been stuck at this number of staying copies, and how often this drive
+// has asked for it in that time.
+data Shortage { copies: Int, turns: Int = 0, requests: Int = 0 }
 
 pub type Fetcher { shortages: Map<Recording, Shortage> = Map() }
 
@@ -48,9 +50,9 @@ pub fn Fetcher.take_turn(edit self, custody: Custody, locations: Locations) -> L
     if not would_help(custody.place, staying, recording.rule) { continue }
     if custody.copies.has(recording) or holders.all().is_empty() { continue }
 
-    var shortage = Shortage { copies: staying.size, turns: 0 }
+    var shortage = Shortage { copies: staying.size }
     if earlier.get(recording) is some(last) and last.copies == shortage.copies {
-      shortage.turns = last.turns + 1
+      shortage = Shortage { ..last, turns: last.turns + 1 }
     }
 
     @shortages[recording] = shortage
@@ -59,4 +61,14 @@ pub fn Fetcher.take_turn(edit self, custody: Custody, locations: Locations) -> L
   }
 
   due.sorted_by(recording => (locations.holders_of(recording).all().size, recording.number))
+}
+
+// The drive is asking for this recording, which `take_turn` has just said is due.
+pub fn Fetcher.count_request(edit self, recording: Recording) {
+  @shortages[recording].requests += 1
+}
+
+// It has been asked for so often that its holders are probably unplugged.
+pub fn Fetcher.is_overdue(self, recording: Recording) -> Bool {
+  @shortages[recording].requests >= requests_until_overdue
 }

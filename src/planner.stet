@@ -41,6 +41,7 @@ pub fn Planner.take_turn(edit self, custody: Custody, locations: Locations, limi
     @plan_to_fetch(due, custody, locations, limit - custody.used)
   }
 
+  for recording in plan.fetches { @fetcher.count_request(recording) }
   for recording in plan.drops {
     if custody.attempts.has(recording) { continue }
     length =
@@ -126,9 +127,11 @@ fn Planner.plan_to_fetch(
       spare_room -= spare.gigabytes
     }
 
-    room -= recording.gigabytes
+    // One that's overdue is still asked for, but its room goes to whichever copy arrives first.
+    set_aside = if @fetcher.is_overdue(recording) { 0 } else { Int(recording.gigabytes) }
+    room -= set_aside
     if recording.gigabytes <= room_now {
-      room_now -= recording.gigabytes
+      room_now -= set_aside
       plan.fetches.push(recording)
     }
   }

@@ -48,6 +48,16 @@ test "two fetches don't count on the same room" {
   expect first_plan([spare], 20, others) == Plan { fetches: [first], drops: [spare] }
 }
 
+test "room is kept for a copy through 32 requests, and is then offered to the next as well" {
+  (first, second) = (session(0), session(1))
+  locations = heard_of([Contents { staying: [first, second] }])
+  var planner = Planner()
+  fetches =
+    List.filled_by(33, _ => planner.take_turn(holding(place_of(0, 0), []), locations, 10).fetches)
+  expect fetches[..32].all(asked => asked == [first])
+  expect fetches[32] == [first, second]
+}
+
 test "a drop that's under way is kept to, and no second copy is dropped in its place" {
   (older, newer) = (session(0), session(1))
   var custody = holding(place_of(0, 0), [older, newer]), out = Outbox {}, planner = Planner()
