@@ -274,3 +274,35 @@ test "a recording that can't be reached doesn't keep the last room from one that
   vault = run(scenario, Faults {}, 1, 220).network.drives[2]
   expect vault.custody.copies.map(recording => scenario.title(recording)) == ["dub"]
 }
+
+test "a copy that only replaces another makes way for a recording that's at risk" {
+  scenario = parse("""
+    drive desk in studio holds 200 GB keeps 150 GB free
+    drive vault in annex holds 100 GB
+    drive crate in annex holds 100 GB
+    at 0 record ska 60 GB on desk
+    at {each(0, 100)} record dub 60 GB on desk
+    """)
+  network = run(scenario, Faults {}, 1, 300).network
+  for _, recording in scenario.recordings {
+    expect network.copies_of(recording).map(place => scenario.building_name(place.building))
+      == ["studio", "annex"]
+  }
+}
+
+test "the last room goes to a recording that's at risk, and not to freeing a drive" {
+  scenario = parse("""
+    drive bag in van holds 60 GB
+    drive desk in studio holds 60 GB
+    drive vault in annex holds 100 GB
+    at 0 unplug vault
+    rule 1 copy in 1 building
+    at 0 record ska 60 GB on bag
+    at 0 free bag
+    rule 2 copies in 2 buildings
+    at 0 record dub 60 GB on desk
+    at 20 plug vault
+    """)
+  vault = run(scenario, Faults {}, 1, 220).network.drives[2]
+  expect vault.custody.copies.map(recording => scenario.title(recording)) == ["dub"]
+}
