@@ -71,3 +71,23 @@ pub fn shelving_studio(seed: Int, drives: Int, capacity: Int) -> Scenario {
 
   parse(text)
 }
+
+// A studio that records on one drive, which wants rid of more than the others can hold. Some of
+// those end up on the shelf. All its cues come before tick 120.
+pub fn overflowing_studio(seed: Int) -> Scenario {
+  var rng = random.new(seed)
+  var text = "drive d0 in b0 holds 300 GB keeps {rng.between(200, 300)} GB free\n"
+  others = rng.between(2, 4)
+  for drive in 1..=others {
+    text.add("drive d{drive} in b{rng.between(1, 2)} holds {rng.between(30, 80)} GB\n")
+  }
+
+  for tick in 0..120 by 20 {
+    copies = rng.between(1, 3)
+    text.add("rule {copies} copies in {copies} buildings\n")
+    text.add("at {tick} record r{tick} {rng.between(10, 40)} GB on d0\n")
+    if rng.below(6) == 0 { text.add("at {tick} unplug d{rng.between(1, others)}\n") }
+  }
+
+  parse(text)
+}

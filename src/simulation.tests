@@ -1,5 +1,5 @@
-import ./recordings { Recording }
-import ./samples { random_studio, shelving_studio }
+import ./recordings { BuildingId, Place, Recording }
+import ./samples { overflowing_studio, random_studio, shelving_studio }
 import ./scenario { Action, parse }
 
 const rough = Faults {
@@ -194,14 +194,18 @@ test "under any faults, the log matches the drives and shows no harmful drop" (
   audit(scenario, run(scenario, faults, seed, 150))
 }
 
+fn transfers_after(tick: Int, simulation: Simulation) -> List<Entry> {
+  simulation.log.filter(
+    entry => entry.tick > tick and entry.event is :fetched(_, _) | :dropped(_, _)
+  )
+}
+
 test "even crowded drives come to rest, and don't pass copies around forever" {
   seed = each(0..60)
   scenario = random_studio(seed)
   simulation = run(scenario, each(Faults {}, rough), seed, 1000)
   audit(scenario, simulation)
-  expect not simulation.log.any(
-    entry => entry.tick > 800 and entry.event is :fetched(_, _) | :dropped(_, _)
-  )
+  expect transfers_after(800, simulation) == []
 }
 
 // The scenario unplugs the drive, and never brings it back.
@@ -209,7 +213,31 @@ fn is_shelved(drive: DriveId, scenario: Scenario) -> Bool {
   scenario.cues.last_where(cue => cue.drive == drive) is some(last) and last.action is :unplug
 }
 
+fn buildings_of(places: [Place]) -> Set<BuildingId> { Set.of(places.map(place => place.building)) }
+
+fn would_gain_from(building: BuildingId, recording: Recording, places: [Place]) -> Bool {
+  buildings = buildings_of(places)
+  places.size < recording.rule.copies
+    or (buildings.size < recording.rule.buildings and not buildings.has(building))
+}
+
+// How many gigabytes the drive could drop, by the pins of drives that aren't on the shelf.
+fn spare_room(id: DriveId, scenario: Scenario, network: Network) -> Int {
+  var room = 0
+  for recording in network.drives[id].custody.copies {
+    others = network.copies_of(recording)
+      .filter(place => place.drive != id and not is_shelved(place.drive, scenario))
+    if others.size >= recording.rule.copies
+        and buildings_of(others).size >= recording.rule.buildings {
+      room += recording.gigabytes
+    }
+  }
+
+  room
+}
+
 // No drive that's in use has room for a copy that it could get, and that would help a recording.
+// For a recording that's at risk, that includes the room that spare copies take up.
 fn expect_no_useful_room(scenario: Scenario, network: Network) {
   for id, setup in scenario.drives.values() {
     drive = network.drives[id]
@@ -217,13 +245,17 @@ fn expect_no_useful_room(scenario: Scenario, network: Network) {
     room = Int(setup.sizes.capacity) - setup.sizes.reserve - drive.custody.used
     for _, recording in scenario.recordings {
       places = network.copies_of(recording)
+      if drive.custody.copies.has(recording) { continue }
       if places.all(place => is_shelved(place.drive, scenario)) { continue }
-      if drive.custody.copies.has(recording) or recording.gigabytes > room { continue }
 
       lasting = places.filter(place => not network.drives[place.drive].is_being_freed)
-      buildings = Set.of(lasting.map(place => place.building))
-      expect lasting.size >= recording.rule.copies
-      expect buildings.size >= recording.rule.buildings or buildings.has(setup.building)
+      if recording.gigabytes <= room {
+        expect not would_gain_from(setup.building, recording, lasting)
+      }
+
+      if recording.gigabytes <= room + spare_room(id, scenario, network) {
+        expect not would_gain_from(setup.building, recording, places)
+      }
     }
   }
 }
@@ -246,6 +278,15 @@ test "no useful room is left, even if there's too little for what's on the shelf
   seed = each(0..40)
   scenario = shelving_studio(seed, drives: 5, capacity: 60)
   expect_no_useful_room(scenario, run(scenario, Faults { loss: 20 }, seed, 400).network)
+}
+
+test "no spare copy keeps out a recording at risk, and making way for one comes to an end" {
+  seed = each(0..60)
+  scenario = overflowing_studio(seed)
+  simulation = run(scenario, Faults { loss: 10 }, seed, 600)
+  audit(scenario, simulation)
+  expect_no_useful_room(scenario, simulation.network)
+  expect transfers_after(450, simulation) == []
 }
 
 test "a drive that keeps restarting still steps in for those on the shelf" {
