@@ -36,6 +36,8 @@
   A restart doesn't begin that wait again.
 - A drive keeps room for a copy that it's fetching through 32 requests. After that it goes on
   asking, but another copy may take the room.
+- A recording at risk comes before one that's only being moved. It may displace a copy that was made
+  for a move, and a move never takes its room, even while its holders are unplugged.
 - A drop waits 6 ticks for its pins. After a refusal it rests for 8 ticks, doubling up to 32.
 - A drive that's being freed doesn't try a drop that its records say must fail. The report lists
   what it still holds, and that alone doesn't change the exit code.

@@ -27,6 +27,11 @@ fn would_help(place: Place, staying: [Place], rule: Rule) -> Bool {
   staying.size < rule.copies or adds_needed_building(place, staying, rule)
 }
 
+// Whether a copy in this place would help even if those that are leaving all stayed.
+pub fn lessens_risk(place: Place, recording: Recording, locations: Locations) -> Bool {
+  would_help(place, locations.holders_of(recording).all(), recording.rule)
+}
+
 // Drives in a needed building come first. Beyond that, each recording shuffles the drives in its
 // own way, which spreads the archive and is the same wherever it's worked out.
 fn position_in_line(place: Place, staying: [Place], recording: Recording) -> (Bool, u64) {

@@ -1,7 +1,7 @@
 // What a drive should fetch and drop to keep within its limit. A plan rests on hearsay, and is only
 // a proposal: a bad one can waste a transfer or get a drop refused, but can't lose a copy.
 import ./custody { Custody }
-import ./fetching { Fetcher }
+import ./fetching { Fetcher, lessens_risk }
 import ./locations { Locations }
 import ./recordings { Recording }
 
@@ -81,13 +81,20 @@ fn Planner.prospect(
   :stuck
 }
 
-fn Planner.plan_to_shed(self, custody: Custody, locations: Locations, excess: Int) -> Plan {
-  var copies =
-    custody.copies.map(recording => (@prospect(recording, custody, locations), recording))
-  copies.sort_by(((prospect, recording)) => (Int(prospect), recording.number))
+// The drive's copies in the order that they should go: by their prospects, and then by age.
+fn Planner.rank_copies(
+  self,
+  custody: Custody,
+  locations: Locations,
+) -> List<(Prospect, Recording)> {
+  custody.copies
+    .map(recording => (@prospect(recording, custody, locations), recording))
+    .sorted_by(((prospect, recording)) => (Int(prospect), recording.number))
+}
 
+fn Planner.plan_to_shed(self, custody: Custody, locations: Locations, excess: Int) -> Plan {
   var plan = Plan {}, freed = 0
-  for (prospect, recording) in copies {
+  for (prospect, recording) in @rank_copies(custody, locations) {
     if freed >= excess { break }
     freed += recording.gigabytes
     plan.leaving.push(recording)
@@ -97,7 +104,16 @@ fn Planner.plan_to_shed(self, custody: Custody, locations: Locations, excess: In
   plan
 }
 
-// Fetches what fits, and makes room for the rest if dropping spare copies would be enough.
+fn gigabytes_of(recordings: [Recording]) -> Int {
+  recordings.sum(recording => Int(recording.gigabytes))
+}
+
+fn no_worse_than(worst: Prospect, ranked: [(Prospect, Recording)]) -> List<Recording> {
+  ranked.filter(((prospect, _)) => Int(prospect) <= Int(worst)).map(((_, recording)) => recording)
+}
+
+// Recordings that are at risk come first, and may displace any copy that can be dropped. Those
+// that only replace a leaving copy get the room that's left.
 fn Planner.plan_to_fetch(
   self,
   due: [Recording],
@@ -105,23 +121,34 @@ fn Planner.plan_to_fetch(
   locations: Locations,
   free: Int,
 ) -> Plan {
-  var plan = Plan {}
-  if due.is_empty() { return plan }
+  if gigabytes_of(due) <= free { return Plan { fetches: due } }
 
-  // The next to go is last: one that's already being dropped, or else the oldest.
-  var spares = custody.copies.keys().filter(recording => {
-    @prospect(recording, custody, locations) is :being_dropped | :spare
+  ranked = @rank_copies(custody, locations)
+  at_risk = due.filter(recording => lessens_risk(custody.place, recording, locations))
+  rescue = @fit(at_risk, no_worse_than(:shared_with_leavers, ranked), free)
+  if not rescue.drops.is_empty() { return rescue }
+
+  // Room is also kept for one that's waiting for a refused drop to be tried again. A replacement
+  // that took that room would be dropped and fetched again at each try.
+  droppable = custody.copies.keys().filter(recording => {
+    recording.rule.is_met_by(locations.holders_of(recording).all())
   })
 
-  spares.sort_by(recording => (custody.attempts.has(recording), -recording.number))
+  most_room = free + gigabytes_of(droppable)
+  kept = gigabytes_of(at_risk.filter(recording => recording.gigabytes <= most_room))
+  replacements = due.filter(recording => not lessens_risk(custody.place, recording, locations))
+  moves = @fit(replacements, no_worse_than(:spare, ranked), free - kept)
+  Plan { fetches: rescue.fetches + moves.fetches, drops: moves.drops }
+}
 
+// Fetches what fits, and makes room for the rest if dropping some of `spares` would be enough.
+fn Planner.fit(self, due: [Recording], spares: [Recording], free: Int) -> Plan {
   // `room` counts on the drops that are planned, and `room_now` doesn't.
-  var room = free, room_now = free
-  var spare_room = spares.sum(recording => Int(recording.gigabytes))
+  var plan = Plan {}, room = free, room_now = free, spare_room = gigabytes_of(spares)
   for recording in due {
     if recording.gigabytes > room + spare_room { continue }
     while recording.gigabytes > room {
-      spare = spares.pop() else panic("the spare copies add up to spare_room")
+      spare = spares.get(plan.drops.size) else panic("the spare copies add up to spare_room")
       plan.drops.push(spare)
       room += spare.gigabytes
       spare_room -= spare.gigabytes

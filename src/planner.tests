@@ -48,6 +48,39 @@ test "two fetches don't count on the same room" {
   expect first_plan([spare], 20, others) == Plan { fetches: [first], drops: [spare] }
 }
 
+test "a copy that stands in for a leaving one makes way for one at risk, and for nothing less" {
+  (stand_in, next) = (session(0), session(1))
+  leaver = Contents { leaving: [stand_in, next] }
+  expect first_plan([stand_in], 10, [leaver, Contents { staying: [stand_in] }])
+    == Plan { drops: [stand_in] }
+  expect first_plan([stand_in], 10, [leaver, Contents { staying: [stand_in, next] }]) == Plan {}
+}
+
+test "a replacement gets the room that's left, and a spare copy makes way for it" {
+  (spare, moving, needy) = (session(0), session(1), session(2))
+  others = [
+    Contents { staying: [spare, moving, needy] },
+    Contents { staying: [spare], leaving: [moving] },
+  ]
+  expect first_plan([spare], 20, others) == Plan { fetches: [needy], drops: [spare] }
+  expect first_plan([], 19, others) == Plan { fetches: [needy] }
+}
+
+test "a replacement leaves the room that one at risk will need after a refused drop" {
+  (spare, moving, needy) = (session(0), session(1), session(2, gigabytes: 25))
+  custody = holding(place_of(0, 0), [spare])
+  others = [
+    Contents { staying: [spare, moving, needy] },
+    Contents { staying: [spare], leaving: [moving] },
+  ]
+  var planner = Planner()
+  expect planner.take_turn(custody, heard_of(others), 25) == Plan { drops: [spare] }
+  expect planner.take_turn(custody, heard_of(others), 25) == Plan {}
+
+  // No room is kept for a recording that could never fit.
+  expect first_plan([spare], 24, others) == Plan { fetches: [moving] }
+}
+
 test "room is kept for a copy through 32 requests, and is then offered to the next as well" {
   (first, second) = (session(0), session(1))
   locations = heard_of([Contents { staying: [first, second] }])
