@@ -1,9 +1,12 @@
 import random
 import ./samples { session }
+import ./verdicts { freeing }
 
-// Drives in these buildings, which each hold all the recordings and know that the others do.
-fn all_holding(recordings: [Recording], buildings: [Int]) -> Network {
-  var network = Network(buildings.map(building => (BuildingId(building), Sizes { capacity: 100 })))
+// Drives in these buildings, which each hold all the recordings and know that the others do. After
+// them comes an empty drive in each building of `empty`.
+fn all_holding(recordings: [Recording], buildings: [Int], empty: [Int] = []) -> Network {
+  var network =
+    Network((buildings + empty).map(building => (BuildingId(building), Sizes { capacity: 100 })))
   for id in 0..buildings.size {
     for recording in recordings { _ = network.prompt(id, :record(recording)) }
   }
@@ -109,4 +112,28 @@ test "no mix of restarts and lost, repeated or late messages leaves a recording 
 
   // Drives that refused every drop would pass all of the above.
   expect drops > 300
+}
+
+// Runs until the drive is first called safe to free, and returns whether it was. The drives before
+// it have been taken away.
+fn Network.free_next(edit self, id: DriveId, is_lost: fn(Envelope) -> Bool) -> Bool {
+  _ = @prompt(id, :free)
+  for _ in 0..1000 {
+    for present in id..@drives.size { _ = @prompt(present, :turn) }
+    while @in_flight.keys().min() is some(ticket) {
+      if @in_flight[ticket].to >= id and not is_lost(@in_flight[ticket]) { _ = @deliver(ticket) }
+      @discard(ticket)
+    }
+
+    if freeing(id, self) is :safe { return true }
+  }
+
+  false
+}
+
+test "nobody counts on a drive that was freed and taken away, though its announcement was lost" {
+  var network = all_holding([session(0)], [0, 0, 1], empty: [0])
+  expect network.free_next(0, envelope => envelope.message is :records(_))
+  expect network.free_next(1, _ => false)
+  expect network.holders(session(0)) == [2, 3]
 }
