@@ -137,3 +137,13 @@ test "nobody counts on a drive that was freed and taken away, though its announc
   expect network.free_next(1, _ => false)
   expect network.holders(session(0)) == [2, 3]
 }
+
+test "whatever is lost, drives can be freed and taken away in turn while enough are left" {
+  var rng = random.new(each(0..200))
+  (holders, loss) = (rng.between(2, 4), rng.between(30, 70))
+  recordings =
+    List.filled_by(rng.between(1, 2), number => session(number, copies: number + 1, buildings: 1))
+  var network = all_holding(recordings, List.filled(holders, 0), empty: [0, 0])
+  for id in 0..holders { expect network.free_next(id, _ => rng.below(100) < loss) }
+  expect recordings.all(recording => network.has_enough(recording))
+}
