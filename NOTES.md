@@ -20,8 +20,8 @@
 5. A drive never holds more than fits on it.
 6. The list of recordings at risk tells what's really on the drives, whatever they believe. It
    misses no recording in the scenario, and the exit code agrees with it.
-7. A drive that's called safe to free can be taken away for good. It has no copy, and no pin will
-   ever wait on it.
+7. A drive that's called safe to free can be taken away for good. It has no copy, no pin will
+   ever wait on it, and the drives that kept its recordings have heard that it gave them up.
 
 ## Other rules
 - A recording's rule is fixed when it's made, and a drive stays in its building.

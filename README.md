@@ -41,6 +41,7 @@ Names are single words, ticks come in order, numbers go up to 4294967295, and `#
 
 ## How a copy is dropped
 1. A drive that needs room numbers a new drop, and asks the holders in its records for pins.
+   The request carries those records, so whoever pins has heard that this copy is leaving.
 2. Each one that really has a copy saves a pin and confirms it. If it's trying to drop the same
    recording, the drive that was declared later gives way.
 3. When the confirmed copies meet the rule by themselves, the drive drops its own. If they don't in

@@ -4,7 +4,7 @@
 // witnesses, meet the recording's rule by themselves. A holder repeats its confirmation until it
 // hears that the drop is settled. Pins never expire, so safety doesn't depend on any clock.
 import ./events { Excuse, Refusal }
-import ./messages { Drop, Message, Outbox }
+import ./messages { Drop, Message, News, Outbox }
 import ./recordings { DriveId, Gigabytes, Place, Recording, are_enough }
 
 // How many turns a drive waits for pins before it gives up.
@@ -12,6 +12,7 @@ pub const turns_to_confirm = 6
 
 pub data Attempt {
   drop: Drop,
+  news: News,  // This is only passed on.
   witnesses: List<Place> = [],
   missing: Map<DriveId, Excuse>,
   turns_left: Int = turns_to_confirm,
@@ -44,7 +45,7 @@ pub type Custody {
 pub spec fn Custody.stands_by(self, out: Outbox) -> Bool {
   every letter in out.letters {
     match letter.message {
-      :pin_request(drop) => drop.drive == @place.drive and @copies.has(drop.recording)
+      :pin_request(drop, _) => drop.drive == @place.drive and @copies.has(drop.recording)
       :pinned(drop) => @pins.has(drop)
       :settled(drop) => @has_settled(drop)
       else => true
@@ -101,7 +102,13 @@ pub fn Custody.has_settled(self, drop: Drop) -> Bool {
 }
 
 // Starts to drop a copy. `holders` only says who to ask, so it may be wrong in any way.
-pub fn Custody.propose_drop(edit self, recording: Recording, holders: [DriveId], edit out: Outbox) {
+pub fn Custody.propose_drop(
+  edit self,
+  recording: Recording,
+  holders: [DriveId],
+  take news: News,
+  edit out: Outbox,
+) {
   claim @risks_no_more_than(old self)
   claim if (old self).stands_by(old out) { @stands_by(out) }
 
@@ -113,7 +120,7 @@ pub fn Custody.propose_drop(edit self, recording: Recording, holders: [DriveId],
   }
 
   drop = Drop { drive: @place.drive, number: @next_number, recording }
-  attempt = Attempt { drop, missing: Map.of(holders, holder => (holder, Excuse.no_answer)) }
+  attempt = Attempt { drop, news, missing: Map.of(holders, holder => (holder, Excuse.no_answer)) }
   attempt.ask_for_pins(edit out)
   @next_number += 1
   @attempts[recording] = attempt
@@ -121,11 +128,11 @@ pub fn Custody.propose_drop(edit self, recording: Recording, holders: [DriveId],
 
 fn Attempt.ask_for_pins(self, edit out: Outbox) {
   claim every letter in out.letters {
-    (old out).letters.has(letter) or (letter.message is :pin_request(drop) and drop == @drop)
+    (old out).letters.has(letter) or (letter.message is :pin_request(drop, _) and drop == @drop)
   }
 
   for holder, excuse in @missing {
-    if excuse is :no_answer { out.send(holder, :pin_request(@drop)) }
+    if excuse is :no_answer { out.send(holder, :pin_request(@drop, @news)) }
   }
 }
 

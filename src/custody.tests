@@ -21,7 +21,7 @@ fn holder(drive: DriveId) -> Custody {
 // Drive 1, which has asked drives 2 and 3 for pins.
 fn dropper() -> Custody {
   var custody = holder(1), out = Outbox {}
-  custody.propose_drop(tune, [2, 3], edit out)
+  custody.propose_drop(tune, [2, 3], [], edit out)
   custody
 }
 
@@ -52,7 +52,7 @@ test "a confirmation from before a restart doesn't count toward the next attempt
   var drive = dropper(), out = Outbox {}
   drive.on_pinned(place_of(2, 2), drop_by(1), edit out)
   drive.restart()
-  drive.propose_drop(tune, [2, 3], edit out)
+  drive.propose_drop(tune, [2, 3], [], edit out)
   drive.on_pinned(place_of(3, 3), drop_by(1, number: 1), edit out)
   drive.on_pinned(place_of(2, 2), drop_by(1), edit out)
   expect drive.copies.has(tune)
@@ -64,7 +64,7 @@ test "a silent holder is asked again, until the drive gives up" {
   drive.on_declined(2, drop_by(1), :no_copy, edit out)
   for _ in 0..6 { drive.take_turn(edit out) }
 
-  expect out.letters == List.filled(5, letter(3, :pin_request(drop_by(1))))
+  expect out.letters == List.filled(5, letter(3, :pin_request(drop_by(1), [])))
   missing: Map<DriveId, Excuse> = Map.of_pairs([(2, :no_copy), (3, :no_answer)])
   expect out.events == [:drop_refused(tune, :too_few([], missing))]
   expect drive.copies.has(tune) and drive.has_settled(drop_by(1))
@@ -93,7 +93,7 @@ test "a pin outlasts restarts, time and word of other drops" {
   drive.on_settled(drop_by(1, number: 0))
   for _ in 0..100 { drive.take_turn(edit out) }
 
-  drive.propose_drop(tune, [1, 3], edit out)
+  drive.propose_drop(tune, [1, 3], [], edit out)
   expect out.letters == List.filled(101, letter(1, :pinned(drop_by(1, number: 1))))
   expect out.events == [:drop_refused(tune, :pinned_for(1))]
 

@@ -2,8 +2,8 @@
 // it.
 import ./custody { Custody }
 import ./locations { Contents, Locations, Record }
-import ./messages { Drop, Message, Outbox }
-import ./planner { Planner }
+import ./messages { Drop, Message, News, Outbox }
+import ./planner { Plan, Planner }
 import ./recordings { Gigabytes, Place, Recording, are_enough }
 
 // `reserve` is the room that the drive tries to keep free for new recordings.
@@ -91,7 +91,7 @@ pub fn Drive.handle(edit self, input: Input) -> Outbox {
 
   // A pin is only made on request.
   claim every pin in @custody.pins {
-    (old @custody).pins.has(pin) or (input is :message(_, :pin_request(drop)) and drop == pin)
+    (old @custody).pins.has(pin) or (input is :message(_, :pin_request(drop, _)) and drop == pin)
   }
 
   claim if input is :restart { @is_freshly_started() }
@@ -136,17 +136,24 @@ fn Drive.receive(edit self, sender: Place, message: Message, edit out: Outbox) {
       news = @locations.newer_than(versions)
       if not news.is_empty() { out.send(sender.drive, :records(news)) }
     }
-    :records(records) => for record in records { @locations.learn(record) }
+    :records(news) => @learn(news)
     :fetch(recording) => if @custody.copies.has(recording) {
       out.send(sender.drive, :audio(recording))
     }
     :audio(recording) => @accept_copy(sender, recording, edit out)
-    :pin_request(drop) => @custody.on_pin_request(drop, edit out)
+    :pin_request(drop, news) => {
+      @learn(news)
+      @custody.on_pin_request(drop, edit out)
+    }
     :pinned(drop) => @custody.on_pinned(sender, drop, edit out)
     :no_copy(drop) => @custody.on_declined(sender.drive, drop, :no_copy, edit out)
     :dropping_too(drop) => @custody.on_declined(sender.drive, drop, :dropping_too, edit out)
     :settled(drop) => @custody.on_settled(drop)
   }
+}
+
+fn Drive.learn(edit self, news: News) {
+  for record in news { @locations.learn(record) }
 }
 
 // A late or repeated copy is ignored, or it could bring back one that was just dropped.
@@ -165,21 +172,27 @@ fn Drive.take_turn(edit self, edit out: Outbox) {
   @custody.take_turn(edit out)
 
   plan = @planner.take_turn(@custody, @locations, @limit())
+  changed = @locations.publish(@contents(plan))
   for recording in plan.drops {
     // Saying this keeps the proof quick.
     invariant if (old @custody).stands_by(old out) { @custody.stands_by(out) }
 
     holders = @locations.holders_of(recording).all().map(holder => holder.drive)
-    @custody.propose_drop(recording, holders, edit out)
+    @custody.propose_drop(recording, holders, @locations.records.values(), edit out)
   }
 
   @awaited = Set.of(plan.fetches)
   for recording in plan.fetches { @ask_for_copy(recording, edit out) }
 
-  staying = @custody.copies.difference(Set.of(plan.leaving)).into_list()
-  contents = Contents { staying, leaving: plan.leaving, room: @room() }
-  if @locations.publish(contents) is some(record) { @announce(record, edit out) }
+  if changed is some(record) { @announce(record, edit out) }
   @ask_for_news(edit out)
+}
+
+// A copy is never said to be staying while it could be dropped.
+fn Drive.contents(self, plan: Plan) -> Contents {
+  leaving = Set.of(plan.leaving + plan.drops + @custody.attempts.keys())
+  staying = @custody.copies.difference(leaving)
+  Contents { staying: staying.into_list(), leaving: leaving.into_list(), room: @room() }
 }
 
 // The others would hear in time by asking around, but a new recording shouldn't wait for that.

@@ -51,6 +51,21 @@ test "records alone never get a copy dropped" {
   expect drive.custody.copies.has(tune)
 }
 
+test "a spare copy is announced as leaving for as long as its drop is open" {
+  var drive = told_of([2])
+  _ = drive.handle(:record(tune))
+
+  // The drop makes room for a larger recording, and stays open when that's no longer wanted.
+  for (version, staying) in [(2, [tune, session(1, gigabytes: 20)][..]), (3, [tune][..])] {
+    record = Record { place: place_of(1, 1), version, contents: Contents { staying } }
+    _ = drive.handle(:message(place_of(1, 1), :records([Frozen.of(record)])))
+    letters = drive.handle(:turn).letters
+    own = drive.locations.records[0]
+    expect own.contents == Contents { leaving: [tune], room: 10 }
+    expect letters.count(letter => letter.message is :pin_request(_, news) and news.has(own)) == 2
+  }
+}
+
 test "a drop waits 6 turns for its pins, and then rests for 8, doubling up to 32" {
   var drive = told_of([1, 2]), refusals = List<Int>()
   _ = drive.handle(:record(tune))

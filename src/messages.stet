@@ -7,16 +7,20 @@ import ./recordings { DriveId, Recording }
 // an earlier attempt can't be mistaken for a fresh one.
 pub data Drop { drive: DriveId, number: Int, recording: Recording }
 
+pub type News = List<Frozen<Record>>
+
+// A request for a pin carries its sender's records. So whoever keeps a recording has heard of each
+// copy that was given up, even if that drive is taken away before it can say another word.
 pub type Message =
-  | versions(Map<DriveId, Int>)    // These are the location records that I have.
-  | records(List<Frozen<Record>>)  // Here are newer ones.
-  | fetch(Recording)               // Send me a copy.
-  | audio(Recording)               // Here it is.
-  | pin_request(Drop)              // Keep your copy until I say that this drop is settled.
-  | pinned(Drop)                   // I have a copy, and have pinned it for this drop.
-  | no_copy(Drop)                  // I have nothing to pin.
-  | dropping_too(Drop)             // I'm trying to drop mine, and I go first.
-  | settled(Drop)                  // This drop has happened, or it never will.
+  | versions(Map<DriveId, Int>)  // These are the location records that I have.
+  | records(News)                // Here are newer ones.
+  | fetch(Recording)             // Send me a copy.
+  | audio(Recording)             // Here it is.
+  | pin_request(Drop, News)      // Keep your copy until I say that this drop is settled.
+  | pinned(Drop)                 // I have a copy, and have pinned it for this drop.
+  | no_copy(Drop)                // I have nothing to pin.
+  | dropping_too(Drop)           // I'm trying to drop mine, and I go first.
+  | settled(Drop)                // This drop has happened, or it never will.
 
 pub data Letter { to: DriveId, message: Message }
 

@@ -47,7 +47,9 @@ pub spec fn is_safe_to_free(drives: [Drive], in_flight: Map<Ticket, Envelope>, i
 }
 
 spec fn is_asking(in_flight: Map<Ticket, Envelope>, id: Int) -> Bool {
-  any _, envelope in in_flight { envelope.message is :pin_request(drop) and drop.drive == id }
+  any _, envelope in in_flight {
+    envelope.message is :pin_request(drop, _) and drop.drive == id
+  }
 }
 
 spec fn drops_leave_enough(before: [Drive], after: [Drive]) -> Bool {
@@ -157,7 +159,9 @@ pub fn Network.discard(edit self, ticket: Ticket) { @in_flight.swap_remove(ticke
 
 fn Network.step(edit self, id: DriveId, input: Input) -> List<Event> {
   proved require is_genuine(@drives, input)
-  proved require if input is :message(_, :pin_request(drop)) { is_asking(@in_flight, drop.drive) }
+  proved require if input is :message(_, :pin_request(drop, _)) {
+    is_asking(@in_flight, drop.drive)
+  }
 
   out = step_drive(edit @drives, id, input)
   for letter in out.letters {

@@ -94,7 +94,7 @@ test "room is kept for a copy through 32 requests, and is then offered to the ne
 test "a drop that's under way is kept to, and no second copy is dropped in its place" {
   (older, newer) = (session(0), session(1))
   var custody = holding(place_of(0, 0), [older, newer]), out = Outbox {}, planner = Planner()
-  custody.propose_drop(newer, [1, 2], edit out)
+  custody.propose_drop(newer, [1, 2], [], edit out)
   locations = heard_of(List.filled(2, Contents { staying: [older, newer] }))
   expect planner.take_turn(custody, locations, 10) == Plan { drops: [newer], leaving: [newer] }
 }

@@ -126,7 +126,7 @@ fn expected_drives(scenario: Scenario, run: Simulation) -> List<Text> {
   for drive in run.network.drives { awaited.extend(drive.custody.pins.map(pin => pin.drive)) }
 
   for _, envelope in run.network.in_flight {
-    if envelope.message is :pin_request(_) { asking.add(envelope.from) }
+    if envelope.message is :pin_request(_, _) { asking.add(envelope.from) }
   }
 
   for id, setup in scenario.drives.values() {
