@@ -36,6 +36,17 @@ test "a drive may keep all of its room free" {
   expect scenario.drives["desk"].sizes == Sizes { capacity: 5, reserve: 5 }
 }
 
+test "one building is never counted as two, however its name is typed" {
+  typed = each("Café", "CAFÉ", "Cafe\u{301}", "Café\u{a0}", "Ca\u{200b}fé")
+  scenario = parse("""
+    drive desk in Café holds 5 GB
+    drive bag in Cafe holds 5 GB
+    drive rack in {typed} holds 5 GB
+    """)
+  expect scenario.drives.map((_, setup) => Int(setup.building)) == [0, 1, 0]
+  expect scenario.building_name(BuildingId(0)) == "Café"
+}
+
 test "a mistake is reported with its line" {
   (line, problem) = each(
     ("erase desk", "expected a line that starts with drive, rule or at"),
