@@ -1,4 +1,5 @@
 // A studio's drives and what its engineer does with them, read from text. README.md has the format.
+import unicode
 import ./drive { Sizes }
 import ./recordings { BuildingId, DriveId, Gigabytes, Recording, Rule }
 
@@ -11,7 +12,7 @@ pub data DriveSetup { building: BuildingId, sizes: Sizes }
 // Each drive, building and recording is numbered by its position here.
 pub data Scenario {
   drives: Map<Text, DriveSetup> = Map(),
-  buildings: Map<Text, BuildingId> = Map(),
+  buildings: Map<Text, Text> = Map(),  // names as first typed, by their keys
   recordings: Map<Text, Recording> = Map(),
   cues: List<Cue> = [],  // in order of time
 }
@@ -19,7 +20,7 @@ pub data Scenario {
 pub fn Scenario.drive_name(self, drive: DriveId) -> Str { @drives.key_at(drive) }
 
 pub fn Scenario.building_name(self, building: BuildingId) -> Str {
-  @buildings.key_at(Int(building))
+  @buildings.value_at(Int(building))
 }
 
 pub fn Scenario.title(self, recording: Recording) -> Str { @recordings.key_at(recording.number) }
@@ -116,8 +117,16 @@ fn Scenario.add_drive(edit self, name: Str, building_name: Str, sizes: Sizes) {
     fail Problem { text: "there's already a drive called {name}" }
   }
 
-  building = @buildings.get_or_insert(building_name, BuildingId(@buildings.size))
+  building = @find_or_add_building(building_name)
   @drives[name] = DriveSetup { building, sizes }
+}
+
+// Two ways of typing a name mustn't count as separate buildings.
+fn Scenario.find_or_add_building(edit self, name: Str) -> BuildingId {
+  key = unicode.name_key(unicode.split_where(name, unicode.is_default_ignorable).join(""))
+  if @buildings.position(key) is some(number) { return BuildingId(number) }
+  @buildings[key] = name
+  BuildingId(@buildings.size - 1)
 }
 
 fn Scenario.add_recording(edit self, title: Str, gigabytes: Gigabytes, rule: Rule) -> Recording {
