@@ -81,3 +81,8 @@ test "any damage is either read or reported" (position: u16, letter: Char) {
     return
   }
 }
+
+test "a file whose lines end in CR isn't read as one long comment" {
+  expect parse(every_kind_of_line.replace("\n", "\r")) fails bad
+    and bad == BadLine { number: 1, problem: "lines have to end in LF or CR LF" }
+}
