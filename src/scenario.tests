@@ -86,3 +86,15 @@ test "a file whose lines end in CR isn't read as one long comment" {
   expect parse(every_kind_of_line.replace("\n", "\r")) fails bad
     and bad == BadLine { number: 1, problem: "lines have to end in LF or CR LF" }
 }
+
+test "no line goes unread, whichever of Unicode's line breaks comes before it" {
+  lines = every_kind_of_line.lines()
+  at = each(1..lines.size)
+  line_break = each("\n", "\r\n", "\r", "\u{b}", "\u{c}", "\u{85}", "\u{2028}", "\u{2029}")
+  scenario = parse("{lines[..at].join("\n")}{line_break}{lines[at..].join("\n")}") catch bad {
+    expect bad.number == at and not line_break.ends_with("\n")
+    return
+  }
+
+  expect scenario == parse(every_kind_of_line)
+}
