@@ -38,8 +38,8 @@ couldn't be written.
 | `at 30 unplug DRIVE`, or `plug` or `crash` | These come on top of the random faults. |
 
 Names are single words, ticks come in order, numbers go up to 4294967295, and `#` starts a comment.
-Buildings are the same if their names differ only in case, in invisible characters, or in how an
-accent is encoded.
+Lines end in LF or CR LF. Buildings are the same if their names differ only in case, in invisible
+characters, or in how an accent is encoded.
 
 ## How a copy is dropped
 1. A drive that needs room numbers a new drop, and asks the holders in its records for pins.

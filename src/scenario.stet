@@ -42,7 +42,7 @@ table usage(word: Str) -> Str {
 pub fn parse(text: Str) -> Scenario {
   var scenario = Scenario {}, rule = default_rule
   for index, line in text.lines() {
-    read_line(edit scenario, edit rule, line.cut('#').0.words().list()) catch problem {
+    read_line(edit scenario, edit rule, line) catch problem {
       fail BadLine { number: index + 1, problem: problem.text }
     }
   }
@@ -50,7 +50,13 @@ pub fn parse(text: Str) -> Scenario {
   scenario
 }
 
-fn read_line(edit scenario: Scenario, edit rule: Rule, words: [Str]) {
+fn read_line(edit scenario: Scenario, edit rule: Rule, line: Str) {
+  // An editor may start a new line at one of these, which a comment here would then hide.
+  if line.trim().char_list().any(c => c is '\u{b}'..='\r' | '\u{85}' | '\u{2028}' | '\u{2029}') {
+    fail Problem { text: "lines have to end in LF or CR LF" }
+  }
+
+  words = line.cut('#').0.words().list()
   if words.any(word => word.char_list().any(c => c.is_unsafe_to_print())) {
     fail Problem { text: "it has a control character" }
   }
