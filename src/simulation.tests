@@ -130,6 +130,17 @@ test "each kind of message fault can hit every message" {
   expect slow.traffic == Traffic { delayed: 44 } and slow.network.in_flight.size == 44
 }
 
+// How many of the messages that were sent by this tick are on their way after the longest delay.
+fn count_too_late(scenario: Scenario, faults: Faults, seed: Int, tick: Size) -> Int {
+  sent = run(scenario, faults, seed, tick).network.next_ticket
+  run(scenario, faults, seed, tick + faults.max_delay).network.in_flight
+    .count((ticket, _) => ticket < sent)
+}
+
+test "a repeat is no later than the longest delay" {
+  expect count_too_late(parse(pair), Faults { repeat: 100, delay: 100, max_delay: 1 }, 1, 0) == 0
+}
+
 fn used_on(drive: DriveId, held: [(DriveId, Recording)]) -> Int {
   held.filter(other => other.0 == drive).sum(other => Int(other.1.gigabytes))
 }
