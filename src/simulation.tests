@@ -141,6 +141,16 @@ test "a repeat is no later than the longest delay" {
   expect count_too_late(parse(pair), Faults { repeat: 100, delay: 100, max_delay: 1 }, 1, 0) == 0
 }
 
+type ShortSpan = u32 where 1 <= it <= 20
+
+test "under any faults, no message outlasts the longest delay" (
+  seed: Int,
+  faults: Faults,
+  max_delay: ShortSpan,
+) {
+  expect count_too_late(random_studio(seed), Faults { ..faults, max_delay }, seed, 20) == 0
+}
+
 fn used_on(drive: DriveId, held: [(DriveId, Recording)]) -> Int {
   held.filter(other => other.0 == drive).sum(other => Int(other.1.gigabytes))
 }
