@@ -102,7 +102,7 @@ test "a drive reads as safe to free only once nothing is left that could wait on
     at 0 record ska 10 GB on desk
     at 0 free desk
     """
-  faults = Faults { repeat: 100, delay: 100, max_delay: 4 }
+  faults = Faults { repeat: 100, delay: 80, max_delay: 11 }
   var rows = List.filled_by(40, tick => rows_under("Drives", report_of(scenario, tick, faults))[0])
   rows.dedup()
 

@@ -27,7 +27,7 @@ pub data Entry { tick: Int, drive: DriveId, event: Event }
 pub data Traffic { lost: Int = 0, repeated: Int = 0, delayed: Int = 0, missed: Int = 0 }
 
 type Presence = plugged_in | away_until(Int) | away
-type Job = turn(DriveId) | crash(DriveId) | delivery(Ticket, will_repeat: Bool)
+type Job = turn(DriveId) | crash(DriveId) | delivery(Ticket, sent_at: Int, will_repeat: Bool)
 
 pub type Simulation {
   pub readonly network: Network,
@@ -146,11 +146,11 @@ fn Simulation.do_job(edit self, job: Job) {
   match job {
     :turn(drive) => @prompt(drive, :turn)
     :crash(drive) => @crash(drive)
-    :delivery(ticket, will_repeat) => {
+    :delivery(ticket, sent_at, will_repeat) => {
       @deliver(ticket)
       if not will_repeat { return @network.discard(ticket) }
       @traffic.repeated += 1
-      @schedule_delivery(ticket, false)
+      @schedule_delivery(ticket, sent_at, false)
     }
   }
 }
@@ -180,19 +180,20 @@ fn Simulation.route_from(edit self, first_ticket: Ticket) {
       @traffic.lost += 1
       @network.discard(ticket)
     } else {
-      @schedule_delivery(ticket, @happens(@faults.repeat))
+      @schedule_delivery(ticket, @tick, @happens(@faults.repeat))
     }
   }
 }
 
-fn Simulation.schedule_delivery(edit self, ticket: Ticket, will_repeat: Bool) {
+// A repeat's delay counts from when the message was sent, too.
+fn Simulation.schedule_delivery(edit self, ticket: Ticket, sent_at: Int, will_repeat: Bool) {
   var wait = 0
   if @happens(@faults.delay) {
     @traffic.delayed += 1
-    wait = @rng.between(1, @faults.max_delay)
+    wait = max(sent_at + @rng.between(1, @faults.max_delay) - @tick, 0)
   }
 
-  @schedule(wait, :delivery(ticket, will_repeat))
+  @schedule(wait, :delivery(ticket, sent_at, will_repeat))
 }
 
 fn Simulation.schedule(edit self, wait: Int, job: Job) {
