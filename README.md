@@ -59,6 +59,7 @@ messages are lost, repeated or reordered, and whenever drives restart:
 - When a copy is dropped, the copies that are really left meet the recording's rule, both for copies
   and for buildings. A recording that meets its rule is never short again.
 - A drive counts a holder toward a drop only on that holder's own confirmation of that very drop.
+- A drive gains a copy only when it's recorded there or sent to it, and sends only copies that it has.
 - A pinned copy stays on its drive, and the pin stays until its drop is settled. A settled drop is
   never made afterward.
 - A drive never holds more than its capacity, and only a new recording can use its reserve.

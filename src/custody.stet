@@ -46,6 +46,7 @@ pub spec fn Custody.stands_by(self, out: Outbox) -> Bool {
   every letter in out.letters {
     match letter.message {
       :pin_request(drop, _) => drop.drive == @place.drive and @copies.has(drop.recording)
+      :audio(recording) => @copies.has(recording)
       :pinned(drop) => @pins.has(drop)
       :settled(drop) => @has_settled(drop)
       else => true

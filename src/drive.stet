@@ -79,6 +79,12 @@ pub fn Drive.handle(edit self, input: Input) -> Outbox {
     @custody.copies == old @custody.copies
   }
 
+  // A copy never comes from nowhere, or a drop could count on one that isn't real.
+  claim every recording in @custody.copies {
+    (old @custody).copies.has(recording)
+      or (input is :record(arrival) | :message(_, :audio(arrival)) and arrival == recording)
+  }
+
   // Only a new recording may use the reserve, or put a drive that's being freed back in service.
   claim if @custody.used > old @custody.used and input is not :record(_) {
     @custody.used + @reserve <= @custody.capacity

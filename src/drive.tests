@@ -34,6 +34,15 @@ test "a drive takes a copy only once, and only if it asked" {
   expect drive.handle(arrival).events == []
 }
 
+test "a drive sends only a recording that it holds" {
+  var drive = told_of([2])
+  request = Input.message(place_of(1, 1), :fetch(tune))
+  _ = drive.handle(:record(session(1)))
+  expect drive.handle(request).letters == []
+  _ = drive.handle(:record(tune))
+  expect drive.handle(request).letters == [Letter { to: 1, message: :audio(tune) }]
+}
+
 test "a copy is turned down if the drive's plans changed while it was on its way" {
   var drive = told_of([1])
   _ = drive.handle(:turn)
