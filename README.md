@@ -62,7 +62,8 @@ messages are lost, repeated or reordered, and whenever drives restart:
 - A drive gains a copy only when it's recorded there or sent to it, and sends only copies that it has.
 - A pinned copy stays on its drive, and the pin stays until its drop is settled. A settled drop is
   never made afterward.
-- A drive never holds more than its capacity, and only a new recording can use its reserve.
+- A drive never holds more than its capacity, and only a new recording can use its reserve. A new
+  recording that fits is always taken.
 - A drive that's being freed gains no copy. Once it's safe to free, it stays so until something is
   recorded on it. *Safe to free* means that it's empty, no pin waits on it, and none of its requests
   for a pin can still arrive.

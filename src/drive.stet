@@ -85,12 +85,23 @@ pub fn Drive.handle(edit self, input: Input) -> Outbox {
       or (input is :record(arrival) | :message(_, :audio(arrival)) and arrival == recording)
   }
 
+  // A new recording is taken if it fits.
+  claim if input is :record(recording)
+      and old @custody.used + recording.gigabytes <= @custody.capacity {
+    @custody.copies.has(recording)
+  }
+
   // Only a new recording may use the reserve, or put a drive that's being freed back in service.
   claim if @custody.used > old @custody.used and input is not :record(_) {
     @custody.used + @reserve <= @custody.capacity
   }
 
-  claim if old @is_being_freed { @is_being_freed or input is :record(_) }
+  claim @is_being_freed == match input {
+    :free => true
+    :record(recording) => old @is_being_freed and not @custody.copies.has(recording)
+    else => old @is_being_freed
+  }
+
   claim if old @is_being_freed and @is_being_freed {
     every recording in @custody.copies { (old @custody).copies.has(recording) }
   }

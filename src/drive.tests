@@ -87,10 +87,11 @@ test "a drop waits 6 turns for its pins, and then rests for 8, doubling up to 32
   expect refusals == [6, 19, 40, 77, 114]
 }
 
-test "a recording puts a freed drive back in service" {
+test "a recording puts a freed drive back in service, unless it's turned away" {
   var drive = told_of([])
   _ = drive.handle(:free)
   _ = drive.handle(:restart)
+  _ = drive.handle(:record(session(1, gigabytes: 31)))
   expect drive.is_being_freed
   _ = drive.handle(:record(tune))
   expect not drive.is_being_freed
