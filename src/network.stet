@@ -143,7 +143,7 @@ pub fn Network.new(drives: [(BuildingId, Sizes)]) -> Network {
 
 // Gives a drive an input that doesn't come from the network.
 pub fn Network.prompt(edit self, id: DriveId, input: Input) -> List<Event> {
-  require input is not :message(_, _)
+  proved require input is not :message(_, _)
   claim if input is :restart { @drives[id].is_freshly_started() }
 
   @step(id, input)

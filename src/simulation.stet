@@ -156,6 +156,8 @@ fn Simulation.do_job(edit self, job: Job) {
 }
 
 fn Simulation.prompt(edit self, drive: DriveId, input: Input) {
+  proved require input is not :message(_, _)
+
   first_ticket = @network.next_ticket
   for event in @network.prompt(drive, input) { @note(drive, event) }
   @route_from(first_ticket)
