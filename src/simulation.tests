@@ -368,3 +368,29 @@ test "the last room goes to a recording that's at risk, and not to freeing a dri
   vault = run(scenario, Faults {}, 1, 220).network.drives[2]
   expect vault.custody.copies.map(recording => scenario.title(recording)) == ["dub"]
 }
+
+// The crate keeps trying to drop dub to make room, which needs the bag's pin or a copy on the rack.
+test "a drop that keeps being refused doesn't have another drive fetch and drop at each try" {
+  scenario = parse("""
+    drive rack in studio holds 150 GB
+    drive vault in annex holds 110 GB
+    drive crate in studio holds 90 GB
+    drive bag in studio holds 110 GB keeps 80 GB free
+    at 0 unplug vault
+    rule 3 copies in 3 buildings
+    at 0 record ska 40 GB on rack
+    rule 2 copies in 2 buildings
+    at 40 record dub 20 GB on bag
+    at 40 free rack
+    at 50 record mento 30 GB on bag
+    rule 1 copy in 1 building
+    at 60 record horns 20 GB on bag
+    rule 3 copies in 2 buildings
+    at 60 record drums 10 GB on rack
+    rule 1 copy in 1 building
+    at 61 record bass 50 GB on rack
+    at 62 record organ 40 GB on vault
+    at 62 unplug bag
+    """)
+  expect transfers_after(300, run(scenario, Faults {}, 1, 400)) == []
+}
