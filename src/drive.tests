@@ -3,18 +3,15 @@ import ./samples { place_of, session }
 
 const tune = session(0)
 
+fn Drive.hear(edit self, holder: Size, version: Int, staying: [Recording]) {
+  record = Record { place: place_of(holder, holder), version, contents: Contents { staying } }
+  _ = @handle(:message(place_of(1, 1), :records([Frozen.of(record)])))
+}
+
 // Drive 0 of three, which has heard that these drives hold the tune.
 fn told_of(holders: [Size]) -> Drive {
   var drive = Drive(place_of(0, 0), Sizes { capacity: 30, reserve: 10 }, 3)
-  records = holders.map(holder => {
-    Frozen.of(Record {
-      place: place_of(holder, holder),
-      version: 1,
-      contents: Contents { staying: [tune] },
-    })
-  })
-
-  _ = drive.handle(:message(place_of(1, 1), :records(records)))
+  for holder in holders { drive.hear(holder, 1, [tune]) }
   drive
 }
 
@@ -66,13 +63,30 @@ test "a spare copy is announced as leaving for as long as its drop is open" {
 
   // The drop makes room for a larger recording, and stays open when that's no longer wanted.
   for (version, staying) in [(2, [tune, session(1, gigabytes: 20)][..]), (3, [tune][..])] {
-    record = Record { place: place_of(1, 1), version, contents: Contents { staying } }
-    _ = drive.handle(:message(place_of(1, 1), :records([Frozen.of(record)])))
+    drive.hear(1, version, staying)
     letters = drive.handle(:turn).letters
     own = drive.locations.records[0]
     expect own.contents == Contents { leaving: [tune], room: 10 }
     expect letters.count(letter => letter.message is :pin_request(_, news) and news.has(own)) == 2
   }
+}
+
+test "a drive that goes on trying to drop copies never takes back its word that one is leaving" {
+  spares = List.filled_by(each(1..=4), number => session(number, gigabytes: 5))
+  needy = session(9, gigabytes: each(16, 20) - 5 * u32(each(0..spares.size)))
+  var drive = told_of([]), tried = Set<Recording>()
+  for spare in spares { _ = drive.handle(:record(spare)) }
+  drive.hear(1, 1, spares + [needy])
+  drive.hear(2, 1, spares)
+  if each(false, true) { _ = drive.handle(:free) }
+
+  for _ in 0..150 {
+    _ = drive.handle(:turn)
+    tried.extend(drive.custody.attempts.keys())
+    expect drive.locations.records[0].contents.staying.all(recording => not tried.has(recording))
+  }
+
+  expect drive.custody.next_number > 4
 }
 
 test "a drop waits 6 turns for its pins, and then rests for 8, doubling up to 32" {
