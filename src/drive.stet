@@ -205,9 +205,9 @@ fn Drive.take_turn(edit self, edit out: Outbox) {
   @ask_for_news(edit out)
 }
 
-// A copy is never said to be staying while it could be dropped.
+// A copy is never said to be staying while it could be dropped, nor between two tries at that.
 fn Drive.contents(self, plan: Plan) -> Contents {
-  leaving = Set.of(plan.leaving + plan.drops + @custody.attempts.keys())
+  leaving = Set.of(plan.leaving + @planner.unwanted() + @custody.attempts.keys())
   staying = @custody.copies.difference(leaving)
   Contents { staying: staying.into_list(), leaving: leaving.into_list(), room: @room() }
 }

@@ -57,7 +57,7 @@ test "records alone never get a copy dropped" {
   expect drive.custody.copies.has(tune)
 }
 
-test "a spare copy is announced as leaving for as long as its drop is open" {
+test "a spare copy is announced as leaving until the drive stops trying to drop it" {
   var drive = told_of([2])
   _ = drive.handle(:record(tune))
 
@@ -69,6 +69,9 @@ test "a spare copy is announced as leaving for as long as its drop is open" {
     expect own.contents == Contents { leaving: [tune], room: 10 }
     expect letters.count(letter => letter.message is :pin_request(_, news) and news.has(own)) == 2
   }
+
+  for _ in 0..20 { _ = drive.handle(:turn) }
+  expect drive.locations.records[0].contents == Contents { staying: [tune], room: 10 }
 }
 
 test "a drive that goes on trying to drop copies never takes back its word that one is leaving" {

@@ -52,6 +52,11 @@ pub fn Planner.take_turn(edit self, custody: Custody, locations: Locations, limi
   plan
 }
 
+// The copies that the drive has planned to drop and still holds, until it stops trying altogether.
+pub fn Planner.unwanted(self) -> List<Recording> {
+  if @rests.any((_, rest) => rest.turns_left > 0) { @rests.keys() } else { [] }
+}
+
 // Whether a drop of this copy was refused a short while ago.
 fn Planner.is_resting(self, recording: Recording, custody: Custody) -> Bool {
   @rests.get(recording) is some(rest)
