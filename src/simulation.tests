@@ -394,3 +394,18 @@ test "a drop that keeps being refused doesn't have another drive fetch and drop 
     """)
   expect transfers_after(300, run(scenario, Faults {}, 1, 400)) == []
 }
+
+test "a drive with another way to make room leaves the last spare copy to one being freed" {
+  scenario = parse("""
+    drive desk in studio holds 100 GB keeps 60 GB free
+    drive shuttle in van holds 30 GB
+    drive vault in annex holds 100 GB
+    at 0 unplug vault
+    at 0 record ska 30 GB on desk
+    rule 1 copy in 1 building
+    at 20 record dub 40 GB on desk
+    at 20 free shuttle
+    at 30 plug vault
+    """)
+  expect run(scenario, Faults { delay: 50 }, each(0..10), 200).network.drives[1].custody.used == 0
+}
