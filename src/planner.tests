@@ -1,3 +1,4 @@
+import random
 import ./locations { Contents }
 import ./messages { Outbox }
 import ./samples { hearsay, holding, place_of, session }
@@ -26,6 +27,21 @@ test "a drive sheds spare copies, then those that fit elsewhere, then the rest" 
   expect first_plan(copies, 60, others) == Plan { drops: [spare], leaving: [spare] }
   expect first_plan(copies, 50, others) == Plan { drops: [spare], leaving: [spare, small] }
   expect first_plan(copies, 0, others) == Plan { drops: [spare], leaving: [spare, small, large] }
+}
+
+test "whatever their ages, a copy that another drive wants rid of goes after all that can move" (
+  seed: Int,
+) {
+  var rng = random.new(seed), copies = List.filled_by(3, number => session(number))
+  rng.shuffle(edit copies)
+  (spare, movable, contested) = (copies[0], copies[1], copies[2])
+  others = [
+    Contents { staying: copies },
+    Contents { staying: [spare], leaving: [contested] },
+    Contents { room: rng.between(10, 100) },
+  ]
+  limit = rng.below(30)
+  expect first_plan(copies, limit, others).leaving == [spare, movable, contested][..3 - limit / 10]
 }
 
 test "spare copies make way for a recording that's short, but only if it would then fit" {
