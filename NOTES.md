@@ -32,6 +32,7 @@
 - A drive that's into its reserve, or being freed, has others replace the copies that it wants rid
   of. But no drive moves a needed copy to make room for a fetch, so a nearly full archive can stay at
   risk where a full reshuffle would fit.
+- A drive would rather move a copy than drop one that another drive also wants rid of.
 - Drives that could fetch a recording form a line, and each waits 6 ticks for each one ahead of it.
   A restart doesn't begin that wait again.
 - A drive keeps room for a copy that it's fetching through 32 requests. After that it goes on

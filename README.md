@@ -6,19 +6,19 @@ confirmed and pinned. This program has the rules that each drive follows, and si
 crashes and unreliable messages. It touches no real drive.
 
     stet build -o tmp/safe-to-free
-    tmp/safe-to-free examples/kingston.txt
+    tmp/safe-to-free examples/kingston.txt --seed 2
     tmp/safe-to-free examples/kingston.txt --seed 7 --loss 60 --crash 10 --verbose
 
 These are some of the lines that the first run prints:
 
     Timeline
       170  shuttle  to be freed
-      176  rack     fetched       mento-field-tapes from shuttle
-      179  shuttle  dropped       mento-field-tapes, pinned on rack, satchel
-      248  console  drop refused  dancehall-riddim: needs 2 copies in 2 buildings; pinned on satchel; vault didn't answer
+      222  vault    fetched       blue-mountain-master from shuttle
+      230  shuttle  drop refused  blue-mountain-master: needs 3 copies in 2 buildings; pinned on rack, vault; satchel didn't answer
+      248  shuttle  dropped       blue-mountain-master, pinned on rack, vault, satchel
 
     Drives
-      vault    stony-hill     500 of 500 GB  5 recordings
+      vault    stony-hill     420 of 500 GB  5 recordings
       shuttle  stony-hill       0 of 250 GB  0 recordings, SAFE TO FREE
 
     Recordings at risk

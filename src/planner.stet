@@ -64,8 +64,9 @@ fn Planner.is_resting(self, recording: Recording, custody: Custody) -> Bool {
     and not custody.attempts.has(recording)
 }
 
-// How soon a drive can expect to be rid of a copy, from best to worst.
-type Prospect = being_dropped | spare | shared_with_leavers | movable | refused | stuck
+// How good a copy is to give up, from best to worst. Dropping one that's shared with leavers may
+// leave one of them stuck with its own.
+type Prospect = being_dropped | spare | movable | shared_with_leavers | refused | stuck
 
 fn Planner.prospect(
   self,
@@ -113,8 +114,8 @@ fn gigabytes_of(recordings: [Recording]) -> Int {
   recordings.sum(recording => Int(recording.gigabytes))
 }
 
-fn no_worse_than(worst: Prospect, ranked: [(Prospect, Recording)]) -> List<Recording> {
-  ranked.filter(((prospect, _)) => Int(prospect) <= Int(worst)).map(((_, recording)) => recording)
+fn pick(ranked: [(Prospect, Recording)], prospects: [Prospect]) -> List<Recording> {
+  ranked.filter(((prospect, _)) => prospects.has(prospect)).map(((_, recording)) => recording)
 }
 
 // Recordings that are at risk come first, and may displace any copy that can be dropped. Those
@@ -130,7 +131,7 @@ fn Planner.plan_to_fetch(
 
   ranked = @rank_copies(custody, locations)
   at_risk = due.filter(recording => lessens_risk(custody.place, recording, locations))
-  rescue = @fit(at_risk, no_worse_than(:shared_with_leavers, ranked), free)
+  rescue = @fit(at_risk, pick(ranked, [:being_dropped, :spare, :shared_with_leavers]), free)
   if not rescue.drops.is_empty() { return rescue }
 
   // Room is also kept for one that's waiting for a refused drop to be tried again. A replacement
@@ -142,7 +143,7 @@ fn Planner.plan_to_fetch(
   most_room = free + gigabytes_of(droppable)
   kept = gigabytes_of(at_risk.filter(recording => recording.gigabytes <= most_room))
   replacements = due.filter(recording => not lessens_risk(custody.place, recording, locations))
-  moves = @fit(replacements, no_worse_than(:spare, ranked), free - kept)
+  moves = @fit(replacements, pick(ranked, [:being_dropped, :spare]), free - kept)
   Plan { fetches: rescue.fetches + moves.fetches, drops: moves.drops }
 }
 

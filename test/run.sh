@@ -7,8 +7,11 @@ example="$(dirname "$0")/../examples/kingston.txt"
 "$PROGRAM" "$example" > second
 cmp first second
 grep -q ' fetched ' first
-grep -q ' drop refused ' first
 grep -q 'shuttle .* SAFE TO FREE' first
+
+"$PROGRAM" "$example" --seed 2 > shown
+grep -q ' drop refused ' shown
+grep -q 'shuttle .* SAFE TO FREE' shown
 
 code=0
 "$PROGRAM" "$example" --loss 100 > cut-off || code=$?
