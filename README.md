@@ -28,6 +28,9 @@ These are some of the lines that the first run prints:
 code is 0 if no recording ends up at risk, 1 if one does, 2 for bad input, and 3 if the report
 couldn't be written.
 
+Every tick is played, and in each one every drive looks at every recording. So 3,000 recordings on 16
+drives over 3,000 ticks take about 4 seconds, and twice the recordings and ticks take four times that.
+
 ## Scenarios
 | Line | Meaning |
 |-|-|
@@ -88,15 +91,17 @@ tested.
 ## What's only tested
 - That anything gets done: given room, recordings reach their rules, drives are freed, pins are
   released and transfers come to an end. Drives that never dropped a copy would pass the proofs.
+- That the others hear what a freed drive gave up, so that they can be freed after it's taken away.
 - Merging location records, choosing what to fetch and drop, and how long a drop waits and rests.
-- Reading scenarios and options, choosing the last tick, and exit codes 2 and 3.
-- That the simulation plays each cue, draws each kind of fault, and leaves an unplugged drive idle.
+- Reading scenarios and options, which includes telling buildings apart and handing each drive its
+  reserve. Choosing the last tick, and exit codes 2 and 3.
+- That the simulation plays each cue, draws each kind of fault, keeps to `--max-delay`, and leaves an
+  unplugged drive idle.
 - That the timeline tells what happened. It's replayed on a plain list, and compared with the drives.
 - The printed text, with its counts and reasons. Its drives and recordings at risk are compared with a
   plain model, for runs that stop at many different ticks.
 
 ## What's checked as it runs
 Indexes, sums and two of the code's own assumptions are checked on each use: that a drop being
-settled is open, and that the planner has the spare copies that it counted. So is the rule that a
-message reaches a drive only through the network. A failure would stop the run with exit code 101.
-No proof says that a run ends, or that it never stops in this way.
+settled is open, and that the planner has the spare copies that it counted. A failure would stop the
+run with exit code 101. No proof says that a run ends, or that it never stops in this way.
