@@ -68,3 +68,99 @@ test "bad input exits with 2" with scenarios {
     expect run_command("").exit_code == 2
   })
 }
+
+const no_faults = "--loss 0 --repeat 0 --delay 0 --crash 0 --unplug 0"
+
+fn run_studio(text: Str, options: Str = no_faults) -> CommandResult {
+  scenarios.write_file("studio.txt", text)
+  run_command("studio.txt {options}")
+}
+
+const lone_desk = "drive desk in town holds 100 GB"
+const one_copy = "rule 1 copy in 1 building"
+
+// The part of a report that's between its timeline and its drives, when there's only one drive.
+const quiet = """
+  Faults
+    drives    0 crashes, 0 unpluggings
+    messages  0 sent, 0 lost, 0 repeated, 0 delayed, 0 missed while unplugged
+  """
+
+test "a drive that isn't safe to free gives 4, but a recording at risk still gives 1"
+    with scenarios {
+  (rule, exit_code, risks) = each(
+    (one_copy, 4, "none"),
+    ("", 1, "dub  has 1 copy in 1 building (desk), and needs 2 copies in 2 buildings"),
+  )
+  stdout = """
+    Timeline
+      1  desk  recorded     dub, 50 GB
+      5  desk  to be freed
+
+    {quiet}
+
+    Drives
+      desk  town  50 of 100 GB  1 recording, NOT safe to free: it still holds dub
+
+    Recordings at risk
+      {risks}
+
+    """
+  with_files(() => {
+    expect run_studio("{lone_desk}\n{rule}\nat 1 record dub 50 GB on desk\nat 5 free desk")
+      == CommandResult { exit_code, stdout }
+  })
+}
+
+test "a drive that a recording put back in service doesn't have to be safe to free" with scenarios {
+  stdout = """
+    Timeline
+      1  desk  to be freed
+      5  desk  recorded     dub, 50 GB
+
+    {quiet}
+
+    Drives
+      desk  town  50 of 100 GB  1 recording
+
+    Recordings at risk
+      none
+
+    """
+  with_files(() => {
+    expect run_studio("{lone_desk}\n{one_copy}\nat 1 free desk\nat 5 record dub 50 GB on desk")
+      == CommandResult { exit_code: 0, stdout }
+  })
+}
+
+test "one drive that's safe to free doesn't answer for another" with scenarios {
+  studio = """
+    drive bag in hill holds 100 GB
+    drive desk in town holds 100 GB
+    rule 1 copy in 1 building
+    at 0 free bag
+    at 1 record dub 50 GB on desk
+    at 5 free desk
+    """
+  with_files(() => {
+    expect run_studio(studio).exit_code == 4
+    expect run_studio(studio, "{no_faults} --until 4").exit_code == 0
+  })
+}
+
+test "a copy that only an unplugged drive could take stays, and gives 4" with scenarios {
+  studio = """
+    drive console in town holds 100 GB keeps 50 GB free
+    drive rack in town holds 500 GB
+    drive vault in hill holds 500 GB
+    at 0 unplug rack
+    at 0 record dub 50 GB on console
+    at 100 free console
+    """
+  with_files(() => {
+    for seed in 1..=10 {
+      outcome = run_studio(studio, "{no_faults} --seed {seed}")
+      expect outcome.exit_code == 4 and outcome.stdout.contains("it still holds dub")
+    }
+  })
+}
