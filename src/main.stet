@@ -46,10 +46,13 @@ fn complain(exit_code: u8, message: Str) -> u8 {
 }
 
 fn main() -> u8 {
-  // It exits with 0 only if every recording really meets its rule, and with 1 only if one doesn't.
-  claim if result <= 1 {
+  // It exits with 0 only if every recording really meets its rule and every drive that's being
+  // freed is safe to free, with 1 only if a recording doesn't, and with 4 only if just a drive
+  // isn't.
+  claim if result is 0 | 1 | 4 {
     any simulation.run(studio, _, _, last_tick) returned run {
-      (result == 0) == verdicts.is_all_safe(studio, last_tick, run.network)
+      (result != 1) == verdicts.is_all_safe(studio, last_tick, run.network)
+        and (result == 1 or (result == 0) == verdicts.are_all_freed(run.network))
     }
   }
 

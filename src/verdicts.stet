@@ -24,6 +24,12 @@ pub spec fn is_all_safe(scenario: Scenario, tick: Int, network: Network) -> Bool
   }
 }
 
+pub spec fn are_all_freed(network: Network) -> Bool {
+  every id, drive in network.drives {
+    if drive.is_being_freed { is_safe_to_free(network.drives, network.in_flight, id) }
+  }
+}
+
 // This goes by the scenario and not by the log, so that it can't miss a recording that never
 // reached a drive. The oldest comes first.
 pub fn at_risk(scenario: Scenario, tick: Int, network: Network) -> List<Recording> {
