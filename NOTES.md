@@ -17,8 +17,6 @@
   stay unfreed, where another layout fits. The example's shuttle does in about 3% of seeds.
 - **Should a recording that doesn't fit wait?** It's turned away and listed as at risk, even if its
   drive has spare copies. It could instead be tried again once they're dropped.
-- **Should a drive that can't be freed fail the run?** The exit code only tells of recordings at risk,
-  so 0 doesn't mean that a drive is safe to free. That could have a code of its own.
 - **Should a drop wait longer on a slow network?** It waits 6 ticks, so with `--delay 100 --max-delay
   20` most drops are refused. A wait that grew would get them made, but hold pins for longer.
 
@@ -34,6 +32,7 @@
    misses no recording in the scenario, and the exit code agrees with it.
 7. A drive that's called safe to free can be taken away for good. It has no copy, no pin will
    ever wait on it, and the drives that kept its recordings have heard that it gave them up.
+8. A run exits with 0 only if no recording is at risk and every drive being freed is safe to free.
 
 ## Other rules
 - A recording's rule is fixed when it's made, and a drive stays in its building.
@@ -52,7 +51,7 @@
 - A drop waits 6 ticks for its pins. After a refusal it rests for 8 ticks, doubling up to 32. A
   restart ends the rest.
 - A drive that's being freed doesn't try a drop that its records say must fail. The report lists
-  what it still holds, and that alone doesn't change the exit code.
+  what it still holds.
 - Unplugging a drive calls off the drops that it had begun, as a crash does.
 - A freed drive stays empty until something is recorded on it.
 - `record` and `free` plug their drive in. A drive that the scenario unplugs doesn't come back by

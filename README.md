@@ -24,9 +24,15 @@ These are some of the lines that the first run prints:
     Recordings at risk
       none
 
-`--help` lists the faults and their default rates, and the same seed gives the same run. The exit
-code is 0 if no recording ends up at risk, 1 if one does, 2 for bad input, and 3 if the report
-couldn't be written.
+`--help` lists the faults and their default rates, and the same seed gives the same run.
+
+| Exit code | Meaning |
+|-|-|
+| 0 | No recording is at risk, and every drive that's being freed is safe to free. |
+| 1 | A recording is at risk, whatever the drives' verdicts. |
+| 2 | The command line or the scenario is bad. |
+| 3 | The report couldn't be written. |
+| 4 | No recording is at risk, but a drive that's being freed is NOT safe to free. |
 
 Every tick is played, and in each one every drive looks at every recording. So 3,000 recordings on 16
 drives over 3,000 ticks take about 4 seconds, and twice the recordings and ticks take four times that.
@@ -79,7 +85,8 @@ These hold for a run and its report, for any scenario once it's read:
 - Each recording that the scenario has made by the last tick either really meets its rule or is
   judged at risk, never both. That includes one that was turned away. Each one at risk gets a row
   under its title.
-- If a run exits with 0, all those recordings meet their rules, and if it exits with 1, one doesn't.
+- If a run exits with 0 or 4, all those recordings meet their rules, and if it exits with 1, one
+  doesn't. With 0, every drive that's being freed is safe to free, and with 4, one isn't.
 - The row of a drive that's being freed ends with its verdict. That's "SAFE TO FREE" if the drive is,
   and otherwise begins with "NOT safe to free".
 - When the simulation crashes or unplugs a drive that's plugged in, the drive restarts, and the

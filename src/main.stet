@@ -1,7 +1,8 @@
 // safe-to-free SCENARIO [OPTIONS]
 //
-// Exits with 0 if no recording ends up at risk, 1 if one does, 2 for a bad command line or
-// scenario, and 3 if the report couldn't be written.
+// Exits with 1 if a recording ends up at risk, or else with 4 if a drive that's being freed isn't
+// safe to free, or else with 0. It exits with 2 for a bad command line or scenario, and with 3 if
+// the report couldn't be written.
 import cli
 import io
 import system
@@ -46,9 +47,8 @@ fn complain(exit_code: u8, message: Str) -> u8 {
 }
 
 fn main() -> u8 {
-  // It exits with 0 only if every recording really meets its rule and every drive that's being
-  // freed is safe to free, with 1 only if a recording doesn't, and with 4 only if just a drive
-  // isn't.
+  // It exits with 1 only if a recording is really short of its rule. With 0 or 4 none is, and 0
+  // means that every drive that's being freed is safe to free, and 4 that one isn't.
   claim if result is 0 | 1 | 4 {
     any simulation.run(studio, _, _, last_tick) returned run {
       (result != 1) == verdicts.is_all_safe(studio, last_tick, run.network)
@@ -71,5 +71,6 @@ fn main() -> u8 {
     return complain(3, "the report is incomplete: {e}")
   }
 
-  if findings.is_all_safe() { 0 } else { 1 }
+  if not findings.is_all_safe() { return 1 }
+  if verdicts.is_each_safe_to_free(run.network) { 0 } else { 4 }
 }

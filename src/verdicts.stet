@@ -71,3 +71,13 @@ pub fn freeing(id: DriveId, network: Network) -> Freeing {
 
   if is_asking { :request_on_its_way } else { :safe }
 }
+
+pub fn is_each_safe_to_free(network: Network) -> Bool {
+  claim result == are_all_freed(network)
+
+  for id, drive in network.drives {
+    if drive.is_being_freed and freeing(id, network) is not :safe { return false }
+  }
+
+  true
+}
