@@ -164,3 +164,46 @@ test "a copy that only an unplugged drive could take stays, and gives 4" with sc
     }
   })
 }
+
+// The shuttle's session has its other copy on the shelf.
+const shelved_copy = """
+  drive shuttle in town holds 100 GB
+  drive shelf in hill holds 100 GB
+  drive rack in town holds 500 GB
+  drive vault in hill holds 500 GB
+  at 0 unplug rack
+  at 0 unplug vault
+  at 0 record dub 50 GB on shuttle
+  at 30 unplug shelf
+  at 40 plug rack
+  at 40 plug vault
+  at 50 free shuttle
+  """
+
+test "a drive is freed without the pin of one that's on the shelf" with scenarios {
+  with_files(() => {
+    for seed in 1..=10 {
+      outcome = run_studio(shelved_copy, "{no_faults} --seed {seed}")
+      expect outcome.exit_code == 0 and outcome.stdout.contains("dub, pinned on rack, vault")
+    }
+  })
+}
+
+test "a drive gets its reserve back without the room of one that's on the shelf" with scenarios {
+  studio = """
+    drive console in town holds 100 GB keeps 30 GB free
+    drive vault in hill holds 80 GB
+    drive shelf in town holds 500 GB
+    drive bag in town holds 30 GB
+    at 5 unplug shelf
+    at 10 record dub 50 GB on console
+    at 20 record ska 30 GB on console
+    rule 1 copy in 1 building
+    at 300 record horns 30 GB on console
+    """
+  with_files(() => {
+    for seed in 1..=10 {
+      expect run_studio(studio, "{no_faults} --seed {seed}").exit_code == 0
+    }
+  })
+}

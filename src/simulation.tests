@@ -409,3 +409,25 @@ test "a drive with another way to make room leaves the last spare copy to one be
     """)
   expect run(scenario, Faults { delay: 50 }, each(0..10), 200).network.drives[1].custody.used == 0
 }
+
+fn titles_on(name: Str, scenario: Scenario, simulation: Simulation) -> List<Text> {
+  id = scenario.drives.position(name) else panic("the scenario has no such drive")
+  simulation.network.drives[id].custody.copies.map(held => "{scenario.title(held)}").sorted()
+}
+
+// The desk would rather move dub than take the shuttle's chance of dropping ska. The shuttle can't
+// drop it anyway, being the only drive in its building.
+test "a drive that would rather move a copy drops one, if the only room is on the shelf" {
+  scenario = parse("""
+    drive desk in studio holds 100 GB keeps 60 GB free
+    drive shuttle in van holds 30 GB
+    drive rack in studio holds 30 GB
+    drive shelf in studio holds 100 GB
+    at 5 unplug shelf
+    at 10 record ska 30 GB on desk
+    at 30 free shuttle
+    rule 1 copy in 1 building
+    at 60 record dub 40 GB on desk
+    """)
+  expect titles_on("desk", scenario, run(scenario, Faults {}, each(0..5), 260)) == ["dub"]
+}
