@@ -91,3 +91,28 @@ pub fn overflowing_studio(seed: Int) -> Scenario {
 
   parse(text)
 }
+
+// A studio whose recordings go to some of its drives while the others are away. Then those come
+// back, one or two drives are shelved, and some are freed. All its cues come before tick 120.
+pub fn swapping_studio(seed: Int, most_capacity: Int) -> Scenario {
+  var rng = random.new(seed), text = ""
+  drives = rng.between(4, 7)
+  for drive in 0..drives {
+    capacity = rng.between(most_capacity / 3, most_capacity)
+    reserve = if rng.below(4) == 0 { max(capacity - rng.below(60), 0) } else { 0 }
+    text.add("drive d{drive} in b{rng.below(3)} holds {capacity} GB keeps {reserve} GB free\n")
+  }
+
+  early = rng.between(2, drives)
+  for drive in early..drives { text.add("at 0 unplug d{drive}\n") }
+  for tick in 0..60 by 10 {
+    copies = rng.between(1, 3)
+    text.add("rule {copies} copies in {rng.between(1, min(copies, 2))} buildings\n")
+    text.add("at {tick} record r{tick} {rng.between(5, 30)} GB on d{rng.below(early)}\n")
+  }
+
+  for drive in early..drives { text.add("at 80 plug d{drive}\n") }
+  for _ in 0..2 { text.add("at 90 unplug d{rng.below(drives)}\n") }
+  for tick in [90, 110] { text.add("at {tick} free d{rng.below(early)}\n") }
+  parse(text)
+}

@@ -1,5 +1,5 @@
 import ./recordings { BuildingId, Place, Recording }
-import ./samples { overflowing_studio, random_studio, shelving_studio }
+import ./samples { overflowing_studio, random_studio, shelving_studio, swapping_studio }
 import ./scenario { Action, parse }
 
 const rough = Faults {
@@ -430,4 +430,62 @@ test "a drive that would rather move a copy drops one, if the only room is on th
     at 60 record dub 40 GB on desk
     """)
   expect titles_on("desk", scenario, run(scenario, Faults {}, each(0..5), 260)) == ["dub"]
+}
+
+fn meets_rule(recording: Recording, places: [Place]) -> Bool {
+  places.size >= recording.rule.copies and buildings_of(places).size >= recording.rule.buildings
+}
+
+// How many gigabytes the drive is short of what it may use, which is negative if it's past that.
+fn room_on(id: DriveId, scenario: Scenario, network: Network) -> Int {
+  (drive, sizes) = (network.drives[id], scenario.drives.value_at(id).sizes)
+  (if drive.is_being_freed { 0 } else { Int(sizes.capacity) - sizes.reserve }) - drive.custody.used
+}
+
+// The drive's free room, with that of the copies that it could drop on the word of drives that are
+// plugged in and keeping theirs.
+fn room_to_be_had(id: DriveId, scenario: Scenario, network: Network) -> Int {
+  custody = network.drives[id].custody
+  spares = custody.copies.keys().filter(recording => {
+    keepers = network.copies_of(recording).filter(place => {
+      place.drive != id
+        and not is_shelved(place.drive, scenario)
+        and room_on(place.drive, scenario, network) >= 0
+    })
+
+    meets_rule(recording, keepers) and not custody.pins.any(pin => pin.recording == recording)
+  })
+
+  room_on(id, scenario, network) + spares.sum(recording => Int(recording.gigabytes))
+}
+
+// No drive that wants room has a copy that the drives that are plugged in could let it drop. One
+// that's into its reserve goes by their free room alone.
+fn expect_no_drive_is_held_up(scenario: Scenario, network: Network) {
+  present = network.drives.filter(drive => not is_shelved(drive.custody.place.drive, scenario))
+  for drive in present {
+    id = drive.custody.place.drive
+    if room_on(id, scenario, network) >= 0 { continue }
+    for recording in drive.custody.copies {
+      if drive.custody.pins.any(pin => pin.recording == recording) { continue }
+      helpers = present.map(other => other.custody.place).filter(place => {
+        room = if drive.is_being_freed {
+          room_to_be_had(place.drive, scenario, network)
+        } else {
+          room_on(place.drive, scenario, network)
+        }
+
+        place.drive != id
+          and (network.copies_of(recording).has(place) or room >= recording.gigabytes)
+      })
+
+      expect not meets_rule(recording, helpers)
+    }
+  }
+}
+
+test "200 ticks after the last cue, no drive waits for what those plugged in could do" {
+  (seed, most_capacity) = (each(0..60), each(100, 600))
+  scenario = swapping_studio(seed, most_capacity)
+  expect_no_drive_is_held_up(scenario, run(scenario, Faults {}, seed, 310).network)
 }
