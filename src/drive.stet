@@ -148,12 +148,15 @@ fn Drive.restart(edit self) {
 }
 
 fn Drive.receive(edit self, sender: Place, message: Message, edit out: Outbox) {
+  @locations.attendance.hear_from(sender.drive)
   match message {
     :versions(versions) => {
       news = @locations.newer_than(versions)
       if not news.is_empty() { out.send(sender.drive, :records(news)) }
     }
     :records(news) => @learn(news)
+    :roll_call => out.send(sender.drive, :present)
+    :present => {}
     :fetch(recording) => if @custody.copies.has(recording) {
       out.send(sender.drive, :audio(recording))
     }
@@ -203,6 +206,7 @@ fn Drive.take_turn(edit self, edit out: Outbox) {
 
   if changed is some(record) { @announce(record, edit out) }
   @ask_for_news(edit out)
+  @call_roll(edit out)
 }
 
 // A copy is never said to be staying while it could be dropped, nor between two tries at that.
@@ -237,4 +241,16 @@ fn Drive.ask_for_news(self, edit out: Outbox) {
   if others == 0 { return }
   peer = (@custody.place.drive + 1 + @turns % others) % @drive_count
   out.send(peer, :versions(@locations.versions()))
+}
+
+// Who is absent only matters while some drive wants rid of a copy.
+fn Drive.call_roll(edit self, edit out: Outbox) {
+  claim if @custody.stands_by(old out) { @custody.stands_by(out) }
+
+  if @locations.records.all((_, record) => record.contents.leaving.is_empty()) { return }
+  for peer in 0..@drive_count {
+    if peer != @custody.place.drive and @locations.attendance.should_call(peer) {
+      out.send(peer, :roll_call)
+    }
+  }
 }

@@ -132,3 +132,34 @@ test "a drive announces its record to all the others, once for each change" {
     expect not drive.handle(:turn).letters.any(letter => letter.message is :records(_))
   }
 }
+
+fn Drive.calls_in_turn(edit self) -> List<Int> {
+  @handle(:turn).letters
+    .filter(letter => letter.message is :roll_call)
+    .map(letter => Int(letter.to))
+}
+
+test "a drive that wants rid of a copy calls a silent one, which is absent after 32 turns" {
+  var drive = told_of([1, 2])
+  _ = drive.handle(:record(tune))
+  _ = drive.handle(:free)
+  restarts = each(false, true)
+  for turn in 1..50 {
+    _ = drive.handle(:message(place_of(1, 1), :present))
+    expect drive.calls_in_turn() == List.filled(Int(8 <= turn < 32), 2)
+    expect drive.locations.attendance.is_absent(2) == (turn >= 32)
+    expect not drive.locations.attendance.is_absent(1)
+    if restarts { _ = drive.handle(:restart) }
+  }
+
+  _ = drive.handle(:message(place_of(2, 2), :versions(Map())))
+  expect not drive.locations.attendance.is_absent(2)
+}
+
+test "while no copy is leaving, a drive answers a roll call but holds none" {
+  var drive = told_of([1, 2])
+  for _ in 0..50 { expect drive.calls_in_turn() == [] }
+  expect not drive.locations.attendance.is_absent(2)
+  expect drive.handle(:message(place_of(1, 1), :roll_call)).letters
+    == [Letter { to: 1, message: :present }]
+}

@@ -2,6 +2,7 @@
 //
 // Each drive writes its own record, and passes on those of the others. A higher version replaces a
 // lower one, so drives that have heard the same records agree, whatever order those came in.
+import ./attendance { Attendance }
 import ./recordings { DriveId, Place, Recording }
 
 pub data Contents {
@@ -22,6 +23,7 @@ pub type Locations {
   pub readonly records: Map<DriveId, Frozen<Record>> = Map(),
   // An index of the records. It leaves out the owner, which knows its own copies firsthand.
   pub readonly holders: Map<Recording, Holders> = Map(),
+  pub attendance: Attendance = Attendance(),
 }
 
 pub fn Locations.new(owner: Place) -> Locations { Locations { owner } }

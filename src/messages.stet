@@ -14,6 +14,8 @@ pub type News = List<Frozen<Record>>
 pub type Message =
   | versions(Map<DriveId, Int>)  // These are the location records that I have.
   | records(News)                // Here are newer ones.
+  | roll_call                    // Are you there?
+  | present                      // I am.
   | fetch(Recording)             // Send me a copy.
   | audio(Recording)             // Here it is.
   | pin_request(Drop, News)      // Keep your copy until I say that this drop is settled.

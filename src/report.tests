@@ -35,7 +35,7 @@ test "a whole report" {
 
     Faults
       drives    1 crash, 1 unplugging
-      messages  25 sent, 25 lost, 0 repeated, 0 delayed, 0 missed while unplugged
+      messages  27 sent, 27 lost, 0 repeated, 0 delayed, 0 missed while unplugged
 
     Drives
       desk   studio  60 of 100 GB  1 recording, NOT safe to free: it still holds ska
