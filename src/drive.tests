@@ -15,6 +15,12 @@ fn told_of(holders: [Size]) -> Drive {
   drive
 }
 
+// A turn in which both the others are known to be there, though they confirm no pin.
+fn Drive.turn_in_company(edit self) -> Outbox {
+  for peer in [1, 2] { _ = @handle(:message(place_of(peer, peer), :present)) }
+  @handle(:turn)
+}
+
 test "a new recording may use the reserve, but has to fit" {
   var drive = told_of([])
   large = session(1, gigabytes: 30)
@@ -84,7 +90,7 @@ test "a drive that goes on trying to drop copies never takes back its word that 
   if each(false, true) { _ = drive.handle(:free) }
 
   for _ in 0..150 {
-    _ = drive.handle(:turn)
+    _ = drive.turn_in_company()
     tried.extend(drive.custody.attempts.keys())
     expect drive.locations.records[0].contents.staying.all(recording => not tried.has(recording))
   }
@@ -97,7 +103,7 @@ test "a drop waits 6 turns for its pins, and then rests for 8, doubling up to 32
   _ = drive.handle(:record(tune))
   _ = drive.handle(:free)
   for turn in 0..130 {
-    if drive.handle(:turn).events is [:drop_refused(_, _)] { refusals.push(turn) }
+    if drive.turn_in_company().events is [:drop_refused(_, _)] { refusals.push(turn) }
   }
 
   // The turn that gives a drop up is also the first of its rest.

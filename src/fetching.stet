@@ -1,7 +1,8 @@
 // Which recordings a drive should fetch.
 //
 // All the drives that could help a recording would otherwise fetch it at once. So they form a line,
-// and each gives those ahead of it some turns before it steps in, in case they're unplugged.
+// and each gives those ahead of it some turns before it steps in, in case they're unplugged. One
+// that's known to be absent loses its place.
 import random
 import ./custody { Custody }
 import ./locations { Locations }
@@ -41,7 +42,7 @@ fn position_in_line(place: Place, staying: [Place], recording: Recording) -> (Bo
 
 fn drives_ahead(place: Place, staying: [Place], recording: Recording, locations: Locations) -> Int {
   position = position_in_line(place, staying, recording)
-  locations.places_with_room(recording)
+  locations.present(locations.places_with_room(recording))
     .count(other => position_in_line(other, staying, recording) < position)
 }
 

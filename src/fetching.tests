@@ -1,11 +1,12 @@
 import ./locations { Contents }
-import ./samples { hearsay, holding, place_of, session }
+import ./samples { hearsay, holding, place_of, session, with_absent }
 
 // How many turns an empty drive lets pass before it fetches anything.
-fn wait_of(place: Place, heard: [(Place, Contents)]) -> Int? {
+fn wait_of(place: Place, heard: [(Place, Contents)], absent: [Size] = []) -> Int? {
+  locations = with_absent(absent, hearsay(place, heard))
   var fetcher = Fetcher()
   for turn in 0..100 {
-    if not fetcher.take_turn(holding(place, []), hearsay(place, heard)).is_empty() { return turn }
+    if not fetcher.take_turn(holding(place, []), locations).is_empty() { return turn }
   }
 
   none
@@ -21,6 +22,7 @@ test "drives step in one after another, and those in a needed building go first"
   ]
   expect [2, 3].filter_map(drive => wait_of(place_of(drive, 1), heard)).sorted() == [0, 6]
   expect wait_of(place_of(1, 0), heard) == 12
+  expect wait_of(place_of(1, 0), heard, absent: [2]) == 6
 }
 
 test "with enough copies, only another building helps" {

@@ -32,6 +32,11 @@ pub fn Locations.holders_of(self, recording: Recording) -> Holders {
   @holders.get(recording) else Holders {}
 }
 
+// The places without those of the drives that are absent.
+pub fn Locations.present(self, places: [Place]) -> List<Place> {
+  places.filter(place => not @attendance.is_absent(place.drive))
+}
+
 // The other drives that are said to have room for a recording, and no copy of it.
 pub fn Locations.places_with_room(self, recording: Recording) -> List<Place> {
   holders = @holders_of(recording).all()

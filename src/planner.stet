@@ -66,7 +66,18 @@ fn Planner.is_resting(self, recording: Recording, custody: Custody) -> Bool {
 
 // How good a copy is to give up, from best to worst. Dropping one that's shared with leavers may
 // leave one of them stuck with its own.
-type Prospect = being_dropped | spare | movable | shared_with_leavers | refused | stuck
+type Prospect =
+  | being_dropped
+  | spare
+  | movable
+  | shared_with_leavers
+  | refused
+  | needs_absent_drive
+  | stuck
+
+fn is_pinned_for_absent(recording: Recording, custody: Custody, locations: Locations) -> Bool {
+  custody.pins.any(pin => pin.recording == recording and locations.attendance.is_absent(pin.drive))
+}
 
 fn Planner.prospect(
   self,
@@ -76,15 +87,15 @@ fn Planner.prospect(
 ) -> Prospect {
   if custody.attempts.has(recording) { return :being_dropped }
   if @is_resting(recording, custody) { return :refused }
+  if is_pinned_for_absent(recording, custody, locations) { return :needs_absent_drive }
 
-  holders = locations.holders_of(recording)
-  if recording.rule.is_met_by(holders.staying) { return :spare }
-  if recording.rule.is_met_by(holders.all()) { return :shared_with_leavers }
-  if recording.rule.is_met_by(holders.all() + locations.places_with_room(recording)) {
-    return :movable
-  }
+  (rule, holders) = (recording.rule, locations.holders_of(recording))
+  if rule.is_met_by(locations.present(holders.staying)) { return :spare }
+  if rule.is_met_by(locations.present(holders.all())) { return :shared_with_leavers }
 
-  :stuck
+  after_move = holders.all() + locations.places_with_room(recording)
+  if rule.is_met_by(locations.present(after_move)) { return :movable }
+  if rule.is_met_by(after_move) { :needs_absent_drive } else { :stuck }
 }
 
 // The drive's copies in the order that they should go: by their prospects, and then by age.

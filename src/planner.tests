@@ -1,16 +1,16 @@
 import random
 import ./locations { Contents }
-import ./messages { Outbox }
-import ./samples { hearsay, holding, place_of, session }
+import ./messages { Drop, Outbox }
+import ./samples { hearsay, holding, place_of, session, with_absent }
 
 // What drive 0 has heard of the others, which are each in a building of their own.
 fn heard_of(others: [Contents]) -> Locations {
   hearsay(place_of(0, 0), List.filled_by(others.size, at => (place_of(at + 1, at + 1), others[at])))
 }
 
-fn first_plan(copies: [Recording], limit: Int, others: [Contents]) -> Plan {
+fn first_plan(copies: [Recording], limit: Int, others: [Contents], absent: [Size] = []) -> Plan {
   var planner = Planner()
-  planner.take_turn(holding(place_of(0, 0), copies), heard_of(others), limit)
+  planner.take_turn(holding(place_of(0, 0), copies), with_absent(absent, heard_of(others)), limit)
 }
 
 test "a spare copy stays until its room is needed" {
@@ -136,4 +136,27 @@ test "a drop that keeps being refused is tried less often" {
   }
 
   expect tried == [0, 8, 24, 56, 88]
+}
+
+test "a drop that needs an absent drive's pin isn't tried, whatever the room is wanted for" {
+  (spare, needy) = (session(0), session(1))
+  others = [Contents { staying: [spare, needy] }, Contents { staying: [spare] }]
+  expect first_plan([spare], 0, others, absent: [2]) == Plan { leaving: [spare] }
+  expect first_plan([spare], 10, others, absent: [2]) == Plan {}
+}
+
+test "a copy that needs an absent drive's room goes after one that doesn't, and before the rest" {
+  (stuck, large, small) = (session(0, copies: 9), session(1, gigabytes: 20), session(2))
+  copies = [stuck, large, small]
+  others = [Contents { staying: copies }, Contents { room: 20 }, Contents { room: 10 }]
+  expect first_plan(copies, 0, others).leaving == [large, small, stuck]
+  expect first_plan(copies, 0, others, absent: [2]).leaving == [small, large, stuck]
+}
+
+test "a copy that's pinned for an absent drive is passed over" {
+  (older, newer) = (session(0), session(1))
+  var custody = holding(place_of(0, 0), [older, newer]), out = Outbox {}, planner = Planner()
+  custody.on_pin_request(Drop { drive: 3, number: 0, recording: older }, edit out)
+  locations = with_absent([3], heard_of(List.filled(2, Contents { staying: [older, newer] })))
+  expect planner.take_turn(custody, locations, 10) == Plan { drops: [newer], leaving: [newer] }
 }

@@ -34,6 +34,15 @@ pub fn hearsay(owner: Place, heard: [(Place, Contents)]) -> Locations {
   locations
 }
 
+// The same records, after these drives have missed enough roll calls to be absent.
+pub fn with_absent(drives: [DriveId], take locations: Locations) -> Locations {
+  for drive in drives {
+    while not locations.attendance.is_absent(drive) { _ = locations.attendance.should_call(drive) }
+  }
+
+  locations
+}
+
 // A small studio that's often short of room or buildings. All its cues come before tick 120.
 pub fn random_studio(seed: Int) -> Scenario {
   var rng = random.new(seed), text = ""
