@@ -20,6 +20,8 @@ pub fn Attendance.should_call(edit self, drive: DriveId) -> Bool {
   silence_until_called <= @silences[drive] < silence_until_absent
 }
 
+pub fn Attendance.is_full(self) -> Bool { not @silences.any((drive, _) => @is_absent(drive)) }
+
 pub fn Attendance.is_absent(self, drive: DriveId) -> Bool {
   @silences.get(drive) is some(silence) and silence >= silence_until_absent
 }

@@ -213,7 +213,12 @@ fn Drive.take_turn(edit self, edit out: Outbox) {
 fn Drive.contents(self, plan: Plan) -> Contents {
   leaving = Set.of(plan.leaving + @planner.unwanted() + @custody.attempts.keys())
   staying = @custody.copies.difference(leaving)
-  Contents { staying: staying.into_list(), leaving: leaving.into_list(), room: @room() }
+  Contents {
+    staying: staying.into_list(),
+    leaving: leaving.into_list(),
+    room: @room(),
+    stranded: plan.stranded,
+  }
 }
 
 // The others would hear in time by asking around, but a new recording shouldn't wait for that.

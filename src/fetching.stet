@@ -50,9 +50,15 @@ fn drives_ahead(place: Place, staying: [Place], recording: Recording, locations:
 // Those with the fewest copies come first.
 pub fn Fetcher.take_turn(edit self, custody: Custody, locations: Locations) -> List<Recording> {
   earlier = replace(edit @shortages, Map())
+  stranded = locations.stranded()
   var due = List<Recording>()
   for recording, holders in locations.holders {
-    staying = holders.staying
+    staying = if stranded.has(recording) {
+      locations.present(holders.staying)
+    } else {
+      holders.staying
+    }
+
     if not would_help(custody.place, staying, recording.rule) { continue }
     if custody.copies.has(recording) or holders.all().is_empty() { continue }
 

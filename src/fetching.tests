@@ -48,3 +48,15 @@ test "the recording with the fewest copies comes first" {
   var fetcher = Fetcher()
   expect fetcher.take_turn(holding(here, []), locations) == [newer, older]
 }
+
+test "an absent drive's copy is made up for only when a drive that's present is stranded by it" {
+  staying = Contents { staying: [session(0)] }
+  holders = [(place_of(0, 0), staying), (place_of(1, 1), staying)]
+  leaving = (place_of(3, 3), Contents { leaving: [session(0)] })
+  stranded = (place_of(3, 3), Contents { ..leaving.1, stranded: Set.of([session(0)]) })
+  expect wait_of(place_of(2, 2), holders + [stranded], absent: [1]) == 0
+  expect wait_of(place_of(2, 2), holders + [stranded]) == none
+  expect wait_of(place_of(2, 2), holders + [stranded], absent: [1, 3]) == none
+  expect wait_of(place_of(2, 2), holders + [leaving], absent: [1]) == none
+  expect wait_of(place_of(2, 2), holders, absent: [1]) == none
+}

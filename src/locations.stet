@@ -9,6 +9,8 @@ pub data Contents {
   staying: List<Recording> = [],
   leaving: List<Recording> = [],  // The drive has these too, but wants to drop them.
   room: Int = 0,                  // How many gigabytes it offers for further copies.
+  // Leaving copies that it could drop, if others made up for the holders that are absent.
+  stranded: Set<Recording> = Set(),
 }
 
 pub data Record { place: Place, version: Int, contents: Contents }
@@ -35,6 +37,40 @@ pub fn Locations.holders_of(self, recording: Recording) -> Holders {
 // The places without those of the drives that are absent.
 pub fn Locations.present(self, places: [Place]) -> List<Place> {
   places.filter(place => not @attendance.is_absent(place.drive))
+}
+
+// The recordings whose absent holders are to be done without. A drive that's absent itself can't
+// make its drop, so it gets no such help.
+pub fn Locations.stranded(self) -> Set<Recording> {
+  var stranded = Set<Recording>()
+  for drive, record in @records {
+    if not @attendance.is_absent(drive) { stranded.add_all(record.contents.stranded) }
+  }
+
+  stranded
+}
+
+// How many gigabytes each of the other drives that are present could offer, if it dropped its spare
+// copies. `kept` has the copies that the owner would pin for that.
+pub fn Locations.room_to_be_had(self, kept: Set<Recording>) -> Map<Place, Int> {
+  var rooms = Map<Place, Int>()
+  for drive, record in @records {
+    if drive != @owner.drive and not @attendance.is_absent(drive) {
+      rooms[record.place] = record.contents.room
+    }
+  }
+
+  for recording, holders in @holders {
+    if holders.staying.size < recording.rule.copies { continue }
+    staying = @present(holders.staying)
+    for place in staying {
+      var witnesses = staying.filter(other => other != place)
+      if kept.has(recording) { witnesses.push(@owner) }
+      if recording.rule.is_met_by(witnesses) { rooms[place] += recording.gigabytes }
+    }
+  }
+
+  rooms
 }
 
 // The other drives that are said to have room for a recording, and no copy of it.

@@ -14,6 +14,8 @@ pub data Plan {
   drops: List<Recording> = [],
   // The copies that other drives should replace.
   leaving: List<Recording> = [],
+  // Those of them for which the absent holders' copies should be made up for too.
+  stranded: Set<Recording> = Set(),
 }
 
 data Rest { length: Int, turns_left: Int }
@@ -35,7 +37,7 @@ pub fn Planner.take_turn(edit self, custody: Custody, locations: Locations, limi
   }
 
   plan = if custody.used > limit {
-    @plan_to_shed(custody, locations, custody.used - limit)
+    @plan_to_shed(custody, locations, limit)
   } else {
     due = @fetcher.take_turn(custody, locations)
     @plan_to_fetch(due, custody, locations, limit - custody.used)
@@ -71,6 +73,7 @@ type Prospect =
   | spare
   | movable
   | shared_with_leavers
+  | movable_over_spares
   | refused
   | needs_absent_drive
   | stuck
@@ -84,6 +87,7 @@ fn Planner.prospect(
   recording: Recording,
   custody: Custody,
   locations: Locations,
+  stranded: Set<Recording>,
 ) -> Prospect {
   if custody.attempts.has(recording) { return :being_dropped }
   if @is_resting(recording, custody) { return :refused }
@@ -95,6 +99,7 @@ fn Planner.prospect(
 
   after_move = holders.all() + locations.places_with_room(recording)
   if rule.is_met_by(locations.present(after_move)) { return :movable }
+  if stranded.has(recording) { return :movable_over_spares }
   if rule.is_met_by(after_move) { :needs_absent_drive } else { :stuck }
 }
 
@@ -103,18 +108,37 @@ fn Planner.rank_copies(
   self,
   custody: Custody,
   locations: Locations,
+  stranded: Set<Recording> = Set(),
 ) -> List<(Prospect, Recording)> {
   custody.copies
-    .map(recording => (@prospect(recording, custody, locations), recording))
+    .map(recording => (@prospect(recording, custody, locations, stranded), recording))
     .sorted_by(((prospect, recording)) => (Int(prospect), recording.number))
 }
 
-fn Planner.plan_to_shed(self, custody: Custody, locations: Locations, excess: Int) -> Plan {
-  var plan = Plan {}, freed = 0
-  for (prospect, recording) in @rank_copies(custody, locations) {
-    if freed >= excess { break }
-    freed += recording.gigabytes
+// While a drive is absent, the copies that those who are present can't let this drive drop yet, but
+// could by taking copies of their own. For any other, making up for absent holders would be a
+// waste.
+fn find_stranded(custody: Custody, locations: Locations, limit: Int) -> Set<Recording> {
+  if locations.attendance.is_full() { return Set() }
+
+  rooms = locations.room_to_be_had(kept: if limit > 0 { custody.copies } else { Set() })
+  custody.copies.filter(recording => {
+    holders = locations.present(locations.holders_of(recording).all())
+    takers = rooms.keys().filter(place => rooms[place] >= recording.gigabytes)
+    not recording.rule.is_met_by(holders)
+      and recording.rule.is_met_by(holders + takers)
+      and not is_pinned_for_absent(recording, custody, locations)
+  })
+}
+
+fn Planner.plan_to_shed(self, custody: Custody, locations: Locations, limit: Int) -> Plan {
+  stranded = find_stranded(custody, locations, limit)
+  var plan = Plan {}, left = custody.used
+  for (prospect, recording) in @rank_copies(custody, locations, stranded) {
+    if left <= limit { break }
+    left -= recording.gigabytes
     plan.leaving.push(recording)
+    if stranded.has(recording) { plan.stranded.add(recording) }
     if prospect is :being_dropped | :spare | :shared_with_leavers { plan.drops.push(recording) }
   }
 

@@ -160,3 +160,36 @@ test "a copy that's pinned for an absent drive is passed over" {
   locations = with_absent([3], heard_of(List.filled(2, Contents { staying: [older, newer] })))
   expect planner.take_turn(custody, locations, 10) == Plan { drops: [newer], leaving: [newer] }
 }
+
+test "a drive asks to do without an absent holder only if those present could then let it drop" {
+  (tune, spare) = (session(0), session(1, copies: 1, buildings: 1))
+  (taker, helps) = each(
+    (Contents { room: 10 }, true),
+    (Contents { room: 9 }, false),
+    (Contents { staying: [spare] }, true),
+    (Contents { staying: [session(2)] }, false),
+  )
+  others = [Contents { staying: [tune], room: 99 }, Contents { staying: [tune, spare] }, taker]
+  expect first_plan([tune], 0, others, absent: [1]).stranded.has(tune) == helps
+  expect first_plan([tune], 10, others, absent: [1]) == Plan {}
+  expect first_plan([tune], 0, others) == Plan { drops: [tune], leaving: [tune] }
+}
+
+test "a drive in its reserve counts on room that only its own copy makes spare" {
+  (dub, ska) = (session(0, copies: 1, buildings: 1), session(1, copies: 1, buildings: 1))
+  others = [Contents { staying: [ska] }, Contents { staying: [dub] }]
+  expect find_stranded(holding(place_of(0, 0), [dub, ska]), with_absent([1], heard_of(others)), 10)
+    == Set.of([ska])
+  expect first_plan([dub, ska], 0, others, absent: [1]).stranded.is_empty()
+}
+
+test "an extra copy is a spare once the absent drive is back, and not before" {
+  (extra, moving) = (session(0), session(1))
+  others = [
+    Contents { staying: [extra] },
+    Contents { staying: [extra, moving] },
+    Contents { leaving: [moving] },
+  ]
+  expect first_plan([extra], 10, others, absent: [1]) == Plan {}
+  expect first_plan([extra], 10, others) == Plan { drops: [extra] }
+}
