@@ -207,3 +207,19 @@ test "a drive gets its reserve back without the room of one that's on the shelf"
     }
   })
 }
+
+test "a drive is freed though every message is up to 60 ticks late" with scenarios {
+  studio = """
+    drive shuttle in town holds 100 GB
+    drive rack in town holds 500 GB
+    drive vault in hill holds 500 GB
+    at 0 record dub 50 GB on shuttle
+    at 200 free shuttle
+    """
+  slow = "--loss 0 --repeat 0 --delay 100 --max-delay 60 --crash 0 --unplug 0 --until 3000"
+  with_files(() => {
+    for seed in 1..=10 {
+      expect run_studio(studio, "{slow} --seed {seed}").exit_code == 0
+    }
+  })
+}
