@@ -489,3 +489,11 @@ test "200 ticks after the last cue, no drive waits for what those plugged in cou
   scenario = swapping_studio(seed, most_capacity)
   expect_no_drive_is_held_up(scenario, run(scenario, Faults {}, seed, 310).network)
 }
+
+test "however late the messages are, each drop that's allowed is made in the end" {
+  (seed, max_delay) = (each(0..10), each(u32(10), 60, 300))
+  scenario = swapping_studio(seed, 600)
+  simulation = run(scenario, Faults { delay: 100, max_delay }, seed, 500 + 15 * max_delay)
+  audit(scenario, simulation)
+  expect_no_drive_is_held_up(scenario, simulation.network)
+}
