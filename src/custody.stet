@@ -5,17 +5,15 @@
 // hears that the drop is settled. Pins never expire, so safety doesn't depend on any clock.
 import ./events { Excuse, Refusal }
 import ./messages { Drop, Message, News, Outbox }
+import ./patience { Patience, turns_for_first_try }
 import ./recordings { DriveId, Gigabytes, Place, Recording, are_enough }
-
-// How many turns a drive waits for pins before it gives up.
-pub const turns_to_confirm = 6
 
 pub data Attempt {
   drop: Drop,
   news: News,  // This is only passed on.
   witnesses: List<Place> = [],
   missing: Map<DriveId, Excuse>,
-  turns_left: Int = turns_to_confirm,
+  turns_left: Int,
 }
 
 // All of this is on the drive's disk, except for `attempts`.
@@ -27,6 +25,7 @@ pub type Custody {
   pub readonly pins: Set<Drop> = Set(),
   pub readonly next_number: Int = 0,
   pub readonly attempts: Map<Recording, Attempt> = Map(),
+  patience: Map<Recording, Patience> = Map(),  // For each copy whose drop has run out of time.
 }
   // A drive never holds more than fits on it.
   claim @used == @copies.keys().sum(recording => Int(recording.gigabytes)) and @used <= @capacity
@@ -121,7 +120,13 @@ pub fn Custody.propose_drop(
   }
 
   drop = Drop { drive: @place.drive, number: @next_number, recording }
-  attempt = Attempt { drop, news, missing: Map.of(holders, holder => (holder, Excuse.no_answer)) }
+  attempt = Attempt {
+    drop,
+    news,
+    missing: Map.of(holders, holder => (holder, Excuse.no_answer)),
+    turns_left: @patience.get(recording)?.turns else turns_for_first_try,
+  }
+
   attempt.ask_for_pins(edit out)
   @next_number += 1
   @attempts[recording] = attempt
@@ -156,7 +161,14 @@ pub fn Custody.on_pin_request(edit self, drop: Drop, edit out: Outbox) {
 pub fn Custody.on_pinned(edit self, holder: Place, drop: Drop, edit out: Outbox) {
   claim if (old out).letters.is_empty() { @stands_by(out) }
 
-  if @has_settled(drop) { return out.send(holder.drive, :settled(drop)) }
+  if @has_settled(drop) {
+    if edit @patience.get(drop.recording) is some(patience) {
+      patience.hear_late(holder.drive, drop)
+    }
+
+    return out.send(holder.drive, :settled(drop))
+  }
+
   if not @is_open(drop) { return }
 
   recording = drop.recording
@@ -171,6 +183,7 @@ pub fn Custody.on_pinned(edit self, holder: Place, drop: Drop, edit out: Outbox)
   @settle(recording, edit out)
   @copies.swap_remove(recording)
   @used -= recording.gigabytes
+  @patience.swap_remove(recording)
 }
 
 pub fn Custody.on_declined(
@@ -207,6 +220,12 @@ fn Custody.wait_for_pins(edit self, recording: Recording, edit out: Outbox) {
   edit attempt = @attempts[recording]
   attempt.turns_left -= 1
   if attempt.turns_left > 0 { return attempt.ask_for_pins(edit out) }
+
+  edit patience = @patience.get_or_insert(recording, Patience())
+  for holder, excuse in attempt.missing {
+    if excuse is :no_answer { patience.give_up_on(holder, attempt.drop) }
+  }
+
   @give_up(recording, :too_few(attempt.witnesses, attempt.missing), edit out)
 }
 

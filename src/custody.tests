@@ -70,6 +70,61 @@ test "a silent holder is asked again, until the drive gives up" {
   expect drive.copies.has(tune) and drive.has_settled(drop_by(1))
 }
 
+// Begins a drop that only drive 2 confirms in time, and returns how many turns it stays open.
+fn Custody.wait_in_vain(edit self) -> Int {
+  var out = Outbox {}, turns = 0
+  @propose_drop(tune, [2, 3], [], edit out)
+  @on_pinned(place_of(2, 2), @attempts[tune].drop, edit out)
+  while @attempts.has(tune) {
+    @take_turn(edit out)
+    turns += 1
+  }
+
+  turns
+}
+
+test "a confirmation that comes too late doubles the wait once, and doesn't count as a pin" {
+  var drive = holder(1), out = Outbox {}
+  for number, turns in [6, 12, 24, 48, 96, 192] {
+    expect drive.wait_in_vain() == turns
+    for _ in 0..3 {
+      drive.on_pinned(place_of(3, 3), drop_by(1, number), edit out)
+    }
+
+    if number % 2 == 0 { drive.restart() }
+  }
+
+  expect drive.copies.has(tune)
+}
+
+test "neither silence nor a repeat of a confirmation that came in time makes a drive wait longer" {
+  var drive = holder(1), out = Outbox {}
+  for number in 0..3 {
+    expect drive.wait_in_vain() == 6
+    drive.on_pinned(place_of(2, 2), drop_by(1, number), edit out)
+  }
+}
+
+test "a first try waits 6 turns, however long the drive has waited before" {
+  var drive = holder(1), out = Outbox {}
+  _ = drive.wait_in_vain()
+  drive.on_pinned(place_of(3, 3), drop_by(1), edit out)
+
+  other = session(1)
+  _ = drive.store(other)
+  drive.propose_drop(other, [2, 3], [], edit out)
+  expect drive.attempts[other].turns_left == 6
+
+  // That goes for a copy that was dropped and has come back, too.
+  drive.propose_drop(tune, [2, 3], [], edit out)
+  for id in [2, 3] {
+    drive.on_pinned(place_of(id, id), drive.attempts[tune].drop, edit out)
+  }
+
+  expect not drive.copies.has(tune) and drive.store(tune)
+  expect drive.wait_in_vain() == 6
+}
+
 test "a drop is refused at once when the last holder declines" {
   var drive = dropper(), out = Outbox {}
   drive.on_pinned(place_of(2, 2), drop_by(1), edit out)
