@@ -97,6 +97,18 @@ test "a replacement leaves the room that one at risk will need after a refused d
   expect first_plan([spare], 24, others) == Plan { fetches: [moving] }
 }
 
+test "a replacement leaves room for one at risk, even while other drives are ahead in line" {
+  (moving, needy) = (session(0, gigabytes: 20), session(each(1..10)))
+  others = [
+    Contents { staying: [moving, needy] },
+    Contents { leaving: [moving] },
+    Contents { room: 10 },
+    Contents { room: 10 },
+  ]
+  expect not first_plan([], 29, others).fetches.has(moving)
+  expect first_plan([], 30, others).fetches.has(moving)
+}
+
 test "room is kept for a copy through 32 requests, and is then offered to the next as well" {
   (first, second) = (session(0), session(1))
   locations = heard_of([Contents { staying: [first, second] }])
