@@ -75,6 +75,9 @@ pub fn Fetcher.take_turn(edit self, custody: Custody, locations: Locations) -> L
   due.sorted_by(recording => (locations.holders_of(recording).all().size, recording.number))
 }
 
+// The recordings that this drive is in line for, whether or not its turn has come.
+pub fn Fetcher.in_line_for(self) -> List<Recording> { @shortages.keys() }
+
 // The drive is asking for this recording, which `take_turn` has just said is due.
 pub fn Fetcher.count_request(edit self, recording: Recording) {
   @shortages[recording].requests += 1

@@ -162,21 +162,26 @@ fn Planner.plan_to_fetch(
   locations: Locations,
   free: Int,
 ) -> Plan {
-  if gigabytes_of(due) <= free { return Plan { fetches: due } }
+  in_line = @fetcher.in_line_for()
+  if due.is_empty() or gigabytes_of(in_line) <= free { return Plan { fetches: due } }
 
   ranked = @rank_copies(custody, locations)
   at_risk = due.filter(recording => lessens_risk(custody.place, recording, locations))
   rescue = @fit(at_risk, pick(ranked, [:being_dropped, :spare, :shared_with_leavers]), free)
   if not rescue.drops.is_empty() { return rescue }
 
-  // Room is also kept for one that's waiting for a refused drop to be tried again. A replacement
-  // that took that room would be dropped and fetched again at each try.
+  // Room is also kept for one that's waiting for this drive's turn, or for a refused drop to be
+  // tried again. A replacement that took that room might stay for good, or be dropped and fetched
+  // again at each try.
   droppable = custody.copies.keys().filter(recording => {
     recording.rule.is_met_by(locations.holders_of(recording).all())
   })
 
   most_room = free + gigabytes_of(droppable)
-  kept = gigabytes_of(at_risk.filter(recording => recording.gigabytes <= most_room))
+  kept = gigabytes_of(in_line.filter(recording => {
+    recording.gigabytes <= most_room and lessens_risk(custody.place, recording, locations)
+  }))
+
   replacements = due.filter(recording => not lessens_risk(custody.place, recording, locations))
   moves = @fit(replacements, pick(ranked, [:being_dropped, :spare]), free - kept)
   Plan { fetches: rescue.fetches + moves.fetches, drops: moves.drops }
