@@ -189,6 +189,23 @@ test "a drive is freed without the pin of one that's on the shelf" with scenario
   })
 }
 
+// The rack pins its copy for a drop that's waiting for the shelf, and is then unplugged too.
+test "a pin on an absent drive keeps an empty drive from being safe to free" with scenarios {
+  studio = """
+    drive crate in town holds 500 GB
+    at 0 unplug crate
+    {shelved_copy}
+    at 55 unplug rack
+    at 55 plug crate
+    """
+  with_files(() => {
+    outcome = run_studio(studio)
+    expect outcome.stdout.contains("0 recordings, NOT safe to free: it has yet to release its pins")
+    expect outcome.exit_code == 4
+    expect run_studio("{studio}\nat 300 plug rack").exit_code == 0
+  })
+}
+
 test "a drive gets its reserve back without the room of one that's on the shelf" with scenarios {
   studio = """
     drive console in town holds 100 GB keeps 30 GB free

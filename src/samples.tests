@@ -104,6 +104,10 @@ pub fn overflowing_studio(seed: Int) -> Scenario {
 // A studio whose recordings go to some of its drives while the others are away. Then those come
 // back, one or two drives are shelved, and some are freed. All its cues come before tick 120.
 pub fn swapping_studio(seed: Int, most_capacity: Int) -> Scenario {
+  parse(swapping_text(seed, most_capacity))
+}
+
+pub fn swapping_text(seed: Int, most_capacity: Int) -> Text {
   var rng = random.new(seed), text = ""
   drives = rng.between(4, 7)
   for drive in 0..drives {
@@ -123,5 +127,5 @@ pub fn swapping_studio(seed: Int, most_capacity: Int) -> Scenario {
   for drive in early..drives { text.add("at 80 plug d{drive}\n") }
   for _ in 0..2 { text.add("at 90 unplug d{rng.below(drives)}\n") }
   for tick in [90, 110] { text.add("at {tick} free d{rng.below(early)}\n") }
-  parse(text)
+  text
 }

@@ -1,5 +1,7 @@
 import ./recordings { BuildingId, Place, Recording }
-import ./samples { overflowing_studio, random_studio, shelving_studio, swapping_studio }
+import ./samples {
+  overflowing_studio, random_studio, shelving_studio, swapping_studio, swapping_text,
+}
 import ./scenario { Action, parse }
 
 const rough = Faults {
@@ -487,7 +489,9 @@ fn expect_no_drive_is_held_up(scenario: Scenario, network: Network) {
 test "200 ticks after the last cue, no drive waits for what those plugged in could do" {
   (seed, most_capacity) = (each(0..60), each(100, 600))
   scenario = swapping_studio(seed, most_capacity)
-  expect_no_drive_is_held_up(scenario, run(scenario, Faults {}, seed, 310).network)
+  simulation = run(scenario, Faults {}, seed, 310)
+  audit(scenario, simulation)
+  expect_no_drive_is_held_up(scenario, simulation.network)
 }
 
 test "however late the messages are, each drop that's allowed is made in the end" {
@@ -496,4 +500,66 @@ test "however late the messages are, each drop that's allowed is made in the end
   simulation = run(scenario, Faults { delay: 100, max_delay }, seed, 500 + 15 * max_delay)
   audit(scenario, simulation)
   expect_no_drive_is_held_up(scenario, simulation.network)
+}
+
+test "transfers come to an end while drives are on the shelf, and again when they're back" {
+  (seed, faults) = (each(0..30), each(Faults {}, rough))
+  text = swapping_text(seed, 150)
+  returns = List.filled_by(parse(text).drives.size, drive => "at 700 plug d{drive}\n")
+  scenario = parse(text + returns.join(""))
+  simulation = run(scenario, faults, seed, 1300)
+  audit(scenario, simulation)
+  expect transfers_after(550, simulation).all(entry => 700 <= entry.tick <= 1150)
+}
+
+// Dub's copies are on the desk and the shelf when the shelf is unplugged.
+const shelved = """
+  drive desk in town holds 100 GB
+  drive shelf in hill holds 100 GB
+  drive rack in town holds 100 GB
+  drive vault in hill holds 100 GB
+  at 0 unplug rack
+  at 0 unplug vault
+  at 0 record dub 50 GB on desk
+  at 30 unplug shelf
+  at 40 plug rack
+  at 40 plug vault
+  """
+
+test "an absence alone starts no transfer, even while a drive is being freed of something else" {
+  scenario = parse("""
+    {shelved}
+    rule 3 copies in 3 buildings
+    at 50 record ska 10 GB on rack
+    at 50 free rack
+    """)
+  simulation = run(scenario, each(Faults {}, rough), each(0..5), 600)
+  expect simulation.network.copies_of(scenario.recordings["dub"]).map(place => Int(place.drive))
+    == [0, 1]
+}
+
+test "a copy that made up for an absent drive's stays, until that's back and the room is wanted" {
+  text = """
+    {shelved}
+    at 50 free desk
+    at 250 plug shelf
+    at 300 record ska 60 GB on desk
+    at 300 record mento 50 GB on shelf
+    """
+  scenario = parse(text)
+  seed = each(0..5)
+  expect titles_on("desk", scenario, run(scenario, Faults {}, seed, 249)) == []
+  expect titles_on("vault", scenario, run(scenario, Faults {}, seed, 299)) == ["dub"]
+  expect titles_on("vault", scenario, run(scenario, Faults {}, seed, 500)) == ["ska"]
+}
+
+test "a drive is freed within 200 ticks, however many roomy drives are on the shelf" {
+  var drives = "", cues = ""
+  for number in 0..40 {
+    drives.add("drive s{number} in hill holds 100 GB\n")
+    cues.add("at 45 unplug s{number}\n")
+  }
+
+  scenario = parse("{drives}{shelved}\n{cues}at 50 free desk")
+  expect titles_on("desk", scenario, run(scenario, Faults {}, each(0..3), 250)) == []
 }
