@@ -14,3 +14,8 @@ awk 'BEGIN {
 "$PROGRAM" archive --until 3600 > report
 [ "$(grep -c ' recorded ' report)" = 3000 ]
 [ "$(grep -c 'SAFE TO FREE' report)" = 2 ]
+
+# The same, with two drives that hold many of those sessions on the shelf.
+printf 'at 3000 unplug drive-3\nat 3000 unplug drive-4\n' >> archive
+"$PROGRAM" archive --until 3600 > report
+[ "$(grep -c 'SAFE TO FREE' report)" = 2 ]
