@@ -80,6 +80,24 @@ test "a spare copy is announced as leaving until the drive stops trying to drop 
   expect drive.locations.records[0].contents == Contents { staying: [tune], room: 10 }
 }
 
+test "a spare copy that only makes way for another isn't replaced" {
+  var drive = told_of([2]), other = Drive(place_of(3, 3), Sizes { capacity: 10 }, 4)
+  _ = drive.handle(:record(tune))
+  drive.hear(1, 1, [tune, session(1, gigabytes: 20)])
+  is_freed = each(false, true)
+  if is_freed { _ = drive.handle(:free) }
+  _ = drive.handle(:turn)
+  expect drive.custody.attempts.has(tune)
+
+  // The other drive knows of just one copy that's staying.
+  _ = other.handle(:message(place_of(0, 0), :records([drive.locations.records[0]])))
+  other.hear(2, 1, [tune])
+  fetches = List
+    .filled_by(20, _ => other.handle(:turn).letters)
+    .any(letters => letters.any(letter => letter.message is :fetch(_)))
+  expect fetches == is_freed
+}
+
 test "a drive that goes on trying to drop copies never takes back its word that one is leaving" {
   spares = List.filled_by(each(1..=4), number => session(number, gigabytes: 5))
   needy = session(9, gigabytes: each(16, 20) - 5 * u32(each(0..spares.size)))
