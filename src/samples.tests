@@ -129,3 +129,20 @@ pub fn swapping_text(seed: Int, most_capacity: Int) -> Text {
   for tick in [90, 110] { text.add("at {tick} free d{rng.below(early)}\n") }
   text
 }
+
+// A studio whose many drives fill up with spare copies, if its network is slow. Then two of them
+// are freed. All its cues come before tick 120.
+pub fn crowded_studio(seed: Int) -> Scenario {
+  var rng = random.new(seed), text = "drive d0 in b0 holds 3000 GB keeps 2900 GB free\n"
+  drives = rng.between(12, 16)
+  for drive in 1..drives {
+    text.add("drive d{drive} in b{drive % 4} holds {6600 / (drives - 3)} GB\n")
+  }
+
+  text.add("rule 3 copies in 2 buildings\n")
+  for tick in 0..40 {
+    text.add("at {tick} record r{tick} {rng.between(10, 90)} GB on d0\n")
+  }
+
+  parse("{text}at 40 free d1\nat 40 free d2")
+}

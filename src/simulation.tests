@@ -1,6 +1,7 @@
 import ./recordings { BuildingId, Place, Recording }
 import ./samples {
-  overflowing_studio, random_studio, shelving_studio, swapping_studio, swapping_text,
+  crowded_studio, overflowing_studio, random_studio, shelving_studio, swapping_studio,
+  swapping_text,
 }
 import ./scenario { Action, parse }
 
@@ -562,4 +563,13 @@ test "a drive is freed within 200 ticks, however many roomy drives are on the sh
 
   scenario = parse("{drives}{shelved}\n{cues}at 50 free desk")
   expect titles_on("desk", scenario, run(scenario, Faults {}, each(0..3), 250)) == []
+}
+
+test "many full drives come to rest on a slow network" {
+  set_time_limit(120s)
+  seed = each(0..4)
+  scenario = crowded_studio(seed)
+  simulation = run(scenario, Faults { delay: 100, max_delay: 60 }, seed, 1200)
+  audit(scenario, simulation)
+  expect transfers_after(1000, simulation).is_empty()
 }
