@@ -213,11 +213,13 @@ fn Drive.take_turn(edit self, edit out: Outbox) {
 fn Drive.contents(self, plan: Plan) -> Contents {
   leaving = Set.of(plan.leaving + @planner.unwanted() + @custody.attempts.keys())
   staying = @custody.copies.difference(leaving)
+  is_making_room = plan.leaving.is_empty() and not leaving.is_empty()
   Contents {
     staying: staying.into_list(),
     leaving: leaving.into_list(),
     room: @room(),
     stranded: plan.stranded,
+    is_making_room,
   }
 }
 

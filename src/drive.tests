@@ -72,7 +72,7 @@ test "a spare copy is announced as leaving until the drive stops trying to drop 
     drive.hear(1, version, staying)
     letters = drive.handle(:turn).letters
     own = drive.locations.records[0]
-    expect own.contents == Contents { leaving: [tune], room: 10 }
+    expect own.contents == Contents { leaving: [tune], room: 10, is_making_room: true }
     expect letters.count(letter => letter.message is :pin_request(_, news) and news.has(own)) == 2
   }
 

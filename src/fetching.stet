@@ -62,6 +62,11 @@ pub fn Fetcher.take_turn(edit self, custody: Custody, locations: Locations) -> L
     if not would_help(custody.place, staying, recording.rule) { continue }
     if custody.copies.has(recording) or holders.all().is_empty() { continue }
 
+    // Replacing a spare copy could displace another spare, and so on without end.
+    if not locations.is_moving(holders) and not lessens_risk(custody.place, recording, locations) {
+      continue
+    }
+
     var shortage = Shortage { copies: staying.size }
     if earlier.get(recording) is some(last) and last.copies == shortage.copies {
       shortage = Shortage { ..last, turns: last.turns + 1 }

@@ -11,6 +11,8 @@ pub data Contents {
   room: Int = 0,                  // How many gigabytes it offers for further copies.
   // Leaving copies that it could drop, if others made up for the holders that are absent.
   stranded: Set<Recording> = Set(),
+  // Its leaving copies are only spares that make way for others, and it needn't have them replaced.
+  is_making_room: Bool = false,
 }
 
 pub data Record { place: Place, version: Int, contents: Contents }
@@ -32,6 +34,11 @@ pub fn Locations.new(owner: Place) -> Locations { Locations { owner } }
 
 pub fn Locations.holders_of(self, recording: Recording) -> Holders {
   @holders.get(recording) else Holders {}
+}
+
+// Whether one of these holders wants its copy replaced, and not just the room of a spare one.
+pub fn Locations.is_moving(self, holders: Holders) -> Bool {
+  holders.leaving.any(place => not @records[place.drive].contents.is_making_room)
 }
 
 // The places without those of the drives that are absent.
