@@ -1,24 +1,7 @@
 # Notes
 
 ## Open questions
-- **Can a drive be destroyed?** The spec names crashes and unplugging, so here a drive's disk always
-  survives. One that never comes back looks the same as one that's unplugged: its copies still
-  count, and pins that are held for its drops stay. Writing a drive off would take a person's word.
-- **Do copies on unplugged drives count?** They count toward a recording's rule, since they exist.
-  They can't be confirmed while the drive is away, so they don't let another drive start to drop.
-- **How would a real drive know that it's safe to free?** The verdict waits until none of the drive's
-  requests for a pin is on its way, since a late one makes a pin that only that drive can release. The
-  simulation can see that. Real drives would need a limit on how late a message can be.
-- **Should a drive give up waiting for an unplugged one?** One that wants rid of a copy waits for an
-  absent holder's pin, or for an absent drive's room, even if others could take a copy. Giving up
-  would free it sooner, at the cost of extra copies.
-- **Should drives reshuffle?** None moves a needed copy to make room for a fetch, and one that's into
-  its reserve chooses what to move by free room alone. So a tight archive can stay at risk, or a drive
-  stay unfreed, where another layout fits. The example's shuttle does in about 3% of seeds.
-- **Should a recording that doesn't fit wait?** It's turned away and listed as at risk, even if its
-  drive has spare copies. It could instead be tried again once they're dropped.
-- **Should a drop wait longer on a slow network?** It waits 6 ticks, so with `--delay 100 --max-delay
-  20` most drops are refused. A wait that grew would get them made, but hold pins for longer.
+None.
 
 ## Rules that must always hold
 1. Freeing space never leaves a recording with fewer copies, or in fewer buildings, than it needs,
@@ -33,6 +16,9 @@
 7. A drive that's called safe to free can be taken away for good. It has no copy, no pin will
    ever wait on it, and the drives that kept its recordings have heard that it gave them up.
 8. A run exits with 0 only if no recording is at risk and every drive being freed is safe to free.
+9. Giving up on an absent drive, or waiting longer, never weakens a drop. It still needs enough
+   copies freshly confirmed and pinned.
+10. Transfers come to an end, also after an absent drive comes back.
 
 ## Other rules
 - A recording's rule is fixed when it's made, and a drive stays in its building.
@@ -40,18 +26,28 @@
   free the drive.
 - A new recording may use a drive's reserve, and a fetched copy may not, even if it's at risk.
 - A drive that's into its reserve, or being freed, has others replace the copies that it wants rid
-  of.
-- A drive would rather move a copy than drop one that another drive also wants rid of.
-- Drives that could fetch a recording form a line, and each waits 6 ticks for each one ahead of it.
-  A restart doesn't begin that wait again.
+  of. A spare copy that only makes way for another isn't replaced.
+- A drive would rather move a copy than drop one that another drive also wants rid of, unless the
+  move needs an absent drive.
+- While any copy is leaving, a drive calls each one that has been silent for 8 ticks. Any message
+  from an absent drive makes it present again, and a restart doesn't begin the count again.
+- An absence alone starts no transfer. An absent drive's copy is made up for only when that lets a
+  drive that's present drop its own.
+- With no faults, 200 ticks after the last cue are enough to do without an absent drive.
+- A pin on an absent drive keeps the drive that asked for it NOT safe to free. A copy that's pinned
+  for an absent drive's drop stays until that drive is back.
+- Drives that could fetch a recording form a line, and each waits 6 ticks for each one ahead of it
+  that isn't absent. A restart doesn't begin that wait again.
 - A drive keeps room for a copy that it's fetching through 32 requests. After that it goes on
   asking, but another copy may take the room.
 - A recording at risk comes before one that's only being moved. It may displace a copy that was made
-  for a move, and a move never takes its room, even while its holders are unplugged.
-- A drop waits 6 ticks for its pins. After a refusal it rests for 8 ticks, doubling up to 32. A
-  restart ends the rest.
-- A drive that's being freed doesn't try a drop that its records say must fail. The report lists
-  what it still holds.
+  for a move, and a move never takes its room, even while its holders are unplugged or other drives
+  are ahead in line. That can keep a drive from being freed.
+- A drop's wait for its pins doubles at most once for each try that ran out of time, and never for
+  silence alone. It outlasts a restart, and is 6 ticks again once the copy is dropped.
+- After a refusal a drop rests for 8 ticks, doubling up to 32. A restart ends the rest.
+- A drive doesn't try a drop that its records say must fail, or that needs an absent drive's pin.
+  The report lists what a drive that's being freed still holds.
 - Unplugging a drive calls off the drops that it had begun, as a crash does.
 - A freed drive stays empty until something is recorded on it.
 - `record` and `free` plug their drive in. A drive that the scenario unplugs doesn't come back by

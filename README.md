@@ -13,12 +13,12 @@ These are some of the lines that the first run prints:
 
     Timeline
       170  shuttle  to be freed
-      222  vault    fetched       blue-mountain-master from shuttle
-      230  shuttle  drop refused  blue-mountain-master: needs 3 copies in 2 buildings; pinned on rack, vault; satchel didn't answer
-      248  shuttle  dropped       blue-mountain-master, pinned on rack, vault, satchel
+      222  vault    fetched       blue-mountain-master from rack
+      226  shuttle  dropped       blue-mountain-master, pinned on console, rack, vault
+      239  console  drop refused  dancehall-riddim: needs 2 copies in 2 buildings; pinned on satchel; vault didn't answer
 
     Drives
-      vault    stony-hill     420 of 500 GB  5 recordings
+      vault    stony-hill     500 of 500 GB  5 recordings
       shuttle  stony-hill       0 of 250 GB  0 recordings, SAFE TO FREE
 
     Recordings at risk
@@ -59,12 +59,33 @@ characters, or in how an accent is encoded.
    time, or if it crashes, the drop is off for good. Either way the drop is now *settled*.
 4. A holder repeats its confirmation until it hears that the drop is settled. Pins never expire.
 
-src/custody.stet has those steps, src/planner.stet and src/fetching.stet choose what to move, and
-src/drive.stet joins them into a node. src/network.stet states the rules about all the drives together.
+A first try waits 6 ticks. Whenever a confirmation comes too late, the drive waits twice as long for
+that copy's pins from then on, so it gets its drop made on a network of any slowness.
+
+A drive that stays silent for 32 ticks while a copy is leaving is taken to be *absent*. A drive that's
+being freed, or is into its reserve, then does without that one's pin and room, if those that are
+present can take the copies that are needed. The extra copies are ordinary spares once it's back. If
+only the absent drive can help, the copy stays. None of this changes the four steps.
+
+src/custody.stet has those steps, src/patience.stet the wait, and src/attendance.stet the guess at who
+is absent. src/planner.stet and src/fetching.stet choose what to move, and src/drive.stet joins them
+into a node. src/network.stet states the rules about all the drives together.
+
+## Limits
+- A drive's disk always survives. One that never comes back is just unplugged: its copies still count,
+  and the pins that it holds, or that are held for its drops, stay.
+- Copies on unplugged drives count toward a recording's rule, but toward a drop only once confirmed.
+- Drives don't reshuffle needed copies to make room. So a tight archive can stay at risk, or a drive
+  stay unfreed, where another layout fits. The example's shuttle does in 4 or 5 seeds of 100.
+- A recording that doesn't fit is turned away, and doesn't wait, even if its drive has spare copies.
+  It's listed as at risk.
+- The verdict "safe to free" is the simulation's, which can see that none of the drive's requests for a
+  pin is still on its way. Real drives would need a limit on how late a message can be.
 
 ## What's proved
 These hold at each step of the network, for any number of drives, whatever their records say, however
-messages are lost, repeated or reordered, and whenever drives restart:
+messages are lost, repeated or reordered, whenever drives restart, however long they wait, and
+whichever they take to be absent:
 - When a copy is dropped, the copies that are really left meet the recording's rule, both for copies
   and for buildings. A recording that meets its rule is never short again.
 - A drive counts a holder toward a drop only on that holder's own confirmation of that very drop.
@@ -97,9 +118,11 @@ tested.
 
 ## What's only tested
 - That anything gets done: given room, recordings reach their rules, drives are freed, pins are
-  released and transfers come to an end. Drives that never dropped a copy would pass the proofs.
+  released and transfers come to an end. That includes slow networks, and drives that are absent or
+  have come back. Drives that never dropped a copy would pass the proofs.
 - That the others hear what a freed drive gave up, so that they can be freed after it's taken away.
-- Merging location records, choosing what to fetch and drop, and how long a drop waits and rests.
+- Merging location records, telling who is absent, choosing what to fetch and drop, and how long a drop
+  waits and rests.
 - Reading scenarios and options, which includes telling buildings apart and handing each drive its
   reserve. Choosing the last tick, and exit codes 2 and 3.
 - That the simulation plays each cue, draws each kind of fault, keeps to `--max-delay`, and leaves an
