@@ -5,11 +5,13 @@ None.
 
 ## Rules that must always hold
 1. Freeing space never leaves a recording with fewer copies, or in fewer buildings, than it needs,
-   even when several drives free space at once.
+   even when several drives free space at once. The one exception is a holder that's lost after it
+   confirmed, when the drive that's dropping hasn't heard it written off.
 2. A drive never drops a copy on hearsay. Each copy that it counts on was confirmed by its own
    holder, for this very drop.
-3. A pinned copy stays where it is.
-4. A pin outlives crashes and unplugging, and goes only when its drop can no longer happen.
+3. A pinned copy stays where it is, unless its drive is lost.
+4. A pin outlives crashes and unplugging, and goes only when its drop can no longer happen, or with
+   its drive when that's lost.
 5. A drive never holds more than fits on it.
 6. The list of recordings at risk tells what's really on the drives, whatever they believe. It
    misses no recording in the scenario, and the exit code agrees with it.
@@ -18,7 +20,14 @@ None.
 8. A run exits with 0 only if no recording is at risk and every drive being freed is safe to free.
 9. Giving up on an absent drive, or waiting longer, never weakens a drop. It still needs enough
    copies freshly confirmed and pinned.
-10. Transfers come to an end, also after an absent drive comes back.
+10. Transfers come to an end, also after an absent drive comes back, or one is lost or written off.
+11. A recording that has once met its rule still has a copy, whatever drops are under way, if the
+    lost drives are fewer than its rule's copies, or in fewer buildings than its rule's buildings.
+12. Only the engineer's word writes a drive off, never silence, and it releases no pin but those for
+    that drive's own drops.
+13. A drive that has heard a write-off never again counts that drive's copies, room or confirmations,
+    and holds no pin for it.
+14. The report never counts a copy on a lost drive, written off or not.
 
 ## Other rules
 - A recording's rule is fixed when it's made, and a drive stays in its building.
@@ -29,13 +38,22 @@ None.
   of. A spare copy that only makes way for another isn't replaced.
 - A drive would rather move a copy than drop one that another drive also wants rid of, unless the
   move needs an absent drive.
-- While any copy is leaving, a drive calls each one that has been silent for 8 ticks. Any message
-  from an absent drive makes it present again, and a restart doesn't begin the count again.
+- While any copy is leaving, a drive calls each one that has been silent for 8 ticks. Once it has
+  heard a write-off, it also does so while it's in line to fetch a recording. Any message from an
+  absent drive makes it present again, and a restart doesn't begin the count again.
 - An absence alone starts no transfer. An absent drive's copy is made up for only when that lets a
   drive that's present drop its own.
 - With no faults, 200 ticks after the last cue are enough to do without an absent drive.
 - A pin on an absent drive keeps the drive that asked for it NOT safe to free. A copy that's pinned
-  for an absent drive's drop stays until that drive is back.
+  for an absent drive's drop stays until that drive is back or written off.
+- Neither a pin that was on a lost drive, nor a request for one that's on its way there, holds up a
+  verdict.
+- A drive that hears of a write-off tells all the others on its next turn, and every 8 ticks after
+  that. If it's lost or taken away before any of them hears, the engineer has to say it again.
+- With no faults and enough room, 200 ticks after a write-off are enough to replace the lost copies,
+  however many drives are on the shelf.
+- A `lose all in` that finds every drive already lost still has to come in order, and its tick still
+  counts as the scenario's last.
 - Drives that could fetch a recording form a line, and each waits 6 ticks for each one ahead of it
   that isn't absent. A restart doesn't begin that wait again.
 - A drive keeps room for a copy that it's fetching through 32 requests. After that it goes on
@@ -50,8 +68,8 @@ None.
   The report lists what a drive that's being freed still holds.
 - Unplugging a drive calls off the drops that it had begun, as a crash does.
 - A freed drive stays empty until something is recorded on it.
-- `record` and `free` plug their drive in. A drive that the scenario unplugs doesn't come back by
-  itself, and one that crashes restarts at once.
+- `record` and `free` plug their drive in, and `write off` plugs in the one that's told. A drive that
+  the scenario unplugs doesn't come back by itself, and one that crashes restarts at once.
 - A repeated message that's late both times counts twice as delayed.
 - A transfer is one message, which arrives whole or not at all, whatever the recording's size.
 - The drives and the recordings at risk are reported as of the last tick.
