@@ -92,6 +92,14 @@ pub fn Custody.store(edit self, recording: Recording) -> Bool {
 // Forgetting an attempt settles it, since nothing can then complete it.
 pub fn Custody.restart(edit self) { @attempts.clear() }
 
+// The disk is gone, with its copies and pins.
+pub fn Custody.lose(edit self) {
+  @attempts.clear()
+  @pins.clear()
+  @copies.clear()
+  @used = 0
+}
+
 fn Custody.is_open(self, drop: Drop) -> Bool {
   @attempts.get(drop.recording) is some(attempt) and attempt.drop == drop
 }

@@ -9,7 +9,11 @@ import ./recordings { Gigabytes, Place, Recording, are_enough }
 // `reserve` is the room that the drive tries to keep free for new recordings.
 pub data Sizes { capacity: Gigabytes, reserve: u32 = 0 } where reserve <= capacity
 
+// What has become of a drive. None of the others can see this.
+pub type Fate = intact | lost
+
 pub type Drive {
+  pub readonly fate: Fate = :intact,
   // These are on its disk, but for what `custody` and `planner` forget when they restart.
   pub readonly custody: Custody,
   pub readonly is_being_freed: Bool = false,
@@ -33,7 +37,15 @@ pub fn Drive.new(place: Place, sizes: Sizes, drive_count: Int) -> Drive {
   }
 }
 
-// All that can happen to a drive.
+pub fn Drive.is_lost(self) -> Bool { @fate is not :intact }
+
+pub fn Drive.lose(edit self) {
+  @fate = :lost
+  @is_being_freed = false
+  @custody.lose()
+}
+
+// All that can happen to a drive until it's lost.
 pub type Input =
   | turn  // Some time has passed.
   | message(sender: Place, Message)

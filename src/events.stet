@@ -11,6 +11,7 @@ pub type Event =
   | crashed
   | unplugged
   | plugged_in
+  | lost(copies: Int)
 
 pub type Refusal =
   | pinned_for(DriveId)

@@ -240,3 +240,95 @@ test "a drive is freed though every message is up to 60 ticks late" with scenari
     }
   })
 }
+
+// The vault has dub's second copy when it's lost, and the bag has room for another.
+const lost_vault = """
+  drive rack in town holds 500 GB
+  drive vault in hill holds 500 GB
+  drive bag in portmore holds 100 GB
+  at 0 unplug bag
+  at 0 record dub 50 GB on rack
+  at 50 plug bag
+  at 100 lose vault
+  """
+
+test "a lost copy puts its recording at risk, and silence doesn't get it replaced" with scenarios {
+  with_files(() => {
+    outcome = run_studio(lost_vault)
+    expect outcome.exit_code == 1
+      and outcome.stdout.contains("dub  has 1 copy in 1 building (rack)")
+    expect run_studio(lost_vault, "{no_faults} --until 99").exit_code == 0
+    expect run_studio(lost_vault, "{no_faults} --until 2000").exit_code == 1
+  })
+}
+
+// At tick 56 the rack has a pin for the shuttle's drop, which is waiting for the vault.
+fn lost_mid_drop(drive: Str) -> Text {
+  """
+    drive shuttle in town holds 100 GB
+    drive rack in town holds 500 GB
+    drive vault in hill holds 500 GB
+    drive bag in town holds 500 GB
+    at 0 unplug bag
+    at 0 record dub 50 GB on shuttle
+    at 50 unplug vault
+    at 50 free shuttle
+    at 56 lose {drive}
+    at 60 plug vault
+    at 60 plug bag
+    """
+}
+
+test "a pin for a lost drive's drop keeps its copy where it is" with scenarios {
+  with_files(() => {
+    outcome = run_studio("{lost_mid_drop("shuttle")}\nat 70 free rack")
+    expect outcome.exit_code == 4
+    expect outcome.stdout.contains("1 pin, NOT safe to free: it still holds dub")
+  })
+}
+
+test "a pin that was on a lost drive holds up no verdict" with scenarios {
+  with_files(() => { expect run_studio(lost_mid_drop("rack")).exit_code == 0 })
+}
+
+test "the report tells what was lost" with scenarios {
+  studio = """
+    drive desk in town holds 100 GB
+    drive bag in hill holds 100 GB
+    drive rack in town holds 500 GB
+    at 0 record ska 30 GB on bag
+    at 0 unplug bag
+    at 0 record dub 50 GB on desk
+    at 0 record horns 60 GB on desk
+    at 0 free desk
+    at 0 lose desk
+    at 0 lose rack
+    """
+  stdout = """
+    Timeline
+      0  bag   recorded     ska, 30 GB
+      0  desk  recorded     dub, 50 GB
+      0  desk  turned away  horns: no room for 60 GB
+      0  desk  to be freed
+      0  desk  lost         1 recording
+      0  rack  lost         0 recordings
+
+    Faults
+      drives    0 crashes, 1 unplugging
+      messages  0 sent, 0 lost, 0 repeated, 0 delayed, 0 missed while unplugged
+
+    Drives
+      desk  town   0 of 100 GB  LOST, not written off
+      bag   hill  30 of 100 GB  1 recording, unplugged
+      rack  town   0 of 500 GB  LOST, not written off
+
+    Recordings at risk
+      dub    was lost, and is on no drive
+      horns  was turned away, and is on no drive
+      ska    has 1 copy in 1 building (bag), and needs 2 copies in 2 buildings
+
+    """
+  with_files(() => {
+    expect run_studio(studio) == CommandResult { exit_code: 1, stdout }
+  })
+}

@@ -43,14 +43,18 @@ pub spec fn is_safe_to_free(drives: [Drive], in_flight: Map<Ticket, Envelope>, i
     and (every drive in drives {
       every pin in drive.custody.pins { pin.drive != id }
     })
-    and not is_asking(in_flight, id)
+    and not is_asking(drives, in_flight, id)
 }
 
-spec fn is_asking(in_flight: Map<Ticket, Envelope>, id: Int) -> Bool {
+spec fn is_asking(drives: [Drive], in_flight: Map<Ticket, Envelope>, id: Int) -> Bool {
   any _, envelope in in_flight {
-    envelope.message is :pin_request(drop, _) and drop.drive == id
+    envelope.message is :pin_request(drop, _)
+      and drop.drive == id
+      and not is_lost(drives, envelope.to)
   }
 }
+
+spec fn is_lost(drives: [Drive], id: Int) -> Bool { 0 <= id < drives.size and drives[id].is_lost() }
 
 spec fn drops_leave_enough(before: [Drive], after: [Drive]) -> Bool {
   after.size == before.size and every id, drive in before {
@@ -144,6 +148,7 @@ pub fn Network.new(drives: [(BuildingId, Sizes)]) -> Network {
 // Gives a drive an input that doesn't come from the network.
 pub fn Network.prompt(edit self, id: DriveId, input: Input) -> List<Event> {
   proved require input is not :message(_, _)
+  require not @drives[id].is_lost()
   claim if input is :restart { @drives[id].is_freshly_started() }
 
   @step(id, input)
@@ -152,22 +157,30 @@ pub fn Network.prompt(edit self, id: DriveId, input: Input) -> List<Event> {
 // The message stays in flight until it's discarded, so it can be delivered again.
 pub fn Network.deliver(edit self, ticket: Ticket) -> List<Event> {
   envelope = @in_flight[ticket]
+  if @drives[envelope.to].is_lost() { return [] }
   @step(envelope.to, :message(@drives[envelope.from].custody.place, envelope.message))
 }
 
 pub fn Network.discard(edit self, ticket: Ticket) { @in_flight.swap_remove(ticket) }
 
+// No drive is told, and the messages that it has sent stay in flight.
+pub fn Network.lose(edit self, id: DriveId) {
+  require not @drives[id].is_lost()
+
+  @drives[id].lose()
+}
+
 fn Network.step(edit self, id: DriveId, input: Input) -> List<Event> {
   proved require is_genuine(@drives, input)
   proved require if input is :message(_, :pin_request(drop, _)) {
-    is_asking(@in_flight, drop.drive)
+    is_asking(@drives, @in_flight, drop.drive)
   }
 
   out = step_drive(edit @drives, id, input)
   for letter in out.letters {
     invariant every other: DriveId {
-      if is_asking(@in_flight, other) {
-        is_asking(old @in_flight, other)
+      if is_asking(@drives, @in_flight, other) {
+        is_asking(old @drives, old @in_flight, other)
           or (other == id and not @drives[id].custody.copies.is_empty())
       }
     }

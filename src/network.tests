@@ -147,3 +147,21 @@ test "whatever is lost, drives can be freed and taken away in turn while enough 
   for id in 0..holders { expect network.free_next(id, _ => rng.below(100) < loss) }
   expect recordings.all(recording => network.has_enough(recording))
 }
+
+test "a request that's on its way to a lost drive is never answered, and holds up no verdict" {
+  var network = all_holding([session(0)], [0, 1, 2, 3])
+  _ = network.prompt(0, :free)
+  _ = network.prompt(0, :turn)
+  while network.in_flight.keys().first_where(ticket => network.in_flight[ticket].to != 3)
+      is some(ticket) {
+    _ = network.deliver_and_discard(ticket)
+  }
+
+  expect freeing(0, network) == :request_on_its_way
+  network.lose(3)
+  expect freeing(0, network) == :safe
+
+  sent = network.next_ticket
+  network.deliver_all()
+  expect network.next_ticket == sent and network.pin_count() == 0
+}

@@ -69,6 +69,7 @@ fn Report.event_cells(self, event: Event) -> List<Text> {
     :crashed => ["crashed"]
     :unplugged => ["unplugged"]
     :plugged_in => ["plugged in"]
+    :lost(copies) => ["lost", "{copies.with_noun("recording", "recordings")}"]
   }
 }
 
@@ -124,7 +125,10 @@ fn Report.drive_row(self, id: DriveId) -> List<Text> {
     @scenario.drive_name(id),
     @scenario.building_name(custody.place.building),
     "{custody.used} of {custody.capacity} GB",
-    state,
+    match drive.fate {
+      :intact => state
+      :lost => "LOST, not written off"
+    },
   ]
 }
 
@@ -151,16 +155,21 @@ fn Report.risks(self) -> List<List<Text>> {
     any row in result { row.size == 2 and row[0] == @scenario.title(recording) }
   }
 
+  var recorded = Set<Recording>()
+  for entry in @run.log {
+    if entry.event is :recorded(recording) { recorded.add(recording) }
+  }
+
   @at_risk
     .sorted_by(recording => not @run.network.copies_of(recording).is_empty())
-    .map(recording => [@scenario.title(recording), @shortfall(recording)])
+    .map(recording => [@scenario.title(recording), @shortfall(recording, recorded.has(recording))])
 }
 
-fn Report.shortfall(self, recording: Recording) -> Text {
-  places = @run.network.copies_of(recording)
+fn Report.shortfall(self, recording: Recording, was_recorded: Bool) -> Text {
+  if not was_recorded { return "was turned away, and is on no drive" }
 
-  // A last copy is never dropped, so a recording that has none never had one.
-  if places.is_empty() { return "was turned away, and is on no drive" }
+  places = @run.network.copies_of(recording)
+  if places.is_empty() { return "was lost, and is on no drive" }
   has = spread(places.size, count_buildings(places))
   "has {has} ({@names(places)}), and needs {needs(recording)}"
 }

@@ -4,7 +4,7 @@ import ./drive { Sizes }
 import ./recordings { BuildingId, DriveId, Gigabytes, Recording, Rule }
 
 pub type Tick = u32
-pub type Action = record(Recording) | free | unplug | plug | crash
+pub type Action = record(Recording) | free | unplug | plug | crash | lose
 
 pub data Cue { tick: Tick, drive: DriveId, action: Action }
 pub data DriveSetup { building: BuildingId, sizes: Sizes }
@@ -15,6 +15,7 @@ pub data Scenario {
   buildings: Map<Text, Text> = Map(),  // names as first typed, by their keys
   recordings: Map<Text, Recording> = Map(),
   cues: List<Cue> = [],  // in order of time
+  lost_drives: Set<DriveId> = Set(),
 }
 
 pub fn Scenario.drive_name(self, drive: DriveId) -> Str { @drives.key_at(drive) }
@@ -87,6 +88,7 @@ fn read_action(verb: Str) -> Action {
     "unplug" => :unplug
     "plug" => :plug
     "crash" => :crash
+    "lose" => :lose
     else => fail expected("at")
   }
 }
@@ -147,9 +149,11 @@ fn Scenario.add_recording(edit self, title: Str, gigabytes: Gigabytes, rule: Rul
 
 fn Scenario.add_cue(edit self, tick: Tick, name: Str, action: Action) {
   drive = @drives.position(name) else fail Problem { text: "no drive above is called {name}" }
+  if @lost_drives.has(drive) { fail Problem { text: "{name} was lost above" } }
   if @cues.last() is some(last) and last.tick > tick {
     fail Problem { text: "tick {tick} is earlier than tick {last.tick} above" }
   }
 
   @cues.push(Cue { tick, drive, action })
+  if action is :lose { @lost_drives.add(drive) }
 }

@@ -98,3 +98,9 @@ test "no line goes unread, whichever of Unicode's line breaks comes before it" {
 
   expect scenario == parse(every_kind_of_line)
 }
+
+test "a lost drive can't be used again" {
+  line = each("lose", "free", "plug", "unplug", "crash", "record mento 1 GB on")
+  expect parse("{every_kind_of_line}\nat 6 lose vault\nat 6 {line} vault") fails bad
+    and bad == BadLine { number: 13, problem: "vault was lost above" }
+}

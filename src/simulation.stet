@@ -23,7 +23,7 @@ pub data Faults {
 
 pub data Entry { tick: Int, drive: DriveId, event: Event }
 
-// `missed` counts the deliveries to a drive that was unplugged.
+// `missed` counts the deliveries to a drive that was unplugged or lost.
 pub data Traffic { lost: Int = 0, repeated: Int = 0, delayed: Int = 0, missed: Int = 0 }
 
 type Presence = plugged_in | away_until(Int) | away
@@ -90,6 +90,11 @@ fn Simulation.follow(edit self, cue: Cue) {
     :unplug => @unplug(cue.drive, :away)
     :plug => @plug_in(cue.drive)
     :crash => @crash(cue.drive)
+    :lose => {
+      @note(cue.drive, :lost(@network.drives[cue.drive].custody.copies.size))
+      @network.lose(cue.drive)
+      @presence[cue.drive] = :away
+    }
   }
 }
 

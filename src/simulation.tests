@@ -573,3 +573,23 @@ test "many full drives come to rest on a slow network" {
   audit(scenario, simulation)
   expect transfers_after(1000, simulation).is_empty()
 }
+
+test "a lost drive's drop is off, and its pins on the others stay" {
+  expect drops_and_pins("at 54 lose desk") == ([], [0])
+}
+
+test "a lost drive takes its pins with it, and the drop that had one isn't told" {
+  expect drops_and_pins("at 54 lose bag") == ([0], [])
+}
+
+test "each message to a lost drive is counted as missed" {
+  alone = run(parse("{pair}\nat 0 lose vault"), Faults {}, 1, 20)
+  expect alone.traffic == Traffic { missed: 22 } and alone.network.next_ticket == 22
+}
+
+test "a drive that's lost while it happens to be unplugged doesn't come back" {
+  faults = Faults { unplug: 100, max_away: 3 }
+  simulation = run(parse("{pair}\nat 1 lose desk"), faults, each(0..5), 50)
+  expect simulation.log.filter(entry => entry.drive == 0).map(entry => entry.event)
+    is [:recorded(_), :unplugged, :lost(1)]
+}

@@ -66,7 +66,9 @@ pub fn freeing(id: DriveId, network: Network) -> Freeing {
   if is_awaited { return :pins_remain }
 
   is_asking = network.in_flight.any((_, envelope) => {
-    envelope.message is :pin_request(drop, _) and drop.drive == id
+    envelope.message is :pin_request(drop, _)
+      and drop.drive == id
+      and not network.drives[envelope.to].is_lost()
   })
 
   if is_asking { :request_on_its_way } else { :safe }
