@@ -62,7 +62,7 @@ fn main() -> u8 {
   text = io.read_text(options.file.path()) catch e { return complain(2, "{e}") }
   studio = scenario.parse(text) catch bad { return complain(2, "line {bad.number}: {bad.problem}") }
 
-  last_cue = Int(studio.cues.last()?.tick else 0)
+  last_cue = Int(studio.last_tick)
   last_tick = options.until.map(tick => Int(tick)) else (last_cue + ticks_after_last_cue)
   run = simulation.run(studio, options.faults(), options.seed, last_tick)
 

@@ -301,8 +301,7 @@ test "the report tells what was lost" with scenarios {
     at 0 record dub 50 GB on desk
     at 0 record horns 60 GB on desk
     at 0 free desk
-    at 0 lose desk
-    at 0 lose rack
+    at 0 lose all in Town
     """
   stdout = """
     Timeline

@@ -15,7 +15,9 @@ pub data Scenario {
   buildings: Map<Text, Text> = Map(),  // names as first typed, by their keys
   recordings: Map<Text, Recording> = Map(),
   cues: List<Cue> = [],  // in order of time
-  lost_drives: Set<DriveId> = Set(),
+  last_tick: Tick = 0,   // a line may have a tick and no cue
+  lost_drives: Set<Text> = Set(),
+  lost_buildings: Set<BuildingId> = Set(),
 }
 
 pub fn Scenario.drive_name(self, drive: DriveId) -> Str { @drives.key_at(drive) }
@@ -36,6 +38,7 @@ table usage(word: Str) -> Str {
   "drive"  => "drive NAME in BUILDING holds N GB [keeps N GB free]"
   "rule"   => "rule N copies in N buildings"
   "record" => "at TICK record TITLE N GB on DRIVE"
+  "lose"   => "at TICK lose DRIVE|all in BUILDING"
   "at"     => "at TICK record|free|unplug|plug|crash ..."
   else     => "a line that starts with drive, rule or at"
 }
@@ -75,6 +78,10 @@ fn read_line(edit scenario: Scenario, edit rule: Rule, line: Str) {
       scenario.add_cue(read_number(tick), drive, :record(recording))
     }
     ["at", _, "record", ..] => fail expected("record")
+    ["at", tick, "lose", "all", "in", building] =>
+      scenario.lose_building(read_number(tick), building)
+    ["at", tick, "lose", drive] => scenario.lose_drive(read_number(tick), drive)
+    ["at", _, "lose", ..] => fail expected("lose")
     ["at", tick, verb, drive] => scenario.add_cue(read_number(tick), drive, read_action(verb))
     else => fail expected(words[0])
   }
@@ -88,7 +95,6 @@ fn read_action(verb: Str) -> Action {
     "unplug" => :unplug
     "plug" => :plug
     "crash" => :crash
-    "lose" => :lose
     else => fail expected("at")
   }
 }
@@ -126,12 +132,26 @@ fn Scenario.add_drive(edit self, name: Str, building_name: Str, sizes: Sizes) {
   }
 
   building = @find_or_add_building(building_name)
+  if @lost_buildings.has(building) {
+    fail Problem { text: "all in {building_name} was lost above" }
+  }
+
   @drives[name] = DriveSetup { building, sizes }
 }
 
 // Two ways of typing a name mustn't count as separate buildings.
+fn building_key(name: Str) -> Text {
+  unicode.name_key(unicode.split_where(name, unicode.is_default_ignorable).join(""))
+}
+
+fn Scenario.find_building(self, name: Str) -> BuildingId {
+  number = @buildings.position(building_key(name))
+    else fail Problem { text: "no building above is called {name}" }
+  BuildingId(number)
+}
+
 fn Scenario.find_or_add_building(edit self, name: Str) -> BuildingId {
-  key = unicode.name_key(unicode.split_where(name, unicode.is_default_ignorable).join(""))
+  key = building_key(name)
   if @buildings.position(key) is some(number) { return BuildingId(number) }
   @buildings[key] = name
   BuildingId(@buildings.size - 1)
@@ -147,13 +167,40 @@ fn Scenario.add_recording(edit self, title: Str, gigabytes: Gigabytes, rule: Rul
   recording
 }
 
-fn Scenario.add_cue(edit self, tick: Tick, name: Str, action: Action) {
-  drive = @drives.position(name) else fail Problem { text: "no drive above is called {name}" }
-  if @lost_drives.has(drive) { fail Problem { text: "{name} was lost above" } }
-  if @cues.last() is some(last) and last.tick > tick {
-    fail Problem { text: "tick {tick} is earlier than tick {last.tick} above" }
+fn Scenario.find_drive(self, name: Str) -> DriveId {
+  @drives.position(name) else fail Problem { text: "no drive above is called {name}" }
+}
+
+// The names of the building's drives, in the order that they were declared.
+fn Scenario.drives_in(self, building: BuildingId) -> List<Text> {
+  @drives.keys().filter(name => @drives[name].building == building)
+}
+
+fn Scenario.advance_to(edit self, tick: Tick) {
+  if @last_tick > tick {
+    fail Problem { text: "tick {tick} is earlier than tick {@last_tick} above" }
   }
 
+  @last_tick = tick
+}
+
+fn Scenario.add_cue(edit self, tick: Tick, name: Str, action: Action) {
+  drive = @find_drive(name)
+  if @lost_drives.has(name) { fail Problem { text: "{name} was lost above" } }
+  @advance_to(tick)
   @cues.push(Cue { tick, drive, action })
-  if action is :lose { @lost_drives.add(drive) }
+}
+
+fn Scenario.lose_drive(edit self, tick: Tick, name: Str) {
+  @add_cue(tick, name, :lose)
+  @lost_drives.add(name)
+}
+
+fn Scenario.lose_building(edit self, tick: Tick, name: Str) {
+  building = @find_building(name)
+  @advance_to(tick)
+  @lost_buildings.add(building)
+  for drive in @drives_in(building) {
+    if not @lost_drives.has(drive) { @lose_drive(tick, drive) }
+  }
 }

@@ -66,6 +66,9 @@ test "a mistake is reported with its line" {
     ("at 6 record ska 1 GB on desk", "there's already a recording called ska"),
     ("at 6 record mento", "expected at TICK record TITLE N GB on DRIVE"),
     ("at 6 erase desk", "expected at TICK record|free|unplug|plug|crash ..."),
+    ("at 6 lose all in", "expected at TICK lose DRIVE|all in BUILDING"),
+    ("at 6 lose all in van", "no building above is called van"),
+    ("at 4 lose all in annex", "tick 4 is earlier than tick 5 above"),
     ("at 6 free bag", "no drive above is called bag"),
     ("at 4 free desk", "tick 4 is earlier than tick 5 above"),
     ("at -1 free desk", "-1 isn't a whole number from 0 to 4294967295"),
@@ -101,6 +104,40 @@ test "no line goes unread, whichever of Unicode's line breaks comes before it" {
 
 test "a lost drive can't be used again" {
   line = each("lose", "free", "plug", "unplug", "crash", "record mento 1 GB on")
-  expect parse("{every_kind_of_line}\nat 6 lose vault\nat 6 {line} vault") fails bad
+  loss = each("vault", "all in annex")
+  expect parse("{every_kind_of_line}\nat 6 lose {loss}\nat 6 {line} vault") fails bad
     and bad == BadLine { number: 13, problem: "vault was lost above" }
+}
+
+const three_in_town = """
+  drive desk in town holds 5 GB
+  drive vault in hill holds 5 GB
+  drive rack in town holds 5 GB
+  drive all in town holds 5 GB
+  """
+
+test "all in a building are lost in the order declared, but for those that already were" {
+  scenario = parse("{three_in_town}\nat 1 lose rack\nat 2 lose all in TO\u{200b}WN")
+  expect scenario.cues == [
+    Cue { tick: 1, drive: 2, action: :lose },
+    Cue { tick: 2, drive: 0, action: :lose },
+    Cue { tick: 2, drive: 3, action: :lose },
+  ]
+}
+
+test "a drive may be called all" {
+  expect parse("{three_in_town}\nat 1 lose all").cues == [Cue { tick: 1, drive: 3, action: :lose }]
+}
+
+test "a building that has no drive left to lose still has its tick, and takes no new drive" {
+  emptied = "{three_in_town}\nat 1 lose vault"
+  expect parse("{emptied}\ndrive bag in hill holds 5 GB").drives.size == 5
+
+  flooded = "{emptied}\nat 9 lose all in hill"
+  expect parse(flooded).cues.size == 1 and parse(flooded).last_tick == 9
+  (line, problem) = each(
+    ("at 8 free desk", "tick 8 is earlier than tick 9 above"),
+    ("drive bag in Hill holds 5 GB", "all in Hill was lost above"),
+  )
+  expect parse("{flooded}\n{line}") fails bad and bad == BadLine { number: 7, problem }
 }
