@@ -25,6 +25,7 @@ pub type Custody {
   pub readonly pins: Set<Drop> = Set(),
   pub readonly next_number: Int = 0,
   pub readonly attempts: Map<Recording, Attempt> = Map(),
+  pub readonly written_off: Set<DriveId> = Set(),
   patience: Map<Recording, Patience> = Map(),  // For each copy whose drop has run out of time.
 }
   // A drive never holds more than fits on it.
@@ -100,6 +101,14 @@ pub fn Custody.lose(edit self) {
   @used = 0
 }
 
+// The engineer says that this drive is lost. So its drops can't happen, and the copies that it
+// confirmed are gone.
+pub fn Custody.write_off(edit self, lost: DriveId) {
+  @written_off.add(lost)
+  @pins.retain(pin => pin.drive != lost)
+  for _, edit attempt in @attempts { attempt.witnesses.retain(witness => witness.drive != lost) }
+}
+
 fn Custody.is_open(self, drop: Drop) -> Bool {
   @attempts.get(drop.recording) is some(attempt) and attempt.drop == drop
 }
@@ -154,6 +163,7 @@ pub fn Custody.on_pin_request(edit self, drop: Drop, edit out: Outbox) {
   claim @risks_no_more_than(old self)
   claim if (old self).stands_by(old out) { @stands_by(out) }
 
+  if @written_off.has(drop.drive) { return }
   if not @copies.has(drop.recording) { return out.send(drop.drive, :no_copy(drop)) }
 
   // When two drives want to drop the same recording, the one with the lower number goes first.
@@ -169,6 +179,7 @@ pub fn Custody.on_pin_request(edit self, drop: Drop, edit out: Outbox) {
 pub fn Custody.on_pinned(edit self, holder: Place, drop: Drop, edit out: Outbox) {
   claim if (old out).letters.is_empty() { @stands_by(out) }
 
+  if @written_off.has(holder.drive) { return }
   if @has_settled(drop) {
     if edit @patience.get(drop.recording) is some(patience) {
       patience.hear_late(holder.drive, drop)

@@ -164,3 +164,39 @@ test "of two drives that drop at once, the lower number goes first" {
   expect out.events == [:drop_refused(tune, :gave_way_to(0))]
   expect drive.has_settled(drop_by(1))
 }
+
+test "a write-off releases the pins for that drive's drops, and no others" {
+  var drive = holder(2), out = Outbox {}
+  for drop in [drop_by(1), drop_by(3), drop_by(1, number: 1)] {
+    drive.on_pin_request(drop, edit out)
+  }
+
+  drive.write_off(1)
+  expect drive.pins.keys() == [drop_by(3)]
+}
+
+test "a late request from a written-off drive gets no pin, and calls off no drop" {
+  var drive = dropper(), out = Outbox {}
+  drive.write_off(0)
+  drive.on_pin_request(drop_by(0), edit out)
+  expect drive.pins.is_empty() and drive.attempts.has(tune) and out == Outbox {}
+}
+
+test "a written-off drive's confirmation doesn't count, whether it came before the word or after" {
+  var drive = dropper(), out = Outbox {}
+  came_first = each(true, false)
+  if came_first { drive.on_pinned(place_of(2, 2), drop_by(1), edit out) }
+  drive.write_off(2)
+  if not came_first { drive.on_pinned(place_of(2, 2), drop_by(1), edit out) }
+  drive.on_pinned(place_of(3, 3), drop_by(1), edit out)
+  expect drive.copies.has(tune)
+}
+
+test "a write-off leaves the other holders' confirmations standing" {
+  var drive = holder(1), out = Outbox {}
+  drive.propose_drop(tune, [2, 3, 4], [], edit out)
+  drive.on_pinned(place_of(2, 2), drop_by(1), edit out)
+  drive.write_off(3)
+  drive.on_pinned(place_of(4, 4), drop_by(1), edit out)
+  expect out.events == [:dropped(tune, [place_of(2, 2), place_of(4, 4)])]
+}

@@ -4,7 +4,7 @@ import ./custody { Custody }
 import ./locations { Contents, Locations, Record }
 import ./messages { Drop, Message, News, Outbox }
 import ./planner { Plan, Planner }
-import ./recordings { Gigabytes, Place, Recording, are_enough }
+import ./recordings { DriveId, Gigabytes, Place, Recording, are_enough }
 
 // `reserve` is the room that the drive tries to keep free for new recordings.
 pub data Sizes { capacity: Gigabytes, reserve: u32 = 0 } where reserve <= capacity
@@ -50,8 +50,13 @@ pub type Input =
   | turn  // Some time has passed.
   | message(sender: Place, Message)
   | record(Recording)
-  | free  // The engineer wants the drive emptied.
+  | free                // The engineer wants the drive emptied.
+  | write_off(DriveId)  // The engineer says that this other drive won't be back.
   | restart
+
+pub spec fn writes_off(input: Input, drive: DriveId) -> Bool {
+  input is :write_off(lost) and lost == drive
+}
 
 // It has nothing in memory, so each drop that it had begun is off.
 pub spec fn Drive.is_freshly_started(self) -> Bool {
@@ -77,9 +82,18 @@ pub fn Drive.handle(edit self, input: Input) -> Outbox {
     }
   }
 
-  // Nothing removes a pin but word that its drop is settled: not time, and not a restart.
+  // Nothing removes a pin but word that its drop is settled, or that the drive that asked for it is
+  // written off: not time, and not a restart.
   claim every pin in old @custody.pins {
-    @custody.pins.has(pin) or (input is :message(_, :settled(drop)) and drop == pin)
+    @custody.pins.has(pin)
+      or (input is :message(_, :settled(drop)) and drop == pin)
+      or writes_off(input, pin.drive)
+  }
+
+  // A drive is written off exactly when the word comes, never for its silence, and it stays so.
+  claim every drive: DriveId {
+    @custody.written_off.has(drive)
+      == ((old @custody).written_off.has(drive) or writes_off(input, drive))
   }
 
   // A settled drop stays settled, and is never made.
@@ -134,6 +148,7 @@ pub fn Drive.handle(edit self, input: Input) -> Outbox {
     :message(sender, message) => @receive(sender, message, edit out)
     :record(recording) => @record(recording, edit out)
     :free => @is_being_freed = true
+    :write_off(lost) => @write_off(lost)
     :restart => @restart()
   }
 
@@ -151,6 +166,11 @@ fn Drive.record(edit self, recording: Recording, edit out: Outbox) {
   if not @custody.store(recording) { return out.report(:turned_away(recording)) }
   @is_being_freed = false
   out.report(:recorded(recording))
+}
+
+fn Drive.write_off(edit self, lost: DriveId) {
+  @custody.write_off(lost)
+  @locations.forget(lost)
 }
 
 fn Drive.restart(edit self) {
@@ -185,7 +205,9 @@ fn Drive.receive(edit self, sender: Place, message: Message, edit out: Outbox) {
 }
 
 fn Drive.learn(edit self, news: News) {
-  for record in news { @locations.learn(record) }
+  for record in news {
+    if not @custody.written_off.has(record.place.drive) { @locations.learn(record) }
+  }
 }
 
 // A late or repeated copy is ignored, or it could bring back one that was just dropped.

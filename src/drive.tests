@@ -187,3 +187,26 @@ test "while no copy is leaving, a drive answers a roll call but holds none" {
   expect drive.handle(:message(place_of(1, 1), :roll_call)).letters
     == [Letter { to: 1, message: :present }]
 }
+
+test "a written-off drive's copies and room aren't counted, whatever records or restarts follow" {
+  var drive = told_of([1])
+  other = session(1)
+  contents = Contents { staying: [tune], leaving: [other], room: 100 }
+  news = [1, 2].map(version => Frozen.of(Record { place: place_of(2, 2), version, contents }))
+  _ = drive.handle(:message(place_of(1, 1), :records([news[0]])))
+  expect drive.locations.places_with_room(session(2)) == [place_of(2, 2)]
+
+  _ = drive.handle(:write_off(2))
+  _ = drive.handle(:restart)
+  drop = Drop { drive: 1, number: 0, recording: other }
+  _ = drive.handle(
+    :message(
+      place_of(1, 1),
+      each(Message.present, Message.records(news), Message.pin_request(drop, news)),
+    )
+  )
+  expect drive.locations.holders_of(tune).all() == [place_of(1, 1)]
+  expect drive.locations.holders_of(other).all() == []
+  expect drive.locations.places_with_room(session(2)) == []
+  expect drive.handle(:turn).letters.has(Letter { to: 1, message: :fetch(tune) })
+}

@@ -111,15 +111,7 @@ pub fn Locations.learn(edit self, record: Frozen<Record>) {
   if place.drive == @owner.drive { return }
   if @records.get(place.drive) is some(known) and known.version >= record.version { return }
 
-  if @records.put(place.drive, record) is some(replaced) {
-    for recording in replaced.contents.staying {
-      @holders[recording].staying.retain(holder => holder.drive != place.drive)
-    }
-
-    for recording in replaced.contents.leaving {
-      @holders[recording].leaving.retain(holder => holder.drive != place.drive)
-    }
-  }
+  if @records.put(place.drive, record) is some(replaced) { @remove_from_index(replaced) }
 
   for recording in record.contents.staying {
     @holders.get_or_insert(recording, Holders {}).staying.push(place)
@@ -127,6 +119,20 @@ pub fn Locations.learn(edit self, record: Frozen<Record>) {
 
   for recording in record.contents.leaving {
     @holders.get_or_insert(recording, Holders {}).leaving.push(place)
+  }
+}
+
+pub fn Locations.forget(edit self, drive: DriveId) {
+  if @records.swap_remove(drive) is some(record) { @remove_from_index(record) }
+}
+
+fn Locations.remove_from_index(edit self, record: Frozen<Record>) {
+  for recording in record.contents.staying {
+    @holders[recording].staying.retain(holder => holder.drive != record.place.drive)
+  }
+
+  for recording in record.contents.leaving {
+    @holders[recording].leaving.retain(holder => holder.drive != record.place.drive)
   }
 }
 
