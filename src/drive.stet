@@ -10,7 +10,7 @@ import ./recordings { DriveId, Gigabytes, Place, Recording, are_enough }
 pub data Sizes { capacity: Gigabytes, reserve: u32 = 0 } where reserve <= capacity
 
 // What has become of a drive. None of the others can see this.
-pub type Fate = intact | lost
+pub type Fate = intact | lost | written_off
 
 pub type Drive {
   pub readonly fate: Fate = :intact,
@@ -44,6 +44,8 @@ pub fn Drive.lose(edit self) {
   @is_being_freed = false
   @custody.lose()
 }
+
+pub fn Drive.mark_written_off(edit self) { @fate = :written_off }
 
 // All that can happen to a drive until it's lost.
 pub type Input =

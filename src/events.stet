@@ -12,6 +12,7 @@ pub type Event =
   | unplugged
   | plugged_in
   | lost(copies: Int)
+  | wrote_off(DriveId)
 
 pub type Refusal =
   | pinned_for(DriveId)

@@ -331,3 +331,56 @@ test "the report tells what was lost" with scenarios {
     expect run_studio(studio) == CommandResult { exit_code: 1, stdout }
   })
 }
+
+test "a write-off plugs in the drive that's told, and the report shows it once it's played"
+    with scenarios {
+  studio = """
+    drive desk in town holds 100 GB
+    drive bag in hill holds 100 GB
+    drive rack in town holds 500 GB
+    at 0 unplug bag
+    at 0 lose all in town
+    at 1 write off all in town on bag
+    at 1 unplug bag
+    """
+  stdout = """
+    Timeline
+      0  desk  lost       0 recordings
+      0  rack  lost       0 recordings
+      1  bag   wrote off  desk
+      1  bag   wrote off  rack
+
+    Faults
+      drives    0 crashes, 2 unpluggings
+      messages  0 sent, 0 lost, 0 repeated, 0 delayed, 0 missed while unplugged
+
+    Drives
+      desk  town  0 of 100 GB  LOST, written off
+      bag   hill  0 of 100 GB  0 recordings, unplugged
+      rack  town  0 of 500 GB  LOST, written off
+
+    Recordings at risk
+      none
+
+    """
+  with_files(() => {
+    expect run_studio(studio) == CommandResult { exit_code: 0, stdout }
+    expect run_studio(studio, "{no_faults} --until 0").stdout.count("LOST, not written off") == 2
+  })
+}
+
+test "a drive that's only unplugged can't be written off" with scenarios {
+  studio = """
+    drive rack in town holds 500 GB
+    drive vault in hill holds 500 GB
+    at 0 record dub 50 GB on rack
+    at 20 unplug vault
+    at 90 write off vault on rack
+    """
+  with_files(() => {
+    expect run_studio(studio, "") == CommandResult {
+      exit_code: 2,
+      stderr: "safe-to-free: line 5: no line above has lost vault\n",
+    }
+  })
+}

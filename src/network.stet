@@ -149,6 +149,7 @@ pub fn Network.new(drives: [(BuildingId, Sizes)]) -> Network {
 pub fn Network.prompt(edit self, id: DriveId, input: Input) -> List<Event> {
   proved require input is not :message(_, _)
   require not @drives[id].is_lost()
+  require if input is :write_off(lost) { @drives[lost].fate is :written_off }
   claim if input is :restart { @drives[id].is_freshly_started() }
 
   @step(id, input)
@@ -168,6 +169,13 @@ pub fn Network.lose(edit self, id: DriveId) {
   require not @drives[id].is_lost()
 
   @drives[id].lose()
+}
+
+// The engineer gives up on a lost drive, and may then tell the others so.
+pub fn Network.write_off(edit self, id: DriveId) {
+  require @drives[id].is_lost()
+
+  @drives[id].mark_written_off()
 }
 
 fn Network.step(edit self, id: DriveId, input: Input) -> List<Event> {

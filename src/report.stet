@@ -70,6 +70,7 @@ fn Report.event_cells(self, event: Event) -> List<Text> {
     :unplugged => ["unplugged"]
     :plugged_in => ["plugged in"]
     :lost(copies) => ["lost", "{copies.with_noun("recording", "recordings")}"]
+    :wrote_off(lost) => ["wrote off", @scenario.drive_name(lost)]
   }
 }
 
@@ -128,6 +129,7 @@ fn Report.drive_row(self, id: DriveId) -> List<Text> {
     match drive.fate {
       :intact => state
       :lost => "LOST, not written off"
+      :written_off => "LOST, written off"
     },
   ]
 }

@@ -4,7 +4,7 @@ import ./drive { Sizes }
 import ./recordings { BuildingId, DriveId, Gigabytes, Recording, Rule }
 
 pub type Tick = u32
-pub type Action = record(Recording) | free | unplug | plug | crash | lose
+pub type Action = record(Recording) | free | unplug | plug | crash | lose | write_off(DriveId)
 
 pub data Cue { tick: Tick, drive: DriveId, action: Action }
 pub data DriveSetup { building: BuildingId, sizes: Sizes }
@@ -39,6 +39,7 @@ table usage(word: Str) -> Str {
   "rule"   => "rule N copies in N buildings"
   "record" => "at TICK record TITLE N GB on DRIVE"
   "lose"   => "at TICK lose DRIVE|all in BUILDING"
+  "write"  => "at TICK write off DRIVE|all in BUILDING on OTHER"
   "at"     => "at TICK record|free|unplug|plug|crash ..."
   else     => "a line that starts with drive, rule or at"
 }
@@ -82,6 +83,14 @@ fn read_line(edit scenario: Scenario, edit rule: Rule, line: Str) {
       scenario.lose_building(read_number(tick), building)
     ["at", tick, "lose", drive] => scenario.lose_drive(read_number(tick), drive)
     ["at", _, "lose", ..] => fail expected("lose")
+    ["at", tick, "write", "off", "all", "in", building, "on", other] => scenario.write_off(
+      read_number(tick),
+      scenario.drives_in(scenario.find_building(building)),
+      other,
+    )
+    ["at", tick, "write", "off", drive, "on", other] =>
+      scenario.write_off(read_number(tick), [drive], other)
+    ["at", _, "write", "off", ..] => fail expected("write")
     ["at", tick, verb, drive] => scenario.add_cue(read_number(tick), drive, read_action(verb))
     else => fail expected(words[0])
   }
@@ -202,5 +211,13 @@ fn Scenario.lose_building(edit self, tick: Tick, name: Str) {
   @lost_buildings.add(building)
   for drive in @drives_in(building) {
     if not @lost_drives.has(drive) { @lose_drive(tick, drive) }
+  }
+}
+
+fn Scenario.write_off(edit self, tick: Tick, names: [Text], other: Str) {
+  for name in names {
+    drive = @find_drive(name)
+    if not @lost_drives.has(name) { fail Problem { text: "no line above has lost {name}" } }
+    @add_cue(tick, other, :write_off(drive))
   }
 }

@@ -69,6 +69,10 @@ test "a mistake is reported with its line" {
     ("at 6 lose all in", "expected at TICK lose DRIVE|all in BUILDING"),
     ("at 6 lose all in van", "no building above is called van"),
     ("at 4 lose all in annex", "tick 4 is earlier than tick 5 above"),
+    ("at 6 write off vault", "expected at TICK write off DRIVE|all in BUILDING on OTHER"),
+    ("at 6 write off vault on desk", "no line above has lost vault"),
+    ("at 6 write off bag on desk", "no drive above is called bag"),
+    ("at 6 write off all in van on desk", "no building above is called van"),
     ("at 6 free bag", "no drive above is called bag"),
     ("at 4 free desk", "tick 4 is earlier than tick 5 above"),
     ("at -1 free desk", "-1 isn't a whole number from 0 to 4294967295"),
@@ -103,7 +107,8 @@ test "no line goes unread, whichever of Unicode's line breaks comes before it" {
 }
 
 test "a lost drive can't be used again" {
-  line = each("lose", "free", "plug", "unplug", "crash", "record mento 1 GB on")
+  line =
+    each("lose", "free", "plug", "unplug", "crash", "record mento 1 GB on", "write off vault on")
   loss = each("vault", "all in annex")
   expect parse("{every_kind_of_line}\nat 6 lose {loss}\nat 6 {line} vault") fails bad
     and bad == BadLine { number: 13, problem: "vault was lost above" }
@@ -140,4 +145,25 @@ test "a building that has no drive left to lose still has its tick, and takes no
     ("drive bag in Hill holds 5 GB", "all in Hill was lost above"),
   )
   expect parse("{flooded}\n{line}") fails bad and bad == BadLine { number: 7, problem }
+}
+
+test "all in a building are written off in the order declared, and may be written off again" {
+  scenario = parse("""
+    {three_in_town}
+    at 1 lose rack
+    at 2 write off rack on desk
+    at 3 lose all in town
+    at 4 write off all in Town on vault
+    """)
+  expect scenario.cues.filter(cue => cue.action is not :lose) == [
+    Cue { tick: 2, drive: 0, action: :write_off(2) },
+    Cue { tick: 4, drive: 1, action: :write_off(0) },
+    Cue { tick: 4, drive: 1, action: :write_off(2) },
+    Cue { tick: 4, drive: 1, action: :write_off(3) },
+  ]
+}
+
+test "a building can't be written off while one of its drives isn't lost" {
+  expect parse("{three_in_town}\nat 1 lose desk\nat 2 write off all in town on vault") fails bad
+    and bad == BadLine { number: 6, problem: "no line above has lost rack" }
 }

@@ -95,6 +95,12 @@ fn Simulation.follow(edit self, cue: Cue) {
       @network.lose(cue.drive)
       @presence[cue.drive] = :away
     }
+    :write_off(lost) => {
+      @plug_in(cue.drive)
+      @note(cue.drive, :wrote_off(lost))
+      @network.write_off(lost)
+      @prompt(cue.drive, :write_off(lost))
+    }
   }
 }
 
