@@ -6,6 +6,8 @@ import ./messages { Drop, Message, News, Outbox }
 import ./planner { Plan, Planner }
 import ./recordings { DriveId, Gigabytes, Place, Recording, are_enough }
 
+const turns_between_reminders = 8
+
 // `reserve` is the room that the drive tries to keep free for new recordings.
 pub data Sizes { capacity: Gigabytes, reserve: u32 = 0 } where reserve <= capacity
 
@@ -21,6 +23,7 @@ pub type Drive {
   reserve: Int,
   drive_count: Int,
   turns: Int = 0,
+  turns_since_write_off: Int = 0,
   planner: Planner = Planner(),
   // This is lost when it loses power.
   awaited: Set<Recording> = Set(),
@@ -57,7 +60,11 @@ pub type Input =
   | restart
 
 pub spec fn writes_off(input: Input, drive: DriveId) -> Bool {
-  input is :write_off(lost) and lost == drive
+  match input {
+    :write_off(lost) => lost == drive
+    :message(_, :written_off(drives)) => drives.has(drive)
+    else => false
+  }
 }
 
 // It has nothing in memory, so each drop that it had begun is off.
@@ -171,8 +178,10 @@ fn Drive.record(edit self, recording: Recording, edit out: Outbox) {
 }
 
 fn Drive.write_off(edit self, lost: DriveId) {
+  if @custody.written_off.has(lost) { return }
   @custody.write_off(lost)
   @locations.forget(lost)
+  @turns_since_write_off = 0
 }
 
 fn Drive.restart(edit self) {
@@ -203,6 +212,7 @@ fn Drive.receive(edit self, sender: Place, message: Message, edit out: Outbox) {
     :no_copy(drop) => @custody.on_declined(sender.drive, drop, :no_copy, edit out)
     :dropping_too(drop) => @custody.on_declined(sender.drive, drop, :dropping_too, edit out)
     :settled(drop) => @custody.on_settled(drop)
+    :written_off(drives) => for lost in drives { @write_off(lost) }
   }
 }
 
@@ -243,6 +253,7 @@ fn Drive.take_turn(edit self, edit out: Outbox) {
   if changed is some(record) { @announce(record, edit out) }
   @ask_for_news(edit out)
   @call_roll(edit out)
+  @spread_write_offs(edit out)
 }
 
 // A copy is never said to be staying while it could be dropped, nor between two tries at that.
@@ -295,5 +306,20 @@ fn Drive.call_roll(edit self, edit out: Outbox) {
     if peer != @custody.place.drive and @locations.attendance.should_call(peer) {
       out.send(peer, :roll_call)
     }
+  }
+}
+
+// The word is repeated for good, since a drive that has missed it may be plugged in at any time.
+fn Drive.spread_write_offs(edit self, edit out: Outbox) {
+  claim if @custody.stands_by(old out) { @custody.stands_by(out) }
+
+  if @custody.written_off.is_empty() { return }
+  is_due = @turns_since_write_off % turns_between_reminders == 0
+  @turns_since_write_off += 1
+  if not is_due { return }
+
+  for peer in 0..@drive_count {
+    if peer == @custody.place.drive or @custody.written_off.has(peer) { continue }
+    out.send(peer, :written_off(@custody.written_off))
   }
 }

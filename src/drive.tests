@@ -210,3 +210,17 @@ test "a written-off drive's copies and room aren't counted, whatever records or 
   expect drive.locations.places_with_room(session(2)) == []
   expect drive.handle(:turn).letters.has(Letter { to: 1, message: :fetch(tune) })
 }
+
+test "a drive passes a write-off on at its next turn and every 8 after, even if it restarts" {
+  var drive = told_of([])
+  for _ in 0..each(0, 3) { _ = drive.handle(:turn) }
+  word = Message.written_off(Set.of([2]))
+  input = each(Input.write_off(2), Input.message(place_of(1, 1), word))
+  for turn in 0..30 {
+    // Hearing it again mustn't set off an echo.
+    expect drive.handle(input).letters == []
+    _ = drive.handle(:restart)
+    letters = drive.handle(:turn).letters.filter(letter => letter.message is :written_off(_))
+    expect letters == List.filled(Int(turn % 8 == 0), Letter { to: 1, message: word })
+  }
+}

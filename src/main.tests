@@ -384,3 +384,43 @@ test "a drive that's only unplugged can't be written off" with scenarios {
     }
   })
 }
+
+test "a loss that's written off and made good gives 0" with scenarios {
+  with_files(() => {
+    for seed in 1..=10 {
+      outcome =
+        run_studio("{lost_vault}\nat 110 write off vault on rack", "{no_faults} --seed {seed}")
+      expect outcome.exit_code == 0 and outcome.stdout.contains("dub from rack")
+    }
+  })
+}
+
+test "a write-off frees the copy that was pinned for the lost drive's drop" with scenarios {
+  studio = "{lost_mid_drop("shuttle")}\nat 70 free rack\nat 150 write off shuttle on vault"
+  with_files(() => {
+    for seed in 1..=10 {
+      expect run_studio(studio, "{no_faults} --seed {seed}").exit_code == 0
+    }
+  })
+}
+
+test "a write-off outlasts a crash, and reaches a drive that's plugged in later" with scenarios {
+  studio = """
+    drive console in town holds 200 GB
+    drive rack in town holds 500 GB
+    drive vault in hill holds 500 GB
+    drive bag in portmore holds 500 GB
+    at 0 unplug bag
+    at 0 record dub 50 GB on console
+    at 10 record ska 30 GB on rack
+    at 400 lose all in town
+    at 410 write off all in town on vault
+    at 420 crash vault
+    at 500 plug bag
+    """
+  with_files(() => {
+    for seed in 1..=5 {
+      expect run_studio(studio, "--until 2000 --seed {seed}").exit_code == 0
+    }
+  })
+}

@@ -23,6 +23,7 @@ pub type Message =
   | no_copy(Drop)                // I have nothing to pin.
   | dropping_too(Drop)           // I'm trying to drop mine, and I go first.
   | settled(Drop)                // This drop has happened, or it never will.
+  | written_off(Set<DriveId>)    // The engineer says that these drives won't be back.
 
 pub data Letter { to: DriveId, message: Message }
 

@@ -593,3 +593,16 @@ test "a drive that's lost while it happens to be unplugged doesn't come back" {
   expect simulation.log.filter(entry => entry.drive == 0).map(entry => entry.event)
     is [:recorded(_), :unplugged, :lost(1)]
 }
+
+test "the word goes on spreading after the drive that was told is lost too" {
+  scenario = parse("""
+    {roomy}
+    at 210 unplug vault
+    at 210 lose desk
+    at 220 write off desk on rack
+    at 400 lose rack
+    at 410 plug vault
+    """)
+  vault = run(scenario, rough, each(0..10), 600).network.drives[3]
+  expect vault.custody.written_off.keys() == [0]
+}
