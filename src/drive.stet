@@ -297,11 +297,14 @@ fn Drive.ask_for_news(self, edit out: Outbox) {
   out.send(peer, :versions(@locations.versions()))
 }
 
-// Who is absent only matters while some drive wants rid of a copy.
+// Who is absent matters while some drive wants rid of a copy. After a write-off it also matters to
+// a drive that's in line, or each shelved drive ahead of it would hold up the replacement.
 fn Drive.call_roll(edit self, edit out: Outbox) {
   claim if @custody.stands_by(old out) { @custody.stands_by(out) }
 
-  if @locations.records.all((_, record) => record.contents.leaving.is_empty()) { return }
+  is_any_leaving = @locations.records.any((_, record) => not record.contents.leaving.is_empty())
+  is_replacing = not @custody.written_off.is_empty() and @planner.is_in_line()
+  if not is_any_leaving and not is_replacing { return }
   for peer in 0..@drive_count {
     if peer != @custody.place.drive and @locations.attendance.should_call(peer) {
       out.send(peer, :roll_call)
@@ -310,16 +313,18 @@ fn Drive.call_roll(edit self, edit out: Outbox) {
 }
 
 // The word is repeated for good, since a drive that has missed it may be plugged in at any time.
+// One that has just heard it may be new off the shelf itself, so it asks all the others for news.
 fn Drive.spread_write_offs(edit self, edit out: Outbox) {
   claim if @custody.stands_by(old out) { @custody.stands_by(out) }
 
   if @custody.written_off.is_empty() { return }
-  is_due = @turns_since_write_off % turns_between_reminders == 0
+  turns = @turns_since_write_off
   @turns_since_write_off += 1
-  if not is_due { return }
+  if turns % turns_between_reminders != 0 { return }
 
   for peer in 0..@drive_count {
     if peer == @custody.place.drive or @custody.written_off.has(peer) { continue }
     out.send(peer, :written_off(@custody.written_off))
+    if turns == 0 { out.send(peer, :versions(@locations.versions())) }
   }
 }

@@ -54,6 +54,8 @@ pub fn Planner.take_turn(edit self, custody: Custody, locations: Locations, limi
   plan
 }
 
+pub fn Planner.is_in_line(self) -> Bool { not @fetcher.in_line_for().is_empty() }
+
 // The copies that the drive has planned to drop and still holds, until it stops trying altogether.
 pub fn Planner.unwanted(self) -> List<Recording> {
   if @rests.any((_, rest) => rest.turns_left > 0) { @rests.keys() } else { [] }

@@ -606,3 +606,38 @@ test "the word goes on spreading after the drive that was told is lost too" {
   vault = run(scenario, rough, each(0..10), 600).network.drives[3]
   expect vault.custody.written_off.keys() == [0]
 }
+
+// Dub's copies are on the desk and the vault, and only the bag is left to replace the vault's. The
+// other drives have offered their room, and gone on the shelf.
+fn lost_beside_shelves(shelves: Int, cues: Str) -> Scenario {
+  var drives = "", shelvings = ""
+  for number in 0..shelves {
+    drives.add("drive s{number} in hill holds 100 GB\n")
+    shelvings.add("at 1 unplug s{number}\n")
+  }
+
+  parse("""
+    drive desk in town holds 100 GB
+    drive vault in hill holds 100 GB
+    drive bag in van holds 100 GB
+    {drives}
+    at 0 unplug desk
+    at 0 unplug vault
+    {shelvings}
+    at 1 unplug bag
+    at 1 plug vault
+    at 1 record dub 50 GB on desk
+    at 10 lose vault
+    {cues}
+    """)
+}
+
+test "a lost copy is replaced within 200 ticks, however many drives are on the shelf" {
+  set_time_limit(120s)
+  scenario = lost_beside_shelves(
+    each(40, 250),
+    each("at 20 write off vault on bag", "at 20 write off vault on desk\nat 25 plug bag"),
+  )
+  expect titles_on("bag", scenario, run(scenario, Faults {}, 1, scenario.last_tick + 200))
+    == ["dub"]
+}
