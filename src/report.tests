@@ -1,5 +1,5 @@
-import ./samples { random_studio }
-import ./scenario { parse }
+import ./samples { random_studio, unlucky_studio }
+import ./scenario { Action, parse }
 import ./simulation { Faults }
 
 fn report_of(
@@ -120,13 +120,20 @@ test "a drive reads as safe to free only once nothing is left that could wait on
   ]
 }
 
+fn played(scenario: Scenario, last_tick: Int) -> List<(DriveId, Action)> {
+  scenario.cues.filter(cue => cue.tick <= last_tick).map(cue => (cue.drive, cue.action))
+}
+
 // These two models work from the drives and the scenario, and share no helper with the report.
 fn expected_drives(scenario: Scenario, run: Simulation) -> List<Text> {
+  cues = played(scenario, run.tick)
   var awaited = Set<DriveId>(), asking = Set<DriveId>(), rows = List<Text>()
   for drive in run.network.drives { awaited.extend(drive.custody.pins.map(pin => pin.drive)) }
 
   for _, envelope in run.network.in_flight {
-    if envelope.message is :pin_request(_, _) { asking.add(envelope.from) }
+    if envelope.message is :pin_request(_, _) and not cues.has((envelope.to, :lose)) {
+      asking.add(envelope.from)
+    }
   }
 
   for id, setup in scenario.drives.values() {
@@ -136,6 +143,17 @@ fn expected_drives(scenario: Scenario, run: Simulation) -> List<Text> {
     used = held.sum(title => Int(scenario.recordings[title].gigabytes))
     pins = drive.custody.pins.size
     var row = "d{id} {scenario.buildings.keys()[Int(setup.building)]}"
+    if cues.has((id, :lose)) {
+      word = if cues.any(cue => cue.1 == :write_off(id)) {
+        "written off"
+      } else {
+        "not written off"
+      }
+
+      rows.push("{row} 0 of {setup.sizes.capacity} GB LOST, {word}")
+      continue
+    }
+
     row.add(" {used} of {setup.sizes.capacity} GB {held.size.with_noun("recording", "recordings")}")
     if pins > 0 { row.add(", {pins.with_noun("pin", "pins")}") }
     if not run.is_plugged_in(id) { row.add(", unplugged") }
@@ -160,18 +178,23 @@ fn expected_drives(scenario: Scenario, run: Simulation) -> List<Text> {
 }
 
 fn expected_risks(scenario: Scenario, run: Simulation, last_tick: Int) -> List<Text> {
-  setups = scenario.drives.values()
+  (setups, cues) = (scenario.drives.values(), played(scenario, last_tick))
   var nowhere = List<Text>(), short = List<Text>()
   for cue in scenario.cues.filter(cue => cue.tick <= last_tick) {
     :record(recording) = cue.action else continue
     holders = List
       .filled_by(setups.size, id => id)
-      .filter(id => run.network.drives[id].custody.copies.has(recording))
+      .filter(
+        id => not cues.has((id, :lose)) and run.network.drives[id].custody.copies.has(recording)
+      )
     buildings = Set.of(holders.map(id => setups[id].building)).size
     rule = recording.rule
     if holders.is_empty() {
-      expect run.log.any(entry => entry.event == :turned_away(recording))
-      nowhere.push("r{cue.tick} was turned away, and is on no drive")
+      was_turned_away = run.log.any(entry => entry.event == :turned_away(recording))
+      expect was_turned_away or cues.any(other => other.1 is :lose)
+      nowhere.push(
+        "r{cue.tick} was {if was_turned_away { "turned away" } else { "lost" }}, and is on no drive"
+      )
     } else if holders.size < rule.copies or buildings < rule.buildings {
       has = "{in_words(holders.size, buildings)} ({holders.map(id => "d{id}").join(", ")})"
       short.push("r{cue.tick} has {has}, and needs {in_words(rule.copies, rule.buildings)}")
@@ -187,7 +210,7 @@ fn in_words(copies: Int, buildings: Int) -> Text {
 
 test "whenever a run stops, the printed drives and risks are what's really there" {
   (seed, last_tick) = (each(0..25), each(0, 20, 45, 70, 100, 150))
-  scenario = random_studio(seed)
+  scenario = each(random_studio(seed), unlucky_studio(seed, 60, write_off_chance: 70))
   faults = Faults {
     loss: 20,
     repeat: 20,

@@ -146,3 +146,54 @@ pub fn crowded_studio(seed: Int) -> Scenario {
 
   parse("{text}at 40 free d1\nat 40 free d2")
 }
+
+// A studio that loses drives or buildings around the time that others are freed. Each loss is
+// written off with this percent chance. All its cues come before tick 120.
+pub fn unlucky_studio(seed: Int, most_capacity: Int, write_off_chance: Int) -> Scenario {
+  var rng = random.new(seed), text = ""
+  buildings =
+    List.filled_by(rng.between(4, 8), drive => if drive < 2 { drive } else { rng.below(4) })
+  for drive, building in buildings {
+    text.add(
+      "drive d{drive} in b{building} holds {rng.between(most_capacity / 3, most_capacity)} GB\n"
+    )
+  }
+
+  var left = List.filled_by(buildings.size, drive => drive), to_write_off = List<Text>()
+  for tick in 0..120 by 4 {
+    drive = left[rng.below(left.size)]
+    match if tick < 24 { 0 } else { rng.below(12) } {
+      0 => {
+        copies = rng.between(1, 3)
+        text.add("rule {copies} copies in {rng.between(1, min(copies, 2))} buildings\n")
+        text.add("at {tick} record r{tick} {rng.between(5, 30)} GB on d{drive}\n")
+      }
+      1 => text.add("at {tick} unplug d{drive}\n")
+      2 => text.add("at {tick} plug d{drive}\n")
+      3 => text.add("at {tick} free d{drive}\n")
+      4 => {
+        is_flood = rng.below(3) == 0
+        spared = left.filter(other => if is_flood {
+          buildings[other] != buildings[drive]
+        } else {
+          other != drive
+        })
+
+        if spared.size < 2 { continue }
+        lost = if is_flood { "all in b{buildings[drive]}" } else { "d{drive}" }
+        text.add("at {tick} free d{left[rng.below(left.size)]}\n")
+        text.add("at {tick + rng.between(1, 3)} lose {lost}\n")
+        left = spared
+        if rng.below(100) < write_off_chance { to_write_off.push(lost) }
+      }
+      5..=6 => if to_write_off.last() is some(lost) {
+        text.add("at {tick} write off {lost} on d{drive}\n")
+      }
+      else => {}
+    }
+  }
+
+  // Whoever was told may have been lost or shelved since, so this drive is told of everything.
+  for lost in to_write_off { text.add("at 119 write off {lost} on d{left[0]}\n") }
+  parse(text)
+}

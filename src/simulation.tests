@@ -1,7 +1,7 @@
 import ./recordings { BuildingId, Place, Recording }
 import ./samples {
   crowded_studio, overflowing_studio, random_studio, shelving_studio, swapping_studio,
-  swapping_text,
+  swapping_text, unlucky_studio,
 }
 import ./scenario { Action, parse }
 
@@ -162,9 +162,11 @@ fn used_on(drive: DriveId, held: [(DriveId, Recording)]) -> Int {
 fn audit(scenario: Scenario, simulation: Simulation) {
   setups = scenario.drives.values()
   var held = List<(DriveId, Recording)>(), away = Set<DriveId>()
+  var lost = Set<DriveId>(), gone = List<(DriveId, Recording)>(), told = Set<(DriveId, DriveId)>()
   for entry in simulation.log {
-    // Nothing happens on a drive that's unplugged, until it's plugged in.
-    expect away.has(entry.drive) == (entry.event is :plugged_in)
+    // Nothing happens on a drive that's lost. One that's unplugged can only be plugged in or lost.
+    expect not lost.has(entry.drive)
+    expect entry.event is :lost(_) or away.has(entry.drive) == (entry.event is :plugged_in)
 
     match entry.event {
       :unplugged => away.add(entry.drive)
@@ -180,11 +182,25 @@ fn audit(scenario: Scenario, simulation: Simulation) {
       :dropped(recording, witnesses) => {
         expect held.has((entry.drive, recording))
         held.retain(other => other != (entry.drive, recording))
-        left = held.filter(other => other.1 == recording).map(other => other.0)
+
+        // A witness that has since been lost still counts, unless this drive was told of that.
+        unheard = gone.filter(
+          other => witnesses.any(witness => witness.drive == other.0)
+            and not told.has((entry.drive, other.0))
+        )
+        left = (held + unheard).filter(other => other.1 == recording).map(other => other.0)
         expect left.size >= recording.rule.copies
         expect Set.of(left.map(drive => setups[drive].building)).size >= recording.rule.buildings
         expect witnesses.all(witness => left.has(witness.drive))
       }
+      :lost(copies) => {
+        expect copies == held.count(other => other.0 == entry.drive)
+        gone.append(held.filter(other => other.0 == entry.drive))
+        held.retain(other => other.0 != entry.drive)
+        lost.add(entry.drive)
+        away.add(entry.drive)
+      }
+      :wrote_off(drive) => told.add((entry.drive, drive))
       else => {}
     }
 
@@ -194,20 +210,24 @@ fn audit(scenario: Scenario, simulation: Simulation) {
   for id, drive in simulation.network.drives {
     expect drive.custody.copies == Set.of(held.filter(other => other.0 == id).map(other => other.1))
     expect simulation.is_plugged_in(id) == not away.has(id)
+    expect drive.is_lost() == lost.has(id)
+    expect drive.custody.written_off.all(other => told.any(word => word.1 == other))
   }
 
-  // Each recording and each request to free is played once, at its own tick and on its own drive.
+  // Each cue that isn't an outage is played once, at its own tick and on its own drive.
   played = simulation.log.filter_map(entry => {
     action: Action? = match entry.event {
       :recorded(recording) | :turned_away(recording) => :record(recording)
       :asked_to_free => :free
+      :lost(_) => :lose
+      :wrote_off(drive) => :write_off(drive)
       else => none
     }
 
     Cue { tick: u32(entry.tick), drive: entry.drive, action: try action }
   })
 
-  expect played == scenario.cues.filter(cue => cue.action is :record(_) | :free)
+  expect played == scenario.cues.filter(cue => cue.action is not :unplug | :plug | :crash)
 }
 
 test "under any faults, the log matches the drives and shows no harmful drop" (
@@ -232,9 +252,10 @@ test "even crowded drives come to rest, and don't pass copies around forever" {
   expect transfers_after(800, simulation) == []
 }
 
-// The scenario unplugs the drive, and never brings it back.
+// The scenario unplugs or loses the drive, and never brings it back.
 fn is_shelved(drive: DriveId, scenario: Scenario) -> Bool {
-  scenario.cues.last_where(cue => cue.drive == drive) is some(last) and last.action is :unplug
+  scenario.cues.last_where(cue => cue.drive == drive) is some(last)
+    and last.action is :unplug | :lose
 }
 
 fn buildings_of(places: [Place]) -> Set<BuildingId> { Set.of(places.map(place => place.building)) }
@@ -640,4 +661,41 @@ test "a lost copy is replaced within 200 ticks, however many drives are on the s
   )
   expect titles_on("bag", scenario, run(scenario, Faults {}, 1, scenario.last_tick + 200))
     == ["dub"]
+}
+
+test "under any faults and losses, the log matches the drives and shows no harmful drop" (
+  seed: Int,
+  faults: Faults,
+) {
+  scenario = unlucky_studio(seed, 150, write_off_chance: 70)
+  audit(scenario, run(scenario, faults, seed, 150))
+}
+
+test "200 ticks after the write-offs, no useful room is left and no drive is held up" {
+  (seed, most_capacity) = (each(0..100), each(100, 600))
+  scenario = unlucky_studio(seed, most_capacity, write_off_chance: 100)
+  simulation = run(scenario, Faults {}, seed, 319)
+  audit(scenario, simulation)
+  expect_no_useful_room(scenario, simulation.network)
+  expect_no_drive_is_held_up(scenario, simulation.network)
+}
+
+test "after losses, transfers come to an end and each write-off reaches each drive in use" {
+  (seed, faults) = (each(0..40), each(Faults {}, rough))
+  scenario = unlucky_studio(seed, 150, write_off_chance: 70)
+  simulation = run(scenario, faults, seed, 900)
+  audit(scenario, simulation)
+  expect transfers_after(700, simulation) == []
+
+  written_off = Set.of(scenario.cues.filter_map(cue => if cue.action is :write_off(lost) {
+    lost
+  } else {
+    none
+  }))
+
+  for id, drive in simulation.network.drives {
+    if is_shelved(id, scenario) { continue }
+    expect drive.custody.written_off == written_off
+    expect drive.custody.pins.all(pin => not written_off.has(pin.drive))
+  }
 }
