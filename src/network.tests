@@ -165,3 +165,63 @@ test "a request that's on its way to a lost drive is never answered, and holds u
   network.deliver_all()
   expect network.next_ticket == sent and network.pin_count() == 0
 }
+
+fn Network.deliver_between(edit self, from: DriveId, to: DriveId) {
+  for ticket in @in_flight.keys() {
+    if @in_flight[ticket].from == from and @in_flight[ticket].to == to {
+      _ = @deliver_and_discard(ticket)
+    }
+  }
+}
+
+test "a drop counts on a holder that was lost after confirming, but only until the word comes" {
+  var network = all_holding([session(0)], [0, 1, 2])
+  _ = network.prompt(0, :free)
+  _ = network.prompt(0, :turn)
+  network.deliver_between(0, 1)
+  if each(false, true) { network.deliver_between(1, 0) }
+  network.lose(1)
+  network.write_off(1)
+
+  told = each(0, 2)
+  _ = network.prompt(told, :write_off(1))
+  network.deliver_all()
+  expect network.holders(session(0)) == if told == 0 { [0, 2][..] } else { [2][..] }
+}
+
+test "while all drives free space at once, fewer losses than the rule's never take the last copy" {
+  // Drives 0 and 1 are fewer than the first rule's copies, and in fewer buildings than the
+  // second's.
+  recordings = [session(0, copies: 3, buildings: 1), session(1)]
+  var drops_after_loss = 0
+  for seed in 0..100 {
+    var rng = random.new(seed), network = all_holding(recordings, [0, 0, 1, 2, 3])
+    for _ in 0..600 {
+      (id, doomed, ticket) = (rng.below(5), rng.below(2), rng.choice(network.in_flight.keys()))
+      if network.drives[id].is_lost() { continue }
+      events = match (rng.below(200), ticket) {
+        (0..=1, _) if not network.drives[doomed].is_lost() => {
+          network.lose(doomed)
+          continue
+        }
+        (0..=2, _) if network.drives[doomed].is_lost() => {
+          network.write_off(doomed)
+          network.prompt(id, :write_off(doomed))
+        }
+        (3..=5, _) => network.prompt(id, :restart)
+        (6..=15, _) => network.prompt(id, :free)
+        (16..=164, some(chosen)) => network.deliver_and_discard(chosen)
+        (165..=184, some(chosen)) => network.deliver(chosen)
+        else => network.prompt(id, :turn)
+      }
+
+      if network.drives.any(drive => drive.is_lost()) {
+        drops_after_loss += events.count(event => event is :dropped(_, _))
+      }
+
+      expect recordings.all(recording => not network.holders(recording).is_empty())
+    }
+  }
+
+  expect drops_after_loss > 100
+}
