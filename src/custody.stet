@@ -40,6 +40,11 @@ pub type Custody {
       and attempt.drop.drive == @place.drive
       and attempt.drop.number < @next_number
   }
+  // A drive that's written off has no pin here, and is no witness.
+  claim every pin in @pins { not @written_off.has(pin.drive) }
+  claim every _, attempt in @attempts {
+    every witness in attempt.witnesses { not @written_off.has(witness.drive) }
+  }
 
 // Each message that another drive will rely on is true of this one.
 pub spec fn Custody.stands_by(self, out: Outbox) -> Bool {
@@ -102,12 +107,36 @@ pub fn Custody.lose(edit self) {
   @used = 0
 }
 
-// The engineer says that this drive is lost. So its drops can't happen, and the copies that it
-// confirmed are gone.
-pub fn Custody.write_off(edit self, lost: DriveId) {
-  @written_off.add(lost)
-  @pins.retain(pin => pin.drive != lost)
-  for _, edit attempt in @attempts { attempt.witnesses.retain(witness => witness.drive != lost) }
+// The engineer says that these drives are lost. So their drops can't happen, and the copies that
+// they confirmed are gone.
+pub fn Custody.write_off(edit self, lost: Set<DriveId>) {
+  claim every drive: DriveId {
+    @written_off.has(drive) == ((old @written_off).has(drive) or lost.has(drive))
+  }
+
+  claim every pin: Drop {
+    @pins.has(pin) == ((old @pins).has(pin) and not lost.has(pin.drive))
+  }
+
+  claim every drop: Drop { @has_settled(drop) == (old self).has_settled(drop) }
+  claim every drop: Drop {
+    every holder: Place {
+      if @counts_on(holder, drop) { (old self).counts_on(holder, drop) }
+    }
+  }
+
+  @written_off.add_all(lost)
+  @pins.retain(pin => not lost.has(pin.drive))
+  for _, edit attempt in @attempts {
+    invariant every recording, other in @attempts {
+      every witness in other.witnesses {
+        not (old @written_off).has(witness.drive)
+          and (_rest.has(recording) or not lost.has(witness.drive))
+      }
+    }
+
+    attempt.witnesses.retain(witness => not lost.has(witness.drive))
+  }
 }
 
 fn Custody.is_open(self, drop: Drop) -> Bool {

@@ -171,13 +171,13 @@ test "a write-off releases the pins for that drive's drops, and no others" {
     drive.on_pin_request(drop, edit out)
   }
 
-  drive.write_off(1)
+  drive.write_off(Set.of([1]))
   expect drive.pins.keys() == [drop_by(3)]
 }
 
 test "a late request from a written-off drive gets no pin, and calls off no drop" {
   var drive = dropper(), out = Outbox {}
-  drive.write_off(0)
+  drive.write_off(Set.of([0]))
   drive.on_pin_request(drop_by(0), edit out)
   expect drive.pins.is_empty() and drive.attempts.has(tune) and out == Outbox {}
 }
@@ -186,7 +186,7 @@ test "a written-off drive's confirmation doesn't count, whether it came before t
   var drive = dropper(), out = Outbox {}
   came_first = each(true, false)
   if came_first { drive.on_pinned(place_of(2, 2), drop_by(1), edit out) }
-  drive.write_off(2)
+  drive.write_off(Set.of([2]))
   if not came_first { drive.on_pinned(place_of(2, 2), drop_by(1), edit out) }
   drive.on_pinned(place_of(3, 3), drop_by(1), edit out)
   expect drive.copies.has(tune)
@@ -196,7 +196,7 @@ test "a write-off leaves the other holders' confirmations standing" {
   var drive = holder(1), out = Outbox {}
   drive.propose_drop(tune, [2, 3, 4], [], edit out)
   drive.on_pinned(place_of(2, 2), drop_by(1), edit out)
-  drive.write_off(3)
+  drive.write_off(Set.of([3]))
   drive.on_pinned(place_of(4, 4), drop_by(1), edit out)
   expect out.events == [:dropped(tune, [place_of(2, 2), place_of(4, 4)])]
 }

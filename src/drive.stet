@@ -16,6 +16,7 @@ pub type Fate = intact | lost | written_off
 
 pub type Drive {
   pub readonly fate: Fate = :intact,
+  pub readonly pins_when_lost: ProofOnly<Set<Drop>> = proof_only(Set()),
   // These are on its disk, but for what `custody` and `planner` forget when they restart.
   pub readonly custody: Custody,
   pub readonly is_being_freed: Bool = false,
@@ -44,6 +45,7 @@ pub fn Drive.is_lost(self) -> Bool { @fate is not :intact }
 
 pub fn Drive.lose(edit self) {
   @fate = :lost
+  @pins_when_lost = proof_only(@custody.pins)
   @is_being_freed = false
   @custody.lose()
 }
@@ -79,6 +81,7 @@ pub fn Drive.handle(edit self, input: Input) -> Outbox {
       or ((old @custody).attempts.get(recording) is some(attempt)
         and input is :message(sender, :pinned(drop))
         and drop == attempt.drop
+        and not (old @custody).written_off.has(sender.drive)
         and are_enough(attempt.witnesses + [sender], recording.rule))
   }
 
@@ -149,7 +152,7 @@ pub fn Drive.handle(edit self, input: Input) -> Outbox {
   claim if input is :restart { @is_freshly_started() }
   claim @custody.stands_by(result)
   claim @custody.place == old @custody.place and @custody.capacity == old @custody.capacity
-  claim @reserve == old @reserve
+  claim @reserve == old @reserve and @fate == old @fate
 
   var out = Outbox {}
   match input {
@@ -157,7 +160,7 @@ pub fn Drive.handle(edit self, input: Input) -> Outbox {
     :message(sender, message) => @receive(sender, message, edit out)
     :record(recording) => @record(recording, edit out)
     :free => @is_being_freed = true
-    :write_off(lost) => @write_off(lost)
+    :write_off(lost) => @write_off(Set.of([lost]))
     :restart => @restart()
   }
 
@@ -177,11 +180,10 @@ fn Drive.record(edit self, recording: Recording, edit out: Outbox) {
   out.report(:recorded(recording))
 }
 
-fn Drive.write_off(edit self, lost: DriveId) {
-  if @custody.written_off.has(lost) { return }
+fn Drive.write_off(edit self, lost: Set<DriveId>) {
+  if not @custody.written_off.has_all(lost) { @turns_since_write_off = 0 }
   @custody.write_off(lost)
   @locations.forget(lost)
-  @turns_since_write_off = 0
 }
 
 fn Drive.restart(edit self) {
@@ -212,7 +214,7 @@ fn Drive.receive(edit self, sender: Place, message: Message, edit out: Outbox) {
     :no_copy(drop) => @custody.on_declined(sender.drive, drop, :no_copy, edit out)
     :dropping_too(drop) => @custody.on_declined(sender.drive, drop, :dropping_too, edit out)
     :settled(drop) => @custody.on_settled(drop)
-    :written_off(drives) => for lost in drives { @write_off(lost) }
+    :written_off(drives) => @write_off(drives)
   }
 }
 

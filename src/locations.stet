@@ -122,8 +122,10 @@ pub fn Locations.learn(edit self, record: Frozen<Record>) {
   }
 }
 
-pub fn Locations.forget(edit self, drive: DriveId) {
-  if @records.swap_remove(drive) is some(record) { @remove_from_index(record) }
+pub fn Locations.forget(edit self, drives: Set<DriveId>) {
+  for drive in drives {
+    if @records.swap_remove(drive) is some(record) { @remove_from_index(record) }
+  }
 }
 
 fn Locations.remove_from_index(edit self, record: Frozen<Record>) {

@@ -115,6 +115,13 @@ fn Report.drive_row(self, id: DriveId) -> List<Text> {
   claim result.size == 4 and result[0] == @scenario.drive_name(id)
   claim if @run.network.drives[id].is_being_freed { result[3].ends_with(@freeing(id)) }
 
+  // A lost drive's row has no count of recordings and no verdict.
+  claim match @run.network.drives[id].fate {
+    :intact => true
+    :lost => result[3] == "LOST, not written off"
+    :written_off => result[3] == "LOST, written off"
+  }
+
   drive = @run.network.drives[id]
   custody = drive.custody
   var state = "{custody.copies.size.with_noun("recording", "recordings")}"

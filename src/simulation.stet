@@ -52,6 +52,11 @@ pub fn run(scenario: Scenario, faults: Faults, seed: Int, last_tick: Size) -> Si
   claim result.tick == last_tick
   claim are_as_declared(result.network.drives, scenario)
 
+  // A drive is only written off by a line of the scenario whose tick has come.
+  claim before Network.write_off(_, id) {
+    any cue in scenario.cues { cue.tick <= last_tick and cue.action == :write_off(id) }
+  }
+
   var simulation = Simulation {
     network: Network(scenario.drives.map((_, setup) => (setup.building, setup.sizes))),
     faults,
