@@ -19,3 +19,11 @@ awk 'BEGIN {
 printf 'at 3000 unplug drive-3\nat 3000 unplug drive-4\n' >> archive
 "$PROGRAM" archive --until 3600 > report
 [ "$(grep -c 'SAFE TO FREE' report)" = 2 ]
+
+# The same, with those two back and a building flooded, on drives that can make up for that.
+sed 's/holds 40000 GB/holds 60000 GB/' archive > flooded
+printf 'at 3100 plug drive-3\nat 3100 plug drive-4\nat 3100 lose all in building-1\n' >> flooded
+printf 'at 3110 write off all in building-1 on desk\n' >> flooded
+"$PROGRAM" flooded > report
+[ "$(grep -c 'LOST, written off' report)" = 4 ]
+[ "$(grep -c 'SAFE TO FREE' report)" = 1 ]
