@@ -35,13 +35,13 @@ const default_rule = Rule { copies: 2, buildings: 2 }
 
 // How each kind of line is written, by the word that marks it.
 table usage(word: Str) -> Str {
-  "drive"  => "drive NAME in BUILDING holds N GB [keeps N GB free]"
-  "rule"   => "rule N copies in N buildings"
-  "record" => "at TICK record TITLE N GB on DRIVE"
-  "lose"   => "at TICK lose DRIVE|all in BUILDING"
-  "write"  => "at TICK write off DRIVE|all in BUILDING on OTHER"
-  "at"     => "at TICK record|free|unplug|plug|crash ..."
-  else     => "a line that starts with drive, rule or at"
+  "drive"     => "drive NAME in BUILDING holds N GB [keeps N GB free]"
+  "rule"      => "rule N copies in N buildings"
+  "record"    => "at TICK record TITLE N GB on DRIVE"
+  "lose"      => "at TICK lose DRIVE|all in BUILDING"
+  "write off" => "at TICK write off DRIVE|all in BUILDING on OTHER"
+  "at"        => "at TICK record|free|unplug|plug|crash ..."
+  else        => "a line that starts with drive, rule or at"
 }
 
 pub fn parse(text: Str) -> Scenario {
@@ -90,7 +90,7 @@ fn read_line(edit scenario: Scenario, edit rule: Rule, line: Str) {
     )
     ["at", tick, "write", "off", drive, "on", other] =>
       scenario.write_off(read_number(tick), [drive], other)
-    ["at", _, "write", "off", ..] => fail expected("write")
+    ["at", _, "write", "off", ..] => fail expected("write off")
     ["at", tick, verb, drive] => scenario.add_cue(read_number(tick), drive, read_action(verb))
     else => fail expected(words[0])
   }

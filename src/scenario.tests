@@ -50,6 +50,7 @@ test "one building is never counted as two, however its name is typed" {
 test "a mistake is reported with its line" {
   (line, problem) = each(
     ("erase desk", "expected a line that starts with drive, rule or at"),
+    ("write desk", "expected a line that starts with drive, rule or at"),
     ("drive bag holds 5 GB", "expected drive NAME in BUILDING holds N GB [keeps N GB free]"),
     ("drive desk in van holds 5 GB", "there's already a drive called desk"),
     ("drive bag in van holds 0 GB", "a size has to be at least 1 GB"),
