@@ -219,6 +219,8 @@ spec fn is_truthful(drives: [Drive], sender: Int, message: Message) -> Bool {
 }
 
 pub fn Network.new(drives: [(BuildingId, Sizes)]) -> Network {
+  claim every drive in result.drives { not drive.is_lost() }
+
   Network {
     drives: List.filled_by(drives.size, id => {
       (building, sizes) = drives[id]
@@ -247,7 +249,11 @@ pub fn Network.deliver(edit self, ticket: Ticket) -> List<Event> {
   @step(envelope.to, :message(@drives[envelope.from].custody.place, envelope.message))
 }
 
-pub fn Network.discard(edit self, ticket: Ticket) { @in_flight.swap_remove(ticket) }
+pub fn Network.discard(edit self, ticket: Ticket) {
+  claim have_same_fates(old @drives, @drives)
+
+  @in_flight.swap_remove(ticket)
+}
 
 // No drive is told, and the messages that it has sent stay in flight.
 pub fn Network.lose(edit self, id: DriveId) {

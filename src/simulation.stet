@@ -2,7 +2,7 @@
 import random
 import ./drive { Drive, Input }
 import ./events { Event }
-import ./network { Network, Ticket }
+import ./network { Network, Ticket, are_same_drives }
 import ./recordings { DriveId }
 import ./scenario { Cue, Scenario }
 
@@ -65,7 +65,12 @@ pub fn run(scenario: Scenario, faults: Faults, seed: Int, last_tick: Size) -> Si
   }
 
   var next_cue = 0
+  spec declared = simulation.network.drives
+  prove are_as_declared(declared, scenario)
   for tick in 0..=last_tick {
+    // Saying this keeps the proof quick.
+    invariant are_same_drives(declared, simulation.network.drives)
+
     simulation.tick = tick
     while scenario.cues.get(next_cue) is some(cue) and cue.tick <= tick {
       simulation.follow(cue)
