@@ -52,6 +52,7 @@ None.
   that. If it's lost or taken away before any of them hears, the engineer has to say it again.
 - With no faults and enough room, 200 ticks after a write-off are enough to replace the lost copies,
   however many drives are on the shelf.
+- A copy that's on its way from a lost drive is taken only if the other drive is still asking for it.
 - A `lose all in` that finds every drive already lost still has to come in order, and its tick still
   counts as the scenario's last.
 - Drives that could fetch a recording form a line, and each waits 6 ticks for each one ahead of it

@@ -45,6 +45,12 @@ drives over 3,000 ticks take about 4 seconds, and twice the recordings and ticks
 | `at 10 record TITLE 80 GB on DRIVE` | Records a session at tick 10. |
 | `at 20 free DRIVE` | Asks the drive to empty itself. |
 | `at 30 unplug DRIVE`, or `plug` or `crash` | These come on top of the random faults. |
+| `at 40 lose DRIVE` | The drive is gone for good, with its copies and the pins on it. No drive is told. |
+| `at 50 write off DRIVE on OTHER` | Tells OTHER that a lost drive won't be back, and plugs OTHER in. |
+
+In those last two, `all in BUILDING` may stand for DRIVE. `lose all in` skips the drives that are
+already lost, and no drive may be declared in that building afterward. Only a lost drive can be
+written off, and nothing else can be done with one. It may be written off more than once.
 
 Names are single words, ticks come in order, numbers go up to 4294967295, and `#` starts a comment.
 Lines end in LF or CR LF. Buildings are the same if their names differ only in case, in invisible
@@ -57,7 +63,8 @@ characters, or in how an accent is encoded.
    recording, the drive that was declared later gives way.
 3. When the confirmed copies meet the rule by themselves, the drive drops its own. If they don't in
    time, or if it crashes, the drop is off for good. Either way the drop is now *settled*.
-4. A holder repeats its confirmation until it hears that the drop is settled. Pins never expire.
+4. A holder repeats its confirmation until it hears that the drop is settled, or that the drive that
+   asked is written off. Pins never expire.
 
 A first try waits 6 ticks. Whenever a confirmation comes too late, the drive waits twice as long for
 that copy's pins from then on, so it gets its drop made on a network of any slowness.
@@ -71,9 +78,19 @@ src/custody.stet has those steps, src/patience.stet the wait, and src/attendance
 is absent. src/planner.stet and src/fetching.stet choose what to move, and src/drive.stet joins them
 into a node. src/network.stet states the rules about all the drives together.
 
+## When a drive is lost
+The report stops counting a lost drive's copies at once, but to the other drives it's only absent. They
+replace nothing, and keep their pins for its drops, until the engineer writes it off. That word spreads
+from drive to drive, and each one that hears it:
+- forgets the lost drive's copies and room, so that recordings that are now short get fetched
+- releases its pins for the lost drive's drops, and makes no more
+- counts no confirmation from the lost drive, even one that it already has
+
+A loss that's fully made good exits with 0.
+
 ## Limits
-- A drive's disk always survives. One that never comes back is just unplugged: its copies still count,
-  and the pins that it holds, or that are held for its drops, stay.
+- A drive that hasn't heard a write-off can't know that a holder was lost after confirming, so its drop
+  may go ahead. That's the only way that a drop can leave a recording short.
 - Copies on unplugged drives count toward a recording's rule, but toward a drop only once confirmed.
 - Drives don't reshuffle needed copies to make room. So a tight archive can stay at risk, or a drive
   stay unfreed, where another layout fits. The example's shuttle does in 4 or 5 seeds of 100.
@@ -84,28 +101,36 @@ into a node. src/network.stet states the rules about all the drives together.
 
 ## What's proved
 These hold at each step of the network, for any number of drives, whatever their records say, however
-messages are lost, repeated or reordered, whenever drives restart, however long they wait, and
-whichever they take to be absent:
+messages are lost, repeated or reordered, whenever drives restart or are lost, however long they wait,
+and whichever they take to be absent:
 - When a copy is dropped, the copies that are really left meet the recording's rule, both for copies
-  and for buildings. A recording that meets its rule is never short again.
+  and for buildings. The one exception is a holder that was lost with a pin for that very drop, and
+  that the dropping drive hasn't heard written off. It counts as if it were still there.
+- A recording that has met its rule is never short while no drive is lost. It still has a copy if the
+  lost drives are fewer than its rule's copies, or in fewer buildings than its rule's buildings.
 - A drive counts a holder toward a drop only on that holder's own confirmation of that very drop.
+- A lost drive stays lost, has no copy, pin or open drop, and isn't being freed.
+- A drive writes off only those that the engineer has, and never forgets that. It then holds no pin for
+  them and counts none of their confirmations. The word releases no other pin.
 - A drive gains a copy only when it's recorded there or sent to it, and sends only copies that it has.
-- A pinned copy stays on its drive, and the pin stays until its drop is settled. A settled drop is
-  never made afterward.
+- Unless its drive is lost, a pinned copy stays, and so does the pin until its drop is settled or the
+  drive that asked for it is written off. A settled drop is never made afterward.
 - A drive never holds more than its capacity, and only a new recording can use its reserve. A new
   recording that fits is always taken.
-- A drive that's being freed gains no copy. Once it's safe to free, it stays so until something is
-  recorded on it. *Safe to free* means that it's empty, no pin waits on it, and none of its requests
-  for a pin can still arrive.
+- A drive that's being freed gains no copy. Once it's safe to free, it stays so until it's lost or
+  something is recorded on it. *Safe to free* means that it's empty, no pin waits on it, and none of
+  its requests for a pin can still arrive.
 
-They assume that no message is forged, that disks survive, and that a drive saves each step whole
-before that step's messages leave.
+They assume that no message is forged, that a disk survives unless its drive is lost, and that a drive
+saves each step whole before that step's messages leave.
 
 These hold for a run and its report, for any scenario once it's read:
 - The drives that are judged have the buildings and capacities that the scenario gave them.
 - Each recording that the scenario has made by the last tick either really meets its rule or is
   judged at risk, never both. That includes one that was turned away. Each one at risk gets a row
-  under its title.
+  under its title. A copy on a lost drive never counts, written off or not.
+- A drive is only written off by a line of the scenario whose tick has come. A lost drive's row ends
+  with "LOST, written off" if it has been, and otherwise with "LOST, not written off".
 - If a run exits with 0 or 4, all those recordings meet their rules, and if it exits with 1, one
   doesn't. With 0, every drive that's being freed is safe to free, and with 4, one isn't.
 - The row of a drive that's being freed ends with its verdict. That's "SAFE TO FREE" if the drive is,
@@ -120,18 +145,21 @@ tested.
 - That anything gets done: given room, recordings reach their rules, drives are freed, pins are
   released and transfers come to an end. That includes slow networks, and drives that are absent or
   have come back. Drives that never dropped a copy would pass the proofs.
+- That a write-off reaches every drive, that they then leave the lost drive's copies and room out of
+  their plans, and that 200 ticks without faults are enough to replace those copies.
 - That the others hear what a freed drive gave up, so that they can be freed after it's taken away.
 - Merging location records, telling who is absent, choosing what to fetch and drop, and how long a drop
   waits and rests.
 - Reading scenarios and options, which includes telling buildings apart and handing each drive its
   reserve. Choosing the last tick, and exit codes 2 and 3.
 - That the simulation plays each cue, draws each kind of fault, keeps to `--max-delay`, and leaves an
-  unplugged drive idle.
+  unplugged drive idle. That a drive is lost just when the scenario says so.
 - That the timeline tells what happened. It's replayed on a plain list, and compared with the drives.
 - The printed text, with its counts and reasons. Its drives and recordings at risk are compared with a
   plain model, for runs that stop at many different ticks.
 
 ## What's checked as it runs
-Indexes, sums and two of the code's own assumptions are checked on each use: that a drop being
-settled is open, and that the planner has the spare copies that it counted. A failure would stop the
-run with exit code 101. No proof says that a run ends, or that it never stops in this way.
+Indexes, sums and four of the code's own assumptions are checked on each use: that a drop being
+settled is open, that the planner has the spare copies that it counted, that the simulation gives a
+lost drive nothing to do, and that only a lost drive is written off. A failure would stop the run with
+exit code 101. No proof says that a run ends, or that it never stops in this way.
