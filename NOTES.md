@@ -1,7 +1,13 @@
 # Notes
 
 ## Open questions
-None.
+- What should `wipe` do to a drive that was told to free itself, but still holds a copy? The ticket
+  has it erased, which would break rule 2, and could break 1, 3, 4 and 11. So the wipe is refused,
+  even if the copy is a spare, and the drive goes on being freed. Should it wait until the drive is
+  empty instead?
+- The ticket has a wiped drive as blank as a new one. It keeps three things all the same: the count
+  of its drops (rules 2 and 4), the write-offs that it has heard (rule 13), and its own location
+  record, whose version the others go by. Can a real drive carry those through a reformat?
 
 ## Rules that must always hold
 1. Freeing space never leaves a recording with fewer copies, or in fewer buildings, than it needs,
@@ -20,7 +26,8 @@ None.
 8. A run exits with 0 only if no recording is at risk and every drive being freed is safe to free.
 9. Giving up on an absent drive, or waiting longer, never weakens a drop. It still needs enough
    copies freshly confirmed and pinned.
-10. Transfers come to an end, also after an absent drive comes back, or one is lost or written off.
+10. Transfers come to an end, also after an absent drive comes back, or one is lost, written off or
+    wiped.
 11. A recording that has once met its rule still has a copy, whatever drops are under way, if the
     lost drives are fewer than its rule's copies, or in fewer buildings than its rule's buildings.
 12. Only the engineer's word writes a drive off, never silence, and it releases no pin but those for
@@ -28,6 +35,7 @@ None.
 13. A drive that has heard a write-off never again counts that drive's copies, room or confirmations,
     and holds no pin for it.
 14. The report never counts a copy on a lost drive, written off or not.
+15. A wiped drive keeps its name, building, size and reserve.
 
 ## Other rules
 - A recording's rule is fixed when it's made, and a drive stays in its building.
@@ -68,9 +76,14 @@ None.
 - A drive doesn't try a drop that its records say must fail, or that needs an absent drive's pin.
   The report lists what a drive that's being freed still holds.
 - Unplugging a drive calls off the drops that it had begun, as a crash does.
-- A freed drive stays empty until something is recorded on it.
-- `record` and `free` plug their drive in, and `write off` plugs in the one that's told. A drive that
-  the scenario unplugs doesn't come back by itself, and one that crashes restarts at once.
+- A freed drive stays empty until it's wiped, or something is recorded on it.
+- An empty drive is wiped even if it's NOT safe to free yet. It goes on releasing the pins that wait
+  on it.
+- Whether a `wipe` line is bad goes by the lines above, and not by what came of them. So it takes a
+  new `free` after a wipe that was refused, or a recording that was turned away.
+- `record`, `free` and `wipe` plug their drive in, even if they're refused, and `write off` plugs in
+  the one that's told. A drive that the scenario unplugs doesn't come back by itself, and one that
+  crashes restarts at once.
 - A repeated message that's late both times counts twice as delayed.
 - A transfer is one message, which arrives whole or not at all, whatever the recording's size.
 - The drives and the recordings at risk are reported as of the last tick.
