@@ -58,6 +58,7 @@ pub type Input =
   | message(sender: Place, Message)
   | record(Recording)
   | free                // The engineer wants the drive emptied.
+  | wipe                // The engineer wants it erased, and back in service.
   | write_off(DriveId)  // The engineer says that this other drive won't be back.
   | restart
 
@@ -72,6 +73,15 @@ pub spec fn writes_off(input: Input, drive: DriveId) -> Bool {
 // It has nothing in memory, so each drop that it had begun is off.
 pub spec fn Drive.is_freshly_started(self) -> Bool {
   @custody.attempts.is_empty() and @planner.has_no_rests() and @awaited.is_empty()
+}
+
+// It holds nothing, has no plans, and has no record of any other drive.
+spec fn Drive.is_blank(self) -> Bool {
+  @custody.copies.is_empty()
+    and @custody.pins.is_empty()
+    and @is_freshly_started()
+    and not @planner.is_in_line()
+    and @locations.knows_no_others()
 }
 
 pub fn Drive.handle(edit self, input: Input) -> Outbox {
@@ -129,13 +139,15 @@ pub fn Drive.handle(edit self, input: Input) -> Outbox {
     @custody.copies.has(recording)
   }
 
-  // Only a new recording may use the reserve, or put a drive that's being freed back in service.
+  // Only a new recording may use the reserve.
   claim if @custody.used > old @custody.used and input is not :record(_) {
     @custody.used + @reserve <= @custody.capacity
   }
 
+  // Only a new recording, or a wipe once it's empty, puts a drive back in service.
   claim @is_being_freed == match input {
     :free => true
+    :wipe => old @is_being_freed and not (old @custody).copies.is_empty()
     :record(recording) => old @is_being_freed and not @custody.copies.has(recording)
     else => old @is_being_freed
   }
@@ -149,6 +161,15 @@ pub fn Drive.handle(edit self, input: Input) -> Outbox {
     (old @custody).pins.has(pin) or (input is :message(_, :pin_request(drop, _)) and drop == pin)
   }
 
+  // A wipe blanks an empty drive and says so, and leaves any other just as it was.
+  claim if input is :wipe {
+    if (old @custody).copies.is_empty() {
+      @is_blank() and result.events is [:wiped]
+    } else {
+      identical(self, old self) and result.events is [:wipe_refused(_)]
+    }
+  }
+
   claim if input is :restart { @is_freshly_started() }
   claim @custody.stands_by(result)
   claim @custody.place == old @custody.place and @custody.capacity == old @custody.capacity
@@ -160,6 +181,7 @@ pub fn Drive.handle(edit self, input: Input) -> Outbox {
     :message(sender, message) => @receive(sender, message, edit out)
     :record(recording) => @record(recording, edit out)
     :free => @is_being_freed = true
+    :wipe => @wipe(edit out)
     :write_off(lost) => @write_off(Set.of([lost]))
     :restart => @restart()
   }
@@ -178,6 +200,23 @@ fn Drive.record(edit self, recording: Recording, edit out: Outbox) {
   if not @custody.store(recording) { return out.report(:turned_away(recording)) }
   @is_being_freed = false
   out.report(:recorded(recording))
+}
+
+// A copy only goes by a drop, so the drive has to be empty already. All that `custody` has then is
+// its write-offs and its count of drops. Those stay, or the drive could count on a lost one again,
+// or take an old confirmation for a fresh one.
+fn Drive.wipe(edit self, edit out: Outbox) {
+  if not @custody.copies.is_empty() {
+    return out.report(:wipe_refused(@custody.copies.keys().sorted_by(held => held.number)))
+  }
+
+  @is_being_freed = false
+  @locations.wipe()
+  @turns = 0
+  @turns_since_write_off = 0
+  @planner = Planner()
+  @awaited.clear()
+  out.report(:wiped)
 }
 
 fn Drive.write_off(edit self, lost: Set<DriveId>) {

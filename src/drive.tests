@@ -1,5 +1,5 @@
 import ./messages { Letter }
-import ./samples { place_of, session }
+import ./samples { place_of, session, with_absent }
 
 const tune = session(0)
 
@@ -223,4 +223,43 @@ test "a drive passes a write-off on at its next turn and every 8 after, even if 
     letters = drive.handle(:turn).letters.filter(letter => letter.message is :written_off(_))
     expect letters == List.filled(Int(turn % 8 == 0), Letter { to: 1, message: word })
   }
+}
+
+test "a wiped drive is like a new one, but for its own record" {
+  var drive = told_of([1])
+  _ = drive.handle(:turn)
+  _ = drive.handle(:free)
+  drive.locations = with_absent([2], drive.locations)
+  expect drive.handle(:wipe) == Outbox { events: [:wiped] }
+
+  var fresh = told_of([])
+  fresh.locations.publish(Contents { room: 20 })
+  expect drive.locations == fresh.locations and drive.planner == fresh.planner
+  expect drive.handle(:message(place_of(1, 1), :audio(tune))).events == []
+  expect drive.handle(:turn) == fresh.handle(:turn)
+}
+
+test "a wiped drive offers its room, less its reserve, to one that knew it was being freed" {
+  var drive = told_of([]), other = Locations(place_of(1, 1))
+  for (input, room) in [(Input.free, 0), (Input.wipe, 20), (Input.free, 0), (Input.wipe, 20)] {
+    _ = drive.handle(input)
+    _ = drive.handle(:turn)
+    other.learn(drive.locations.records[0])
+    expect other.records[0].contents == Contents { room }
+  }
+}
+
+test "a drive that still holds a copy isn't wiped, though its records call that a spare" {
+  var drive = told_of([1, 2])
+  for recording in [session(1), tune] { _ = drive.handle(:record(recording)) }
+  _ = drive.handle(:free)
+  expect drive.handle(:wipe) == Outbox { events: [:wipe_refused([tune, session(1)])] }
+  expect drive.is_being_freed and drive.custody.copies.size == 2
+}
+
+test "a wiped drive still doesn't count on one that it has heard written off" {
+  var drive = told_of([])
+  for input in [Input.write_off(2), Input.free, Input.wipe] { _ = drive.handle(input) }
+  drive.hear(2, 1, [tune])
+  expect drive.locations.holders_of(tune).all() == []
 }

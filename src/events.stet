@@ -8,6 +8,8 @@ pub type Event =
   | dropped(Recording, witnesses: List<Place>)
   | drop_refused(Recording, Refusal)
   | asked_to_free
+  | wiped
+  | wipe_refused(held: List<Recording>)
   | crashed
   | unplugged
   | plugged_in

@@ -128,6 +128,17 @@ pub fn Locations.forget(edit self, drives: Set<DriveId>) {
   }
 }
 
+pub spec fn Locations.knows_no_others(self) -> Bool {
+  @holders.is_empty() and every drive, _ in @records { drive == @owner.drive }
+}
+
+// The owner's record stays, since the others would ignore one whose versions began again from 1.
+pub fn Locations.wipe(edit self) {
+  @records.retain((drive, _) => drive == @owner.drive)
+  @holders.clear()
+  @attendance = Attendance()
+}
+
 fn Locations.remove_from_index(edit self, record: Frozen<Record>) {
   for recording in record.contents.staying {
     @holders[recording].staying.retain(holder => holder.drive != record.place.drive)

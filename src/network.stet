@@ -27,7 +27,7 @@ pub type Network {
   claim every method { losses_last(old @drives, @drives) }
   // A pin goes only with its drive, or once its drop has been made or can never be.
   claim every method { pins_outlast_drops(old @drives, @drives) }
-  // A drive that's safe to free stays so, until a new recording puts it back in service.
+  // A drive that's safe to free stays so, until a wipe or a new recording puts it back in service.
   claim every method {
     freed_drives_stay_safe(old @drives, old @in_flight, @drives, @in_flight)
   }

@@ -225,3 +225,39 @@ test "while all drives free space at once, fewer losses than the rule's never ta
 
   expect drops_after_loss > 100
 }
+
+// Drive 0 has dropped its copy. The others' confirmations are still in flight, and so is the word
+// that would release their pins.
+fn just_dropped() -> Network {
+  var network = all_holding([session(0)], [0, 1, 2])
+  _ = network.prompt(0, :free)
+  _ = network.prompt(0, :turn)
+  for holder in [1, 2] { network.deliver_between(0, holder) }
+  for ticket in network.in_flight.keys() { _ = network.deliver(ticket) }
+  expect network.holders(session(0)) == [1, 2] and network.pin_count() == 2
+  network
+}
+
+test "a wiped drive releases the pins for a drop that it made before" {
+  var network = just_dropped()
+  for ticket in network.in_flight.keys() { network.discard(ticket) }
+  expect network.prompt(0, :wipe) == [:wiped]
+  network.run_calmly(1)
+  expect network.pin_count() == 0
+}
+
+test "a confirmation from before a wipe doesn't count toward a drop after it" {
+  var network = just_dropped()
+  late = network.in_flight.keys().filter(ticket => network.in_flight[ticket].message is :pinned(_))
+  expect late.size == 2 and network.prompt(0, :wipe) == [:wiped]
+
+  // It gets the copy back, and hears who else has one.
+  for input in [Input.record(session(0)), Input.turn] { _ = network.prompt(0, input) }
+  while network.in_flight.keys().first_where(ticket => not late.has(ticket)) is some(ticket) {
+    _ = network.deliver_and_discard(ticket)
+  }
+
+  for input in [Input.free, Input.turn] { _ = network.prompt(0, input) }
+  for ticket in late { expect network.deliver(ticket) == [] }
+  expect network.drives[0].custody.attempts[session(0)].witnesses == []
+}

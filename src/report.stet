@@ -66,6 +66,8 @@ fn Report.event_cells(self, event: Event) -> List<Text> {
       "{@scenario.title(recording)}: {@reason(recording, refusal)}",
     ]
     :asked_to_free => ["to be freed"]
+    :wiped => ["wiped"]
+    :wipe_refused(held) => ["wipe refused", "it still holds {@titles(held)}"]
     :crashed => ["crashed"]
     :unplugged => ["unplugged"]
     :plugged_in => ["plugged in"]
@@ -150,7 +152,7 @@ fn Report.freeing(self, id: DriveId) -> Text {
 
   match verdicts.freeing(id, @run.network) {
     :safe => "SAFE TO FREE"
-    :still_holds(copies) => "NOT safe to free: it still holds {copies.map(recording => @scenario.title(recording)).join(", ")}"
+    :still_holds(copies) => "NOT safe to free: it still holds {@titles(copies)}"
     :pins_remain => "NOT safe to free: it has yet to release its pins on other drives"
     :request_on_its_way => "NOT safe to free: one of its requests for a pin is still on its way"
   }
@@ -187,6 +189,10 @@ fn needs(recording: Recording) -> Text { spread(recording.rule.copies, recording
 
 fn spread(copies: Int, buildings: Int) -> Text {
   "{copies.with_noun("copy", "copies")} in {buildings.with_noun("building", "buildings")}"
+}
+
+fn Report.titles(self, recordings: [Recording]) -> Text {
+  recordings.map(recording => @scenario.title(recording)).join(", ")
 }
 
 fn Report.names(self, places: [Place]) -> Text {
