@@ -424,3 +424,129 @@ test "a write-off outlasts a crash, and reaches a drive that's plugged in later"
     }
   })
 }
+
+test "a wipe plugs its drive in, shows in the timeline and leaves no verdict" with scenarios {
+  studio = """
+    drive shuttle in stony-hill holds 250 GB
+    at 0 free shuttle
+    at 5 unplug shuttle
+    at 10 wipe shuttle
+    """
+  stdout = """
+    Timeline
+       0  shuttle  to be freed
+       5  shuttle  unplugged
+      10  shuttle  plugged in
+      10  shuttle  wiped
+
+    Faults
+      drives    0 crashes, 1 unplugging
+      messages  0 sent, 0 lost, 0 repeated, 0 delayed, 0 missed while unplugged
+
+    Drives
+      shuttle  stony-hill  0 of 250 GB  0 recordings
+
+    Recordings at risk
+      none
+
+    """
+  with_files(() => {
+    expect run_studio(studio, "{no_faults} --verbose") == CommandResult { exit_code: 0, stdout }
+    expect run_studio(studio).stdout.contains("  10  shuttle  wiped\n")
+  })
+}
+
+const trio = """
+  drive rack in orange-street holds 500 GB
+  drive vault in stony-hill holds 500 GB
+  drive shuttle in stony-hill holds 250 GB
+  """
+
+const tour = """
+  at 0 record sunday-dub 60 GB on shuttle
+  at 10 record mento-tapes 70 GB on shuttle
+  at 100 free shuttle
+  at 600 unplug shuttle
+  """
+
+test "a wiped drive takes the copies that a lost one had" with scenarios {
+  studio = "{trio}\n{tour}\nat 700 lose vault\nat 710 write off vault on rack"
+  with_files(() => {
+    expect run_studio(studio).exit_code == 1
+    for seed in 1..=5 {
+      expect run_studio("{studio}\nat 800 wipe shuttle", "{no_faults} --seed {seed}").exit_code == 0
+    }
+  })
+}
+
+test "another drive can move its copies to a wiped one, again and again" with scenarios {
+  once = "{trio}\n{tour}\nat 800 wipe shuttle\nat 810 free vault"
+  again = """
+    {once}
+    at 1100 wipe vault
+    at 1110 free shuttle
+    at 1400 wipe shuttle
+    at 1410 free vault
+    """
+  with_files(() => {
+    for seed in 1..=5 {
+      expect run_studio(once, "--until 2000 --seed {seed}").exit_code == 0
+      outcome = run_studio(again, "{no_faults} --seed {seed}")
+      expect outcome.exit_code == 0 and outcome.stdout.count("wiped\n") == 3
+    }
+  })
+}
+
+test "a wiped drive keeps its reserve" with scenarios {
+  studio = """
+    drive rack in orange-street holds 500 GB
+    drive shuttle in stony-hill holds 250 GB keeps 200 GB free
+    at 0 free shuttle
+    at 10 record sunday-dub 60 GB on rack
+    at 100 wipe shuttle
+    """
+  with_files(() => {
+    expect run_studio(studio).exit_code == 1
+    expect run_studio(studio.replace("60 GB", "50 GB")).exit_code == 0
+  })
+}
+
+test "a wipe that comes too soon is refused, and the drive goes on being freed" with scenarios {
+  studio = """
+    {trio}
+    at 0 unplug rack
+    at 0 unplug vault
+    {tour}
+    at 800 wipe shuttle
+    """
+  with_files(() => {
+    alone = run_studio(studio)
+    expect alone.stdout.contains("wipe refused  it still holds sunday-dub, mento-tapes\n")
+    expect alone.exit_code == 1 and alone.stdout.contains("2 recordings, NOT safe to free")
+    expect run_studio("{studio}\nat 810 plug rack").exit_code == 4
+
+    helped = run_studio("{studio}\nat 810 plug rack\nat 810 plug vault")
+    expect helped.exit_code == 0 and helped.stdout.contains("0 recordings, SAFE TO FREE")
+  })
+}
+
+test "a bad wipe or an unknown verb exits with 2" with scenarios {
+  (cues, complaint) = each(
+    (
+      "at 0 free shuttle\nat 10 record sunday-dub 60 GB on shuttle\nat 300 wipe shuttle",
+      "line 6: shuttle has to be freed before it's wiped",
+    ),
+    (
+      "at 0 free shuttle\nat 10 lose shuttle\nat 300 wipe shuttle",
+      "line 6: shuttle was lost above",
+    ),
+    (
+      "at 0 erase shuttle",
+      "line 4: expected at TICK record|free|wipe|unplug|plug|crash|lose|write off ...",
+    ),
+  )
+  with_files(() => {
+    expect run_studio("{trio}\n{cues}", "")
+      == CommandResult { exit_code: 2, stderr: "safe-to-free: {complaint}\n" }
+  })
+}

@@ -4,7 +4,16 @@ import ./drive { Sizes }
 import ./recordings { BuildingId, DriveId, Gigabytes, Recording, Rule }
 
 pub type Tick = u32
-pub type Action = record(Recording) | free | unplug | plug | crash | lose | write_off(DriveId)
+
+pub type Action =
+  | record(Recording)
+  | free
+  | wipe
+  | unplug
+  | plug
+  | crash
+  | lose
+  | write_off(DriveId)
 
 pub data Cue { tick: Tick, drive: DriveId, action: Action }
 pub data DriveSetup { building: BuildingId, sizes: Sizes }
@@ -40,7 +49,7 @@ table usage(word: Str) -> Str {
   "record"    => "at TICK record TITLE N GB on DRIVE"
   "lose"      => "at TICK lose DRIVE|all in BUILDING"
   "write off" => "at TICK write off DRIVE|all in BUILDING on OTHER"
-  "at"        => "at TICK record|free|unplug|plug|crash ..."
+  "at"        => "at TICK record|free|wipe|unplug|plug|crash|lose|write off ..."
   else        => "a line that starts with drive, rule or at"
 }
 
@@ -79,6 +88,7 @@ fn read_line(edit scenario: Scenario, edit rule: Rule, line: Str) {
       scenario.add_cue(read_number(tick), drive, :record(recording))
     }
     ["at", _, "record", ..] => fail expected("record")
+    ["at", tick, "wipe", drive] => scenario.wipe(read_number(tick), drive)
     ["at", tick, "lose", "all", "in", building] =>
       scenario.lose_building(read_number(tick), building)
     ["at", tick, "lose", drive] => scenario.lose_drive(read_number(tick), drive)
@@ -198,6 +208,20 @@ fn Scenario.add_cue(edit self, tick: Tick, name: Str, action: Action) {
   if @lost_drives.has(name) { fail Problem { text: "{name} was lost above" } }
   @advance_to(tick)
   @cues.push(Cue { tick, drive, action })
+}
+
+fn Scenario.wipe(edit self, tick: Tick, name: Str) {
+  was_freed = @is_freed(@find_drive(name))
+  @add_cue(tick, name, :wipe)
+  if not was_freed {
+    fail Problem { text: "{name} has to be freed before it's wiped" }
+  }
+}
+
+// A line has freed the drive, and none has recorded on it or wiped it since.
+fn Scenario.is_freed(self, drive: DriveId) -> Bool {
+  last = @cues.last_where(cue => cue.drive == drive and cue.action is :free | :record(_) | :wipe)
+  last?.action is some(:free)
 }
 
 fn Scenario.lose_drive(edit self, tick: Tick, name: Str) {

@@ -66,7 +66,10 @@ test "a mistake is reported with its line" {
     ),
     ("at 6 record ska 1 GB on desk", "there's already a recording called ska"),
     ("at 6 record mento", "expected at TICK record TITLE N GB on DRIVE"),
-    ("at 6 erase desk", "expected at TICK record|free|unplug|plug|crash ..."),
+    ("at 6 erase desk", "expected at TICK record|free|wipe|unplug|plug|crash|lose|write off ..."),
+    ("at 6 wipe vault", "vault has to be freed before it's wiped"),
+    ("at 6 wipe bag", "no drive above is called bag"),
+    ("at 4 wipe desk", "tick 4 is earlier than tick 5 above"),
     ("at 6 lose all in", "expected at TICK lose DRIVE|all in BUILDING"),
     ("at 6 lose all in van", "no building above is called van"),
     ("at 4 lose all in annex", "tick 4 is earlier than tick 5 above"),
@@ -108,8 +111,16 @@ test "no line goes unread, whichever of Unicode's line breaks comes before it" {
 }
 
 test "a lost drive can't be used again" {
-  line =
-    each("lose", "free", "plug", "unplug", "crash", "record mento 1 GB on", "write off vault on")
+  line = each(
+    "lose",
+    "free",
+    "wipe",
+    "plug",
+    "unplug",
+    "crash",
+    "record mento 1 GB on",
+    "write off vault on",
+  )
   loss = each("vault", "all in annex")
   expect parse("{every_kind_of_line}\nat 6 lose {loss}\nat 6 {line} vault") fails bad
     and bad == BadLine { number: 13, problem: "vault was lost above" }
@@ -167,4 +178,28 @@ test "all in a building are written off in the order declared, and may be writte
 test "a building can't be written off while one of its drives isn't lost" {
   expect parse("{three_in_town}\nat 1 lose desk\nat 2 write off all in town on vault") fails bad
     and bad == BadLine { number: 6, problem: "no line above has lost rack" }
+}
+
+test "a freed drive can be wiped, whatever has happened to the others or to its plug" {
+  between = each(
+    "",
+    "at 6 unplug desk\nat 6 plug desk\nat 6 crash desk",
+    "at 6 record mento 1 GB on vault",
+    "at 6 free vault\nat 6 wipe vault",
+    "at 6 lose vault\nat 6 write off vault on desk",
+    "at 6 wipe desk\nat 6 free desk",
+  )
+  expect parse("{every_kind_of_line}\n{between}\nat 7 wipe desk").cues.last()
+    == Cue { tick: 7, drive: 0, action: :wipe }
+}
+
+test "a freed drive can't be wiped once it's been recorded on, wiped or lost" {
+  (between, problem) = each(
+    ("record mento 1 GB on desk", "desk has to be freed before it's wiped"),
+    ("record mento 501 GB on desk", "desk has to be freed before it's wiped"),
+    ("wipe desk", "desk has to be freed before it's wiped"),
+    ("lose desk", "desk was lost above"),
+  )
+  expect parse("{every_kind_of_line}\nat 6 {between}\nat 7 wipe desk") fails bad
+    and bad == BadLine { number: 13, problem }
 }

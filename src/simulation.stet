@@ -97,6 +97,10 @@ fn Simulation.follow(edit self, cue: Cue) {
       @note(cue.drive, :asked_to_free)
       @prompt(cue.drive, :free)
     }
+    :wipe => {
+      @plug_in(cue.drive)
+      @prompt(cue.drive, :wipe)
+    }
     :unplug => @unplug(cue.drive, :away)
     :plug => @plug_in(cue.drive)
     :crash => @crash(cue.drive)
