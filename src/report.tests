@@ -1,4 +1,4 @@
-import ./samples { random_studio, unlucky_studio }
+import ./samples { random_studio, touring_studio, unlucky_studio }
 import ./scenario { Action, parse }
 import ./simulation { Faults }
 
@@ -210,7 +210,11 @@ fn in_words(copies: Int, buildings: Int) -> Text {
 
 test "whenever a run stops, the printed drives and risks are what's really there" {
   (seed, last_tick) = (each(0..25), each(0, 20, 45, 70, 100, 150))
-  scenario = each(random_studio(seed), unlucky_studio(seed, 60, write_off_chance: 70))
+  scenario = each(
+    random_studio(seed),
+    unlucky_studio(seed, 60, write_off_chance: 70),
+    touring_studio(seed, 150),
+  )
   faults = Faults {
     loss: 20,
     repeat: 20,

@@ -197,3 +197,41 @@ pub fn unlucky_studio(seed: Int, most_capacity: Int, write_off_chance: Int) -> S
   for lost in to_write_off { text.add("at 119 write off {lost} on d{left[0]}\n") }
   parse(text)
 }
+
+// A studio whose drives keep being freed and wiped, often before they're empty. One of them may be
+// lost and written off. All its cues come before tick 120.
+pub fn touring_studio(seed: Int, most_capacity: Int) -> Scenario {
+  var rng = random.new(seed), text = ""
+  var drives = rng.between(4, 7), freed = List<Int>()
+  for drive in 0..drives {
+    text.add("drive d{drive} in b{rng.below(3)} holds {rng.between(40, most_capacity)} GB")
+    text.add(" keeps {rng.below(20)} GB free\n")
+  }
+
+  for tick in 0..120 by 3 {
+    drive = rng.below(drives)
+    match if tick < 15 { 0 } else { rng.below(12) } {
+      0 => {
+        copies = rng.between(1, 3)
+        text.add("rule {copies} copies in {rng.between(1, min(copies, 2))} buildings\n")
+        text.add("at {tick} record r{tick} {rng.between(5, 30)} GB on d{drive}\n")
+        freed.retain(other => other != drive)
+      }
+      1 => text.add("at {tick} unplug d{drive}\n")
+      2..=5 => {
+        text.add("at {tick} free d{drive}\n")
+        freed.push_unique(drive)
+      }
+      6..=9 if not freed.is_empty() => text.add("at {tick} wipe d{freed.remove(0)}\n")
+      else => {}
+    }
+
+    if tick == 60 and rng.below(2) == 0 {
+      drives -= 1
+      text.add("at 60 lose d{drives}\nat 60 write off d{drives} on d0\n")
+      freed.retain(other => other != drives)
+    }
+  }
+
+  parse(text)
+}

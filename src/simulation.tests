@@ -1,7 +1,7 @@
 import ./recordings { BuildingId, Place, Recording }
 import ./samples {
   crowded_studio, overflowing_studio, random_studio, shelving_studio, swapping_studio,
-  swapping_text, unlucky_studio,
+  swapping_text, touring_studio, unlucky_studio,
 }
 import ./scenario { Action, parse }
 
@@ -158,6 +158,10 @@ fn used_on(drive: DriveId, held: [(DriveId, Recording)]) -> Int {
   held.filter(other => other.0 == drive).sum(other => Int(other.1.gigabytes))
 }
 
+fn copies_on(drive: DriveId, held: [(DriveId, Recording)]) -> Set<Recording> {
+  Set.of(held.filter(other => other.0 == drive).map(other => other.1))
+}
+
 // Replays a log on a plain list of who holds what, and checks each entry against the spec.
 fn audit(scenario: Scenario, simulation: Simulation) {
   setups = scenario.drives.values()
@@ -193,6 +197,11 @@ fn audit(scenario: Scenario, simulation: Simulation) {
         expect Set.of(left.map(drive => setups[drive].building)).size >= recording.rule.buildings
         expect witnesses.all(witness => left.has(witness.drive))
       }
+      :wiped => expect used_on(entry.drive, held) == 0
+      :wipe_refused(copies) => {
+        expect not copies.is_empty()
+        expect Set.of(copies) == copies_on(entry.drive, held)
+      }
       :lost(copies) => {
         expect copies == held.count(other => other.0 == entry.drive)
         gone.append(held.filter(other => other.0 == entry.drive))
@@ -208,7 +217,7 @@ fn audit(scenario: Scenario, simulation: Simulation) {
   }
 
   for id, drive in simulation.network.drives {
-    expect drive.custody.copies == Set.of(held.filter(other => other.0 == id).map(other => other.1))
+    expect drive.custody.copies == copies_on(id, held)
     expect simulation.is_plugged_in(id) == not away.has(id)
     expect drive.is_lost() == lost.has(id)
     expect drive.custody.written_off.all(other => told.any(word => word.1 == other))
@@ -219,6 +228,7 @@ fn audit(scenario: Scenario, simulation: Simulation) {
     action: Action? = match entry.event {
       :recorded(recording) | :turned_away(recording) => :record(recording)
       :asked_to_free => :free
+      :wiped | :wipe_refused(_) => :wipe
       :lost(_) => :lose
       :wrote_off(drive) => :write_off(drive)
       else => none
@@ -698,4 +708,53 @@ test "after losses, transfers come to an end and each write-off reaches each dri
     expect drive.custody.written_off == written_off
     expect drive.custody.pins.all(pin => not written_off.has(pin.drive))
   }
+}
+
+test "a wipe takes no pinned copy, and calls off no drop" {
+  expect drops_and_pins(each("at 54 free bag\nat 54 wipe bag", "at 54 wipe desk")) == ([0], [0])
+}
+
+test "under any faults and wipes, the log matches the drives and shows no harmful drop" (
+  seed: Int,
+  faults: Faults,
+) {
+  scenario = touring_studio(seed, 300)
+  audit(scenario, run(scenario, faults, seed, 150))
+}
+
+test "200 ticks after the wipes, no useful room is left and no drive is held up" {
+  seed = each(0..100)
+  scenario = touring_studio(seed, 600)
+  simulation = run(scenario, Faults {}, seed, 319)
+  audit(scenario, simulation)
+  expect_no_useful_room(scenario, simulation.network)
+  expect_no_drive_is_held_up(scenario, simulation.network)
+}
+
+test "after wipes, transfers come to an end and no pin waits on a drive that's in use" {
+  var events = List<Event>()
+  faults = each(Faults {}, rough)
+  for seed in 0..40 {
+    scenario = touring_studio(seed, 150)
+    simulation = run(scenario, faults, seed, 900)
+    audit(scenario, simulation)
+    expect transfers_after(700, simulation) == []
+    for id, drive in simulation.network.drives {
+      expect is_shelved(id, scenario)
+        or drive.custody.pins.all(pin => is_shelved(pin.drive, scenario))
+    }
+
+    events.append(simulation.log.map(entry => entry.event))
+  }
+
+  // Both kinds of wipe have to come up often.
+  expect events.count(event => event is :wiped) > 40
+  expect events.count(event => event is :wipe_refused(_)) > 40
+}
+
+test "a wiped drive replaces a lost copy within 200 ticks, however many are on the shelf" {
+  set_time_limit(120s)
+  scenario =
+    lost_beside_shelves(250, "at 20 free bag\nat 20 write off vault on bag\nat 30 wipe bag")
+  expect titles_on("bag", scenario, run(scenario, Faults {}, 1, 230)) == ["dub"]
 }
