@@ -27,3 +27,12 @@ printf 'at 3110 write off all in building-1 on desk\n' >> flooded
 "$PROGRAM" flooded > report
 [ "$(grep -c 'LOST, written off' report)" = 4 ]
 [ "$(grep -c 'SAFE TO FREE' report)" = 1 ]
+
+# The first archive again, with the two freed drives wiped to take over from two others.
+grep -v unplug archive > wiped
+printf 'at 3300 wipe drive-1\nat 3300 wipe drive-2\n' >> wiped
+printf 'at 3300 free drive-5\nat 3300 free drive-6\n' >> wiped
+"$PROGRAM" wiped > report
+[ "$(grep -c ' wiped$' report)" = 2 ]
+[ "$(grep -c 'SAFE TO FREE' report)" = 2 ]
+[ "$(grep -c ' 0 recordings' report)" = 2 ]
