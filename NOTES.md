@@ -79,6 +79,8 @@
 - A freed drive stays empty until it's wiped, or something is recorded on it.
 - An empty drive is wiped even if it's NOT safe to free yet. It goes on releasing the pins that wait
   on it.
+- A wiped drive learns who holds what as one off the shelf does, by asking one drive each tick. If it
+  has heard a write-off, it asks them all at once.
 - Whether a `wipe` line is bad goes by the lines above, and not by what came of them. So it takes a
   new `free` after a wipe that was refused, or a recording that was turned away.
 - `record`, `free` and `wipe` plug their drive in, even if they're refused, and `write off` plugs in

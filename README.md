@@ -44,6 +44,7 @@ drives over 3,000 ticks take about 4 seconds, and twice the recordings and ticks
 | `rule 3 copies in 2 buildings` | Covers the recordings below it. Until there is one, it's 2 copies in 2 buildings. |
 | `at 10 record TITLE 80 GB on DRIVE` | Records a session at tick 10. |
 | `at 20 free DRIVE` | Asks the drive to empty itself. |
+| `at 25 wipe DRIVE` | Plugs a freed drive in, erases it and puts it back in service. It's refused if the drive still holds a copy. |
 | `at 30 unplug DRIVE`, or `plug` or `crash` | These come on top of the random faults. |
 | `at 40 lose DRIVE` | The drive is gone for good, with its copies and the pins on it. No drive is told. |
 | `at 50 write off DRIVE on OTHER` | Tells OTHER that a lost drive won't be back, and plugs OTHER in. |
@@ -51,6 +52,9 @@ drives over 3,000 ticks take about 4 seconds, and twice the recordings and ticks
 In those last two, `all in BUILDING` may stand for DRIVE. `lose all in` skips the drives that are
 already lost, and no drive may be declared in that building afterward. Only a lost drive can be
 written off, and nothing else can be done with one. It may be written off more than once.
+
+Only a freed drive can be wiped: of the `free`, `record` and `wipe` lines above that name it, the last
+has to be a `free`.
 
 Names are single words, ticks come in order, numbers go up to 4294967295, and `#` starts a comment.
 Lines end in LF or CR LF. Buildings are the same if their names differ only in case, in invisible
@@ -88,6 +92,17 @@ from drive to drive, and each one that hears it:
 
 A loss that's fully made good exits with 0.
 
+## When a drive is wiped
+The timeline says `wiped`, and the drive starts over with its name, building, size and reserve. It has
+no verdict, fetches copies like any other, and can be freed and wiped again. It forgets its plans and
+its records of the others. It keeps the count of its drops, the write-offs that it has heard and its
+own record, since the drives' rules rest on those.
+
+`free` only asks a drive to empty itself, so a wipe can come too soon. A wipe never erases a copy. If
+the drive still has one, the timeline says `wipe refused` and what it holds, and it goes on being
+freed. The wipe doesn't wait, and the exit code goes by the drive's verdict as usual. To try again,
+`free` the drive once more and `wipe` it later.
+
 ## Limits
 - A drive that hasn't heard a write-off can't know that a holder was lost after confirming, so its drop
   may go ahead. That's the only way that a drop can leave a recording short.
@@ -117,9 +132,12 @@ and whichever they take to be absent:
   drive that asked for it is written off. A settled drop is never made afterward.
 - A drive never holds more than its capacity, and only a new recording can use its reserve. A new
   recording that fits is always taken.
-- A drive that's being freed gains no copy. Once it's safe to free, it stays so until it's lost or
-  something is recorded on it. *Safe to free* means that it's empty, no pin waits on it, and none of
-  its requests for a pin can still arrive.
+- A drive that's being freed gains no copy. Once it's safe to free, it stays so until it's lost, wiped or
+  recorded on. *Safe to free* means that it's empty, no pin waits on it, and none of its requests for
+  a pin can still arrive.
+- A wipe leaves a drive that holds a copy just as it was. An empty one is no longer being freed, and
+  has no record of the others. It keeps its building, size and reserve, and all the rules above hold
+  through a wipe.
 
 They assume that no message is forged, that a disk survives unless its drive is lost, and that a drive
 saves each step whole before that step's messages leave.
@@ -147,6 +165,7 @@ tested.
   have come back. Drives that never dropped a copy would pass the proofs.
 - That a write-off reaches every drive, that they then leave the lost drive's copies and room out of
   their plans, and that 200 ticks without faults are enough to replace those copies.
+- That a wiped drive fetches copies again, and that the others can move theirs to it.
 - That the others hear what a freed drive gave up, so that they can be freed after it's taken away.
 - Merging location records, telling who is absent, choosing what to fetch and drop, and how long a drop
   waits and rests.
