@@ -119,22 +119,25 @@ These hold at each step of the network, for any number of drives, whatever their
 messages are lost, repeated or reordered, whenever drives restart or are lost, however long they wait,
 and whichever they take to be absent:
 - When a copy is dropped, the copies that are really left meet the recording's rule, both for copies
-  and for buildings. The one exception is a holder that was lost with a pin for that very drop, and
-  that the dropping drive hasn't heard written off. It counts as if it were still there.
+  and for buildings. There's one exception: a holder that's lost after pinning its copy for that drop
+  still counts, until the dropping drive hears that it's written off.
 - A recording that has met its rule is never short while no drive is lost. It still has a copy if the
   lost drives are fewer than its rule's copies, or in fewer buildings than its rule's buildings.
 - A drive counts a holder toward a drop only on that holder's own confirmation of that very drop.
 - A lost drive stays lost, has no copy, pin or open drop, and isn't being freed.
-- A drive writes off only those that the engineer has, and never forgets that. It then holds no pin for
-  them and counts none of their confirmations. The word releases no other pin.
+- A drive treats another as written off only if the engineer wrote it off, and never forgets that. It then
+  holds no pin for that drive and counts none of its confirmations. A write-off releases no other pin.
 - A drive gains a copy only when it's recorded there or sent to it, and sends only copies that it has.
 - Unless its drive is lost, a pinned copy stays, and so does the pin until its drop is settled or the
   drive that asked for it is written off. A settled drop is never made afterward.
 - A drive never holds more than its capacity, and only a new recording can use its reserve. A new
   recording that fits is always taken.
-- A drive that's being freed gains no copy. Once it's safe to free, it stays so until it's lost, wiped or
-  recorded on. *Safe to free* means that it's empty, no pin waits on it, and none of its requests for
-  a pin can still arrive.
+- A drive that's being freed fetches no copy. It still takes a new recording, and is then no longer being
+  freed.
+- Once such a drive is safe to free, it stays so until it's lost, wiped or recorded on. *Safe to free*
+  means that it's empty, no other drive holds a pin for it, and none of its requests for a pin can still
+  arrive. It doesn't mean that the others know that it's empty. If it's taken away just after a drop,
+  they may go on counting that copy, and so fail to replace one that's lost later (see REVIEWS.md).
 - A wipe leaves a drive that holds a copy just as it was. An empty one is no longer being freed, and
   has no record of the others. It keeps its building, size and reserve, and all the rules above hold
   through a wipe.
@@ -156,15 +159,17 @@ These hold for a run and its report, for any scenario once it's read:
 - When the simulation crashes or unplugs a drive that's plugged in, the drive restarts, and the
   drops that it had begun are off.
 
-The report's proofs stop at its rows. Looking up names, laying the rows out and printing them are only
-tested.
+It's only tested that `free`, `wipe` and `lose` lines reach their drives, and so that the right drives get
+a verdict or count as lost. The report's proofs stop at its rows. Looking up names, laying the rows out
+and printing them are only tested.
 
 ## What's only tested
 - That anything gets done: given room, recordings reach their rules, drives are freed, pins are
   released and transfers come to an end. That includes slow networks, and drives that are absent or
   have come back. Drives that never dropped a copy would pass the proofs.
 - That a write-off reaches every drive, that they then leave the lost drive's copies and room out of
-  their plans, and that 200 ticks without faults are enough to replace those copies.
+  their plans, and that 200 ticks without faults are enough to replace those copies. Bug 1 in REVIEWS.md
+  is a case where they aren't.
 - That a wiped drive fetches copies again, and that the others can move theirs to it.
 - That the others hear what a freed drive gave up, so that they can be freed after it's taken away.
 - Merging location records, telling who is absent, choosing what to fetch and drop, and how long a drop
