@@ -550,3 +550,35 @@ test "a bad wipe or an unknown verb exits with 2" with scenarios {
       == CommandResult { exit_code: 2, stderr: "safe-to-free: {complaint}\n" }
   })
 }
+
+// Only the bag could take dub, which has one copy, or horns, which has both until old is freed.
+fn bag_comes_back(gigabytes: Int, leaves_by: Str, returns_by: Str) -> Text {
+  """
+    drive rack in orange-street holds 500 GB
+    drive old in stony-hill holds 60 GB
+    drive bag in stony-hill holds {gigabytes} GB
+    drive shelf1 in portmore holds 60 GB
+    drive shelf2 in portmore holds 60 GB
+    drive shelf3 in portmore holds 60 GB
+    at 0 unplug shelf1
+    at 0 unplug shelf2
+    at 0 unplug shelf3
+    at 0 {leaves_by} bag
+    at 0 record horns 60 GB on old
+    at 50 record dub 60 GB on rack
+    at 500 {returns_by} bag
+    at 500 free old
+    """
+}
+
+test "a drive that's just back gives its room to a recording at risk, and what's left to a move"
+    with scenarios {
+  (leaves_by, returns_by) = each(("unplug", "plug"), ("free", "wipe"))
+  (gigabytes, exit_code) = each((60, 4), (120, 0))
+  studio = bag_comes_back(gigabytes, leaves_by, returns_by)
+  with_files(() => {
+    for seed in 1..=10 {
+      expect run_studio(studio, "{no_faults} --seed {seed}").exit_code == exit_code
+    }
+  })
+}
