@@ -235,3 +235,37 @@ pub fn touring_studio(seed: Int, most_capacity: Int) -> Scenario {
 
   parse(text)
 }
+
+// A studio with too little room, whose cues come in bursts. So drives come and go in the very tick
+// that others are freed or recorded on. Drive 0 is always there, and hears all the news. The last
+// burst is at tick 900.
+pub fn cramped_studio(seed: Int) -> Scenario {
+  var rng = random.new(seed), text = "drive d0 in b0 holds 500 GB\n"
+  var drives = List.filled_by(rng.between(4, 9), at => at + 1), freed = Set<Int>()
+  for drive in drives {
+    text.add("drive d{drive} in b{rng.between(1, 2)} holds {30 * rng.between(1, 2)} GB\n")
+  }
+
+  for drive in drives[1..] { text.add("at 0 unplug d{drive}\n") }
+  for tick in 0..=900 by 100 {
+    for number in 0..rng.between(2, 5) {
+      drive = drives[rng.below(drives.size)]
+      match rng.below(8) {
+        0..=1 => {
+          target = if rng.below(2) == 0 { 0 } else { drive }
+          text.add("at {tick} record r{tick + number} 30 GB on d{target}\n")
+          freed.swap_remove(target)
+        }
+        2..=3 => text.add("at {tick} unplug d{drive}\n")
+        4..=5 =>
+          text.add("at {tick} {if freed.swap_remove(drive) { "wipe" } else { "plug" }} d{drive}\n")
+        else => {
+          text.add("at {tick} free d{drive}\n")
+          freed.add(drive)
+        }
+      }
+    }
+  }
+
+  parse(text)
+}

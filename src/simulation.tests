@@ -1,7 +1,7 @@
 import ./recordings { BuildingId, Place, Recording }
 import ./samples {
-  crowded_studio, overflowing_studio, random_studio, shelving_studio, swapping_studio,
-  swapping_text, touring_studio, unlucky_studio,
+  cramped_studio, crowded_studio, overflowing_studio, random_studio, shelving_studio,
+  swapping_studio, swapping_text, touring_studio, unlucky_studio,
 }
 import ./scenario { Action, parse }
 
@@ -757,4 +757,56 @@ test "a wiped drive replaces a lost copy within 200 ticks, however many are on t
   scenario =
     lost_beside_shelves(250, "at 20 free bag\nat 20 write off vault on bag\nat 30 wipe bag")
   expect titles_on("bag", scenario, run(scenario, Faults {}, 1, 230)) == ["dub"]
+}
+
+data Held { place: Place, recording: Recording, since: Int }
+
+fn places_of(recording: Recording, held: [Held]) -> List<Place> {
+  held.filter(other => other.recording == recording).map(other => other.place)
+}
+
+// Replays a log. A drive that fetches a recording which already had its copies must still have
+// room for each one at risk that it could have fetched instead.
+fn expect_no_move_takes_needed_room(scenario: Scenario, simulation: Simulation) {
+  var held = List<Held>(), away = Set<DriveId>()
+  for entry in simulation.log {
+    setup = scenario.drives.value_at(entry.drive)
+    here = Place { drive: entry.drive, building: setup.building }
+
+    // It takes up to two ticks for the others to hear of a copy.
+    if entry.event is :fetched(moved, _)
+        and meets_rule(
+          moved,
+          places_of(moved, held.filter(other => other.since + 2 <= entry.tick)),
+        ) {
+      used = held.sum(other => if other.place == here { Int(other.recording.gigabytes) } else { 0 })
+      room = Int(setup.sizes.capacity) - setup.sizes.reserve - used
+      kept_out = scenario.recordings.values().filter(recording => {
+        places = places_of(recording, held)
+        room - moved.gigabytes < recording.gigabytes <= room
+          and not places.has(here)
+          and places.any(place => not away.has(place.drive))
+          and would_gain_from(here.building, recording, places)
+      })
+
+      expect kept_out == []
+    }
+
+    match entry.event {
+      :unplugged => away.add(entry.drive)
+      :plugged_in => away.swap_remove(entry.drive)
+      :recorded(recording) | :fetched(recording, _) =>
+        held.push(Held { place: here, recording, since: entry.tick })
+      :dropped(recording, _) =>
+        held.retain(other => other.place != here or other.recording != recording)
+      :lost(_) => held.retain(other => other.place != here)
+      else => {}
+    }
+  }
+}
+
+test "with no faults, a move never takes the room that a recording at risk needs" {
+  seed = each(0..200)
+  scenario = cramped_studio(seed)
+  expect_no_move_takes_needed_room(scenario, run(scenario, Faults {}, seed, 1000))
 }
