@@ -1,10 +1,12 @@
 // The rules that each drive follows. A drive sees only its own state and the messages that reach
 // it.
 import ./custody { Custody }
+import ./fetching { lessens_risk }
 import ./locations { Contents, Locations, Record }
 import ./messages { Drop, Message, News, Outbox }
 import ./planner { Plan, Planner }
 import ./recordings { DriveId, Gigabytes, Place, Recording, are_enough }
+import ./survey { Survey }
 
 const turns_between_reminders = 8
 
@@ -17,7 +19,7 @@ pub type Fate = intact | lost | written_off
 pub type Drive {
   pub readonly fate: Fate = :intact,
   pub readonly pins_when_lost: ProofOnly<Set<Drop>> = proof_only(Set()),
-  // These are on its disk, but for what `custody` and `planner` forget when they restart.
+  // These are on its disk, but for what `custody`, `planner` and `survey` forget when they restart.
   pub readonly custody: Custody,
   pub readonly is_being_freed: Bool = false,
   locations: Locations,
@@ -26,6 +28,7 @@ pub type Drive {
   turns: Int = 0,
   turns_since_write_off: Int = 0,
   planner: Planner = Planner(),
+  survey: Survey,
   // This is lost when it loses power.
   awaited: Set<Recording> = Set(),
 }
@@ -38,6 +41,7 @@ pub fn Drive.new(place: Place, sizes: Sizes, drive_count: Int) -> Drive {
     locations: Locations(place),
     reserve: sizes.reserve,
     drive_count,
+    survey: Survey(others: drive_count - 1),
   }
 }
 
@@ -65,7 +69,7 @@ pub type Input =
 pub spec fn writes_off(input: Input, drive: DriveId) -> Bool {
   match input {
     :write_off(lost) => lost == drive
-    :message(_, :written_off(drives)) => drives.has(drive)
+    :message(_, :written_off(drives) | :answer(_, drives)) => drives.has(drive)
     else => false
   }
 }
@@ -215,6 +219,8 @@ fn Drive.wipe(edit self, edit out: Outbox) {
   @turns = 0
   @turns_since_write_off = 0
   @planner = Planner()
+  @survey = Survey(others: @drive_count - 1)
+  @survey.restart()
   @awaited.clear()
   out.report(:wiped)
 }
@@ -228,6 +234,7 @@ fn Drive.write_off(edit self, lost: Set<DriveId>) {
 fn Drive.restart(edit self) {
   @custody.restart()
   @planner.restart()
+  @survey.restart()
   @awaited.clear()
 }
 
@@ -239,6 +246,13 @@ fn Drive.receive(edit self, sender: Place, message: Message, edit out: Outbox) {
       if not news.is_empty() { out.send(sender.drive, :records(news)) }
     }
     :records(news) => @learn(news)
+    :survey(versions) =>
+      out.send(sender.drive, :answer(@locations.newer_than(versions), @custody.written_off))
+    :answer(news, lost) => {
+      @write_off(lost)
+      @learn(news)
+      @survey.hear_from(sender.drive)
+    }
     :roll_call => out.send(sender.drive, :present)
     :present => {}
     :fetch(recording) => if @custody.copies.has(recording) {
@@ -288,11 +302,14 @@ fn Drive.take_turn(edit self, edit out: Outbox) {
     @custody.propose_drop(recording, holders, @locations.records.values(), edit out)
   }
 
-  @awaited = Set.of(plan.fetches)
-  for recording in plan.fetches { @ask_for_copy(recording, edit out) }
+  fetches = plan.fetches.filter(recording => @may_fetch(recording))
+  @awaited = Set.of(fetches)
+  for recording in fetches { @ask_for_copy(recording, edit out) }
 
   if changed is some(record) { @announce(record, edit out) }
-  @ask_for_news(edit out)
+  needs_survey = plan.fetches.any(recording => @survey.is_needed(@locations.holders_of(recording)))
+  if needs_survey { @ask_everyone(edit out) } else { @ask_for_news(edit out) }
+  @survey.end_turn(has_asked: needs_survey)
   @call_roll(edit out)
   @spread_write_offs(edit out)
 }
@@ -320,6 +337,11 @@ fn Drive.announce(self, record: Frozen<Record>, edit out: Outbox) {
   }
 }
 
+fn Drive.may_fetch(self, recording: Recording) -> Bool {
+  is_at_risk = lessens_risk(@custody.place, recording, @locations)
+  @survey.allows_fetch(@locations.holders_of(recording), is_at_risk)
+}
+
 // Each turn tries the next holder, since any of them may be unplugged.
 fn Drive.ask_for_copy(self, recording: Recording, edit out: Outbox) {
   claim if @custody.stands_by(old out) { @custody.stands_by(out) }
@@ -336,6 +358,15 @@ fn Drive.ask_for_news(self, edit out: Outbox) {
   if others == 0 { return }
   peer = (@custody.place.drive + 1 + @turns % others) % @drive_count
   out.send(peer, :versions(@locations.versions()))
+}
+
+fn Drive.ask_everyone(self, edit out: Outbox) {
+  claim if @custody.stands_by(old out) { @custody.stands_by(out) }
+
+  versions = @locations.versions()
+  for peer in 0..@drive_count {
+    if peer != @custody.place.drive { out.send(peer, :survey(versions)) }
+  }
 }
 
 // Who is absent matters while some drive wants rid of a copy. After a write-off it also matters to

@@ -21,6 +21,18 @@ fn Drive.turn_in_company(edit self) -> Outbox {
   @handle(:turn)
 }
 
+// Takes a turn in which these drives answer any survey, and returns whether it asked for a copy.
+fn Drive.fetches_in_turn(edit self, answering: [Size]) -> Bool {
+  letters = @handle(:turn).letters
+  for letter in letters {
+    if letter.message is :survey(_) and answering.has(letter.to) {
+      _ = @handle(:message(place_of(letter.to, letter.to), :answer([], Set())))
+    }
+  }
+
+  letters.any(letter => letter.message is :fetch(_))
+}
+
 test "a new recording may use the reserve, but has to fit" {
   var drive = told_of([])
   large = session(1, gigabytes: 30)
@@ -92,10 +104,7 @@ test "a spare copy that only makes way for another isn't replaced" {
   // The other drive knows of just one copy that's staying.
   _ = other.handle(:message(place_of(0, 0), :records([drive.locations.records[0]])))
   other.hear(2, 1, [tune])
-  fetches = List
-    .filled_by(20, _ => other.handle(:turn).letters)
-    .any(letters => letters.any(letter => letter.message is :fetch(_)))
-  expect fetches == is_freed
+  expect List.filled_by(20, _ => other.fetches_in_turn([0, 2])).has(true) == is_freed
 }
 
 test "a drive that goes on trying to drop copies never takes back its word that one is leaving" {
@@ -202,12 +211,18 @@ test "a written-off drive's copies and room aren't counted, whatever records or 
   _ = drive.handle(
     :message(
       place_of(1, 1),
-      each(Message.present, Message.records(news), Message.pin_request(drop, news)),
+      each(
+        Message.present,
+        Message.records(news),
+        Message.pin_request(drop, news),
+        Message.answer(news, Set()),
+      ),
     )
   )
   expect drive.locations.holders_of(tune).all() == [place_of(1, 1)]
   expect drive.locations.holders_of(other).all() == []
   expect drive.locations.places_with_room(session(2)) == []
+  _ = drive.fetches_in_turn([1])
   expect drive.handle(:turn).letters.has(Letter { to: 1, message: :fetch(tune) })
 }
 
@@ -262,4 +277,47 @@ test "a wiped drive still doesn't count on one that it has heard written off" {
   for input in [Input.write_off(2), Input.free, Input.wipe] { _ = drive.handle(input) }
   drive.hear(2, 1, [tune])
   expect drive.locations.holders_of(tune).all() == []
+}
+
+// Drive 0 of four, which has heard that drive 1 wants rid of the tune. It's at risk unless drive 2
+// has it too.
+fn asked_to_take(is_at_risk: Bool) -> Drive {
+  var drive = Drive(place_of(0, 0), Sizes { capacity: 30 }, 4)
+  record = Record { place: place_of(1, 1), version: 1, contents: Contents { leaving: [tune] } }
+  drive.learn([Frozen.of(record)])
+  if not is_at_risk { drive.hear(2, 1, [tune]) }
+  drive
+}
+
+test "a move waits for a holder's answer, and on a drive that's just back for all, or for 8 turns" {
+  (inputs, is_at_risk, answering, wait): (List<Input>, Bool, List<Size>, Int?) = each(
+    ([], false, [2], 1),
+    ([], false, [3], none),
+    ([:restart], false, [1, 2, 3], 1),
+    ([:restart], false, [1, 2], 8),
+    ([:restart], true, [1], 1),
+  )
+  var drive = asked_to_take(is_at_risk)
+  for input in inputs { _ = drive.handle(input) }
+  expect List.filled_by(50, _ => drive.fetches_in_turn(answering)).find(true) == wait
+}
+
+test "an answer doesn't outlast a restart, but a drive that keeps restarting still fetches" {
+  var drive = asked_to_take(is_at_risk: each(false, true))
+  fetches = List.filled_by(50, _ => {
+    _ = drive.handle(:restart)
+    drive.fetches_in_turn([1, 2, 3])
+  })
+
+  expect fetches.find(true) == 32
+}
+
+test "an answer passes on the write-offs" {
+  var drive = told_of([]), other = Drive(place_of(1, 1), Sizes { capacity: 10 }, 3)
+  _ = other.handle(:write_off(2))
+  for letter in other.handle(:message(place_of(0, 0), :survey(Map()))).letters {
+    _ = drive.handle(:message(place_of(1, 1), letter.message))
+  }
+
+  expect drive.custody.written_off.keys() == [2]
 }

@@ -14,6 +14,8 @@ pub type News = List<Frozen<Record>>
 pub type Message =
   | versions(Map<DriveId, Int>)  // These are the location records that I have.
   | records(News)                // Here are newer ones.
+  | survey(Map<DriveId, Int>)    // I have these records, and need all your news before I fetch.
+  | answer(News, Set<DriveId>)   // Here are any newer ones, and the drives that are written off.
   | roll_call                    // Are you there?
   | present                      // I am.
   | fetch(Recording)             // Send me a copy.

@@ -7,9 +7,10 @@ fn report_of(
   last_tick: Int,
   faults: Faults = Faults {},
   lists_outages: Bool = false,
+  seed: Int = 1,
 ) -> Text {
   scenario = parse(text)
-  run = simulation.run(scenario, faults, 1, last_tick)
+  run = simulation.run(scenario, faults, seed, last_tick)
   Report(scenario, run).render(lists_outages)
 }
 
@@ -103,7 +104,8 @@ test "a drive reads as safe to free only once nothing is left that could wait on
     at 0 free desk
     """
   faults = Faults { repeat: 100, delay: 80, max_delay: 11 }
-  var rows = List.filled_by(40, tick => rows_under("Drives", report_of(scenario, tick, faults))[0])
+  var rows =
+    List.filled_by(40, tick => rows_under("Drives", report_of(scenario, tick, faults, seed: 4))[0])
   rows.dedup()
 
   // A late request makes a new pin, which the desk then has to release too.

@@ -1,0 +1,55 @@
+// When a drive has heard enough to give its room to a copy.
+//
+// Its records may lack a recording at risk, or a write-off. So before it fetches a copy that's
+// leaving another drive, it asks all the others for news, and waits for one of that copy's holders
+// to answer. For a short while after a restart it does so before any fetch, since it can't tell how
+// long it was away.
+import ./locations { Holders }
+import ./recordings { DriveId }
+
+// Before a move, a drive that's just back asks this often, unless all the others answer sooner.
+const turns_to_catch_up = 8
+
+// One that keeps restarting may never keep an answer until its next turn, and then does without.
+const turns_to_give_up = 32
+
+pub type Survey {
+  others: Int,
+  // The drives that have answered, while it's asking.
+  answered: Set<DriveId>? = none,
+  turns_since_restart: Int = turns_to_catch_up,
+  // How many turns in a row it has asked while just back. A restart doesn't begin this again.
+  turns_catching_up: Int = 0,
+}
+
+pub fn Survey.new(others: Int) -> Survey { Survey { others } }
+
+pub fn Survey.restart(edit self) {
+  if edit @answered is some(drives) { drives.clear() }
+  @turns_since_restart = 0
+}
+
+pub fn Survey.hear_from(edit self, drive: DriveId) {
+  if edit @answered is some(drives) { drives.add(drive) }
+}
+
+fn Survey.is_just_back(self) -> Bool { @turns_since_restart < turns_to_catch_up }
+
+// Whether to ask around before fetching from these holders.
+pub fn Survey.is_needed(self, holders: Holders) -> Bool {
+  @is_just_back() or not holders.leaving.is_empty()
+}
+
+pub fn Survey.allows_fetch(self, holders: Holders, is_at_risk: Bool) -> Bool {
+  if not @is_needed(holders) or @turns_catching_up >= turns_to_give_up { return true }
+  some(answered) = @answered else return false
+  has_caught_up =
+    not @is_just_back() or answered.size == @others or @turns_catching_up >= turns_to_catch_up
+  (is_at_risk or has_caught_up) and holders.all().any(holder => answered.has(holder.drive))
+}
+
+pub fn Survey.end_turn(edit self, has_asked: Bool) {
+  @turns_catching_up = if has_asked and @is_just_back() { @turns_catching_up + 1 } else { 0 }
+  @turns_since_restart += 1
+  if not has_asked { @answered = none } else if @answered is none { @answered = Set() }
+}
