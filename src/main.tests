@@ -582,3 +582,58 @@ test "a drive that's just back gives its room to a recording at risk, and what's
     }
   })
 }
+
+test "a lost copy is replaced, though a drive was unplugged just after it dropped a spare"
+    with scenarios {
+  studio = """
+    drive rack in orange-street holds 60 GB
+    drive bag in orange-street holds 100 GB
+    drive vault in stony-hill holds 500 GB
+    drive shuttle in portmore holds 500 GB
+    at 0 unplug vault
+    at 0 unplug shuttle
+    at 0 record dub 60 GB on rack
+    at 50 plug vault
+    at 100 record horns 100 GB on vault
+    {each("", "at 102 free bag")}
+    at 102 unplug bag
+    at 200 plug shuttle
+    at 300 lose rack
+    at 310 write off rack on vault
+    """
+  with_files(() => {
+    for seed in 1..=10 {
+      expect run_studio(studio, "{no_faults} --seed {seed}").exit_code == 0
+    }
+  })
+}
+
+// Whether the shuttle has dropped dub when it's taken away depends on the tick and the seed.
+test "the last room goes to a recording at risk, though a freed drive was taken away at once"
+    with scenarios {
+  studio = """
+    drive rack in orange-street holds 500 GB
+    drive shuttle in stony-hill holds 60 GB
+    drive vault in stony-hill holds 60 GB
+    drive bag in portmore holds 60 GB
+    drive old in portmore holds 60 GB
+    at 0 free bag
+    at 0 free vault
+    at 0 record horns 60 GB on old
+    at 0 record dub 60 GB on shuttle
+    at 50 wipe vault
+    at 50 free shuttle
+    at {each(53..=55)} unplug shuttle
+    at 300 lose vault
+    at 310 write off vault on rack
+    at 400 free old
+    at 500 wipe bag
+    """
+  with_files(() => {
+    for seed in 1..=10 {
+      outcome = run_studio(studio, "{no_faults} --seed {seed}")
+      expect outcome.exit_code == 4
+      expect outcome.stdout.contains("NOT safe to free: it still holds horns")
+    }
+  })
+}
