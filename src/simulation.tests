@@ -1,3 +1,4 @@
+import random
 import ./recordings { BuildingId, Place, Recording }
 import ./samples {
   cramped_studio, crowded_studio, overflowing_studio, random_studio, shelving_studio,
@@ -291,26 +292,39 @@ fn spare_room(id: DriveId, scenario: Scenario, network: Network) -> Int {
   room
 }
 
-// No drive that's in use has room for a copy that it could get, and that would help a recording.
-// For a recording that's at risk, that includes the room that spare copies take up.
-fn expect_no_useful_room(scenario: Scenario, network: Network) {
-  for id, setup in scenario.drives.values() {
-    drive = network.drives[id]
+// Each drive that's in use, with each recording that it lacks and could get.
+fn possible_fetches(scenario: Scenario, network: Network) -> List<(Place, Recording)> {
+  var fetches = List<(Place, Recording)>()
+  for id, drive in network.drives {
     if drive.is_being_freed or is_shelved(id, scenario) { continue }
-    room = Int(setup.sizes.capacity) - setup.sizes.reserve - drive.custody.used
     for _, recording in scenario.recordings {
-      places = network.copies_of(recording)
       if drive.custody.copies.has(recording) { continue }
-      if places.all(place => is_shelved(place.drive, scenario)) { continue }
+      if network.copies_of(recording).all(place => is_shelved(place.drive, scenario)) { continue }
+      fetches.push((drive.custody.place, recording))
+    }
+  }
 
-      lasting = places.filter(place => not network.drives[place.drive].is_being_freed)
-      if recording.gigabytes <= room {
-        expect not would_gain_from(setup.building, recording, lasting)
-      }
+  fetches
+}
 
-      if recording.gigabytes <= room + spare_room(id, scenario, network) {
-        expect not would_gain_from(setup.building, recording, places)
-      }
+// That includes the room that spare copies take up.
+fn expect_no_room_for_one_at_risk(scenario: Scenario, network: Network) {
+  for (place, recording) in possible_fetches(scenario, network) {
+    room = room_on(place.drive, scenario, network) + spare_room(place.drive, scenario, network)
+    if recording.gigabytes <= room {
+      expect not would_gain_from(place.building, recording, network.copies_of(recording))
+    }
+  }
+}
+
+// No drive that's in use has room for a copy that it could get, and that would help a recording.
+fn expect_no_useful_room(scenario: Scenario, network: Network) {
+  expect_no_room_for_one_at_risk(scenario, network)
+  for (place, recording) in possible_fetches(scenario, network) {
+    lasting =
+      network.copies_of(recording).filter(holder => not network.drives[holder.drive].is_being_freed)
+    if recording.gigabytes <= room_on(place.drive, scenario, network) {
+      expect not would_gain_from(place.building, recording, lasting)
     }
   }
 }
@@ -809,4 +823,42 @@ test "with no faults, a move never takes the room that a recording at risk needs
   seed = each(0..200)
   scenario = cramped_studio(seed)
   expect_no_move_takes_needed_room(scenario, run(scenario, Faults {}, seed, 1000))
+}
+
+// The same scenario, but that a drive is taken away in the tick after one of its drops. With the
+// next burst of cues, a drive that pinned its copy for that drop is lost and written off. Drive 0
+// is neither of those. It's none if the run has no such drop.
+fn cut_off_after_drop(scenario: Scenario, faults: Faults, seed: Int) -> Scenario? {
+  drops = run(scenario, faults, seed, 899).log.filter_map(entry => {
+    :dropped(_, witnesses) = entry.event else return none
+    witness = try witnesses.first_where(place => place.drive != 0)
+    if entry.drive == 0 { none } else { (u32(entry.tick + 1), entry.drive, witness.drive) }
+  })
+
+  var rng = random.new(seed)
+  (tick, gone, lost) = try rng.choice(drops)
+  burst = tick.round_up(100)
+  cues = scenario.cues.filter(cue => cue.tick < tick)
+    + [
+      Cue { tick, drive: gone, action: :unplug },
+      Cue { tick: burst, drive: lost, action: :lose },
+      Cue { tick: burst, drive: 0, action: :write_off(lost) },
+    ]
+    + scenario.cues.filter(cue => cue.tick == burst and cue.drive != gone and cue.drive != lost)
+  Scenario { ..scenario, cues, last_tick: burst }
+}
+
+test "nobody counts on a copy that a drive dropped just before it was taken away" {
+  (faults, ticks) = each((Faults {}, 200), (Faults { loss: 60 }, 600))
+  var cases = 0
+  for seed in 0..100 {
+    scenario = cut_off_after_drop(cramped_studio(seed), faults, seed) else continue
+    simulation = run(scenario, faults, seed, scenario.last_tick + ticks)
+    audit(scenario, simulation)
+    expect_no_room_for_one_at_risk(scenario, simulation.network)
+    if faults == Faults {} { expect_no_move_takes_needed_room(scenario, simulation) }
+    cases += 1
+  }
+
+  expect cases > 30
 }
