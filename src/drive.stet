@@ -240,6 +240,7 @@ fn Drive.restart(edit self) {
 
 fn Drive.receive(edit self, sender: Place, message: Message, edit out: Outbox) {
   @locations.attendance.hear_from(sender.drive)
+  was_dropping = not @custody.attempts.is_empty()
   match message {
     :versions(versions) => {
       news = @locations.newer_than(versions)
@@ -269,6 +270,8 @@ fn Drive.receive(edit self, sender: Place, message: Message, edit out: Outbox) {
     :settled(drop) => @custody.on_settled(drop)
     :written_off(drives) => @write_off(drives)
   }
+
+  if was_dropping and @custody.attempts.is_empty() { @announce_drops(edit out) }
 }
 
 fn Drive.learn(edit self, news: News) {
@@ -335,6 +338,17 @@ fn Drive.announce(self, record: Frozen<Record>, edit out: Outbox) {
   for peer in 0..@drive_count {
     if peer != @custody.place.drive { out.send(peer, :records([record])) }
   }
+}
+
+// The drive may be taken away before its next turn, so it says at once which copies are gone. That
+// waits for the last open drop, since a new record for each of thousands would be slow.
+fn Drive.announce_drops(edit self, edit out: Outbox) {
+  claim if @custody.stands_by(old out) { @custody.stands_by(out) }
+
+  last = @locations.records[@custody.place.drive].contents
+  leaving = last.leaving.filter(recording => @custody.copies.has(recording))
+  changed = @locations.publish(Contents { ..last, leaving, room: @room() })
+  if changed is some(record) { @announce(record, edit out) }
 }
 
 fn Drive.may_fetch(self, recording: Recording) -> Bool {

@@ -595,15 +595,18 @@ test "a lost copy is replaced, though a drive was unplugged just after it droppe
     at 0 record dub 60 GB on rack
     at 50 plug vault
     at 100 record horns 100 GB on vault
-    {each("", "at 102 free bag")}
     at 102 unplug bag
     at 200 plug shuttle
     at 300 lose rack
     at 310 write off rack on vault
     """
+
+  // Whether the bag is then safe to free depends on how soon it fetched horns.
+  freed = studio.replace("at 102", "at 102 free bag\nat 102")
   with_files(() => {
     for seed in 1..=10 {
       expect run_studio(studio, "{no_faults} --seed {seed}").exit_code == 0
+      expect run_studio(freed, "{no_faults} --seed {seed}").stdout.ends_with("at risk\n  none\n")
     }
   })
 }

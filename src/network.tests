@@ -1,4 +1,5 @@
 import random
+import ./locations { Contents }
 import ./samples { session }
 import ./verdicts { freeing }
 
@@ -236,6 +237,15 @@ fn just_dropped() -> Network {
   for ticket in network.in_flight.keys() { _ = network.deliver(ticket) }
   expect network.holders(session(0)) == [1, 2] and network.pin_count() == 2
   network
+}
+
+test "a drive announces a drop without waiting for its next turn" {
+  announcements = just_dropped().in_flight.filter_map((_, envelope) => {
+    :records([record]) = envelope.message else return none
+    (Int(envelope.to), record.place.drive == 0 and record.contents == Contents {})
+  })
+
+  expect announcements.sorted() == [(1, true), (2, true)]
 }
 
 test "a wiped drive releases the pins for a drop that it made before" {

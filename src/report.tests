@@ -105,7 +105,7 @@ test "a drive reads as safe to free only once nothing is left that could wait on
     """
   faults = Faults { repeat: 100, delay: 80, max_delay: 11 }
   var rows =
-    List.filled_by(40, tick => rows_under("Drives", report_of(scenario, tick, faults, seed: 4))[0])
+    List.filled_by(40, tick => rows_under("Drives", report_of(scenario, tick, faults, seed: 6))[0])
   rows.dedup()
 
   // A late request makes a new pin, which the desk then has to release too.
