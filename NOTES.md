@@ -50,7 +50,10 @@
   heard a write-off, it also does so while it's in line to fetch a recording. Any message from an
   absent drive makes it present again, and a restart doesn't begin the count again.
 - An absence alone starts no transfer. An absent drive's copy is made up for only when that lets a
-  drive that's present drop its own.
+  drive that's present drop its own, or when the absent drive was giving that copy up.
+- If a drive falls silent while it's giving up a copy, a recording that would be short without that
+  copy gets room before a move, and after a recording that's known to be at risk. It displaces only
+  spare copies.
 - With no faults, 200 ticks after the last cue are enough to do without an absent drive.
 - A pin on an absent drive keeps the drive that asked for it NOT safe to free. A copy that's pinned
   for an absent drive's drop stays until that drive is back or written off.

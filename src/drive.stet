@@ -41,7 +41,7 @@ pub fn Drive.new(place: Place, sizes: Sizes, drive_count: Int) -> Drive {
     locations: Locations(place),
     reserve: sizes.reserve,
     drive_count,
-    survey: Survey(others: drive_count - 1),
+    survey: Survey(place.drive, drive_count),
   }
 }
 
@@ -219,7 +219,7 @@ fn Drive.wipe(edit self, edit out: Outbox) {
   @turns = 0
   @turns_since_write_off = 0
   @planner = Planner()
-  @survey = Survey(others: @drive_count - 1)
+  @survey = Survey(@custody.place.drive, @drive_count)
   @survey.restart()
   @awaited.clear()
   out.report(:wiped)
@@ -295,7 +295,7 @@ fn Drive.take_turn(edit self, edit out: Outbox) {
   @turns += 1
   @custody.take_turn(edit out)
 
-  plan = @planner.take_turn(@custody, @locations, @limit())
+  plan = @planner.take_turn(@custody, @locations, @limit(), @survey.unanswered())
   changed = @locations.publish(@contents(plan))
   for recording in plan.drops {
     // Saying this keeps the proof quick.

@@ -6,7 +6,7 @@
 import random
 import ./custody { Custody }
 import ./locations { Locations }
-import ./recordings { Place, Recording, Rule, count_buildings }
+import ./recordings { DriveId, Place, Recording, Rule, count_buildings }
 
 const turns_for_each_drive_ahead = 6
 const requests_until_overdue = 32
@@ -31,6 +31,19 @@ fn would_help(place: Place, staying: [Place], rule: Rule) -> Bool {
 // Whether a copy in this place would help even if those that are leaving all stayed.
 pub fn lessens_risk(place: Place, recording: Recording, locations: Locations) -> Bool {
   would_help(place, locations.holders_of(recording).all(), recording.rule)
+}
+
+// Whether it would help if a drive that was giving up its copy has done so, unheard. That goes for
+// those that are absent, and those in `unanswered`.
+pub fn may_lessen_risk(
+  place: Place,
+  recording: Recording,
+  locations: Locations,
+  unanswered: Set<DriveId> = Set(),
+) -> Bool {
+  holders = locations.holders_of(recording)
+  leaving = locations.present(holders.leaving).filter(holder => not unanswered.has(holder.drive))
+  would_help(place, holders.staying + leaving, recording.rule)
 }
 
 // Drives in a needed building come first. Beyond that, each recording shuffles the drives in its
@@ -63,7 +76,8 @@ pub fn Fetcher.take_turn(edit self, custody: Custody, locations: Locations) -> L
     if custody.copies.has(recording) or holders.all().is_empty() { continue }
 
     // Replacing a spare copy could displace another spare, and so on without end.
-    if not locations.is_moving(holders) and not lessens_risk(custody.place, recording, locations) {
+    if not locations.is_moving(holders)
+        and not may_lessen_risk(custody.place, recording, locations) {
       continue
     }
 

@@ -60,3 +60,12 @@ test "an absent drive's copy is made up for only when a drive that's present is 
   expect wait_of(place_of(2, 2), holders + [leaving], absent: [1]) == none
   expect wait_of(place_of(2, 2), holders, absent: [1]) == none
 }
+
+test "a copy that an absent drive was giving up is replaced, if it's needed" {
+  staying = Contents { staying: [session(0)] }
+  making_room = Contents { leaving: [session(0)], is_making_room: true }
+  holders = [(place_of(0, 0), staying), (place_of(1, 1), making_room)]
+  expect wait_of(place_of(2, 2), holders, absent: [1]) == 0
+  expect wait_of(place_of(2, 2), holders) == none
+  expect wait_of(place_of(2, 2), holders + [(place_of(3, 3), staying)], absent: [1]) == none
+}

@@ -46,6 +46,12 @@ pub fn Locations.present(self, places: [Place]) -> List<Place> {
   places.filter(place => not @attendance.is_absent(place.drive))
 }
 
+// Whether any of these holders is present, to send a copy.
+pub fn Locations.is_within_reach(self, holders: Holders) -> Bool {
+  holders.staying.any(place => not @attendance.is_absent(place.drive))
+    or holders.leaving.any(place => not @attendance.is_absent(place.drive))
+}
+
 // The recordings whose absent holders are to be done without. A drive that's absent itself can't
 // make its drop, so it gets no such help.
 pub fn Locations.stranded(self) -> Set<Recording> {

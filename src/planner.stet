@@ -1,9 +1,9 @@
 // What a drive should fetch and drop to keep within its limit. A plan rests on hearsay, and is only
 // a proposal: a bad one can waste a transfer or get a drop refused, but can't lose a copy.
 import ./custody { Custody }
-import ./fetching { Fetcher, lessens_risk }
+import ./fetching { Fetcher, lessens_risk, may_lessen_risk }
 import ./locations { Locations }
-import ./recordings { Recording }
+import ./recordings { DriveId, Recording }
 
 // After each refusal a copy is left alone for twice as many turns, between these bounds.
 const shortest_rest = 8
@@ -29,8 +29,15 @@ pub fn Planner.restart(edit self) { @rests.clear() }
 
 pub spec fn Planner.has_no_rests(self) -> Bool { @rests.is_empty() }
 
-// `limit` is how many gigabytes the drive wants to use.
-pub fn Planner.take_turn(edit self, custody: Custody, locations: Locations, limit: Int) -> Plan {
+// `limit` is how many gigabytes the drive wants to use. `unanswered` has the drives that it's
+// asking for news, and has had none from.
+pub fn Planner.take_turn(
+  edit self,
+  custody: Custody,
+  locations: Locations,
+  limit: Int,
+  unanswered: Set<DriveId> = Set(),
+) -> Plan {
   @rests.retain((recording, _) => custody.copies.has(recording))
   for recording, edit rest in @rests {
     if rest.turns_left > 0 and not custody.attempts.has(recording) { rest.turns_left -= 1 }
@@ -40,7 +47,7 @@ pub fn Planner.take_turn(edit self, custody: Custody, locations: Locations, limi
     @plan_to_shed(custody, locations, limit)
   } else {
     due = @fetcher.take_turn(custody, locations)
-    @plan_to_fetch(due, custody, locations, limit - custody.used)
+    @plan_to_fetch(due, custody, locations, limit - custody.used, unanswered)
   }
 
   for recording in plan.fetches { @fetcher.count_request(recording) }
@@ -163,6 +170,7 @@ fn Planner.plan_to_fetch(
   custody: Custody,
   locations: Locations,
   free: Int,
+  unanswered: Set<DriveId>,
 ) -> Plan {
   in_line = @fetcher.in_line_for()
   if due.is_empty() or gigabytes_of(in_line) <= free { return Plan { fetches: due } }
@@ -184,8 +192,23 @@ fn Planner.plan_to_fetch(
     recording.gigabytes <= most_room and lessens_risk(custody.place, recording, locations)
   }))
 
-  replacements = due.filter(recording => not lessens_risk(custody.place, recording, locations))
-  moves = @fit(replacements, pick(ranked, [:being_dropped, :spare]), free - kept)
+  // One that may be at risk goes before the other replacements, if it could be had. It displaces
+  // only spares, or two such could displace each other whenever a drive fell silent.
+  spares = pick(ranked, [:being_dropped, :spare])
+  room = free - kept + gigabytes_of(spares)
+  in_doubt = Set.of(in_line.filter(recording => {
+    recording.gigabytes <= room
+      and not lessens_risk(custody.place, recording, locations)
+      and may_lessen_risk(custody.place, recording, locations, unanswered)
+      and locations.is_within_reach(locations.holders_of(recording))
+  }))
+
+  replacements = due.filter(recording => {
+    not lessens_risk(custody.place, recording, locations)
+      and (in_doubt.is_empty() or in_doubt.has(recording))
+  })
+
+  moves = @fit(replacements, spares, free - kept)
   Plan { fetches: rescue.fetches + moves.fetches, drops: moves.drops }
 }
 

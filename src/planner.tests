@@ -205,3 +205,28 @@ test "an extra copy is a spare once the absent drive is back, and not before" {
   expect first_plan([extra], 10, others, absent: [1]) == Plan {}
   expect first_plan([extra], 10, others) == Plan { drops: [extra] }
 }
+
+test "a recording whose leaving copy may be gone comes after one at risk, and before a move" {
+  (moving, doubtful, needy) = (session(0), session(1), session(2))
+  others = [
+    Contents { staying: [moving, doubtful, needy] },
+    Contents { leaving: [moving] },
+    Contents { leaving: [doubtful], is_making_room: each(false, true) },
+  ]
+  expect first_plan([], 10, others, absent: [3]).fetches == [needy]
+  expect first_plan([], 20, others, absent: [3]).fetches == [needy, doubtful]
+  expect first_plan([], 20, others).fetches == [needy, moving]
+}
+
+test "a move waits for a doubtful recording whose turn hasn't come, but not for one out of reach" {
+  (moving, doubtful) = (session(0, gigabytes: 20), session(each(1..10)))
+  others = [
+    Contents { staying: [moving] },
+    Contents { leaving: [moving] },
+    Contents { staying: [doubtful] },
+    Contents { leaving: [doubtful] },
+    Contents { room: 10 },
+  ]
+  expect not first_plan([], 20, others, absent: [4]).fetches.has(moving)
+  expect first_plan([], 20, others, absent: [3, 4]).fetches.has(moving)
+}

@@ -14,7 +14,7 @@ const turns_to_catch_up = 8
 const turns_to_give_up = 32
 
 pub type Survey {
-  others: Int,
+  others: Set<DriveId>,
   // The drives that have answered, while it's asking.
   answered: Set<DriveId>? = none,
   turns_since_restart: Int = turns_to_catch_up,
@@ -22,7 +22,14 @@ pub type Survey {
   turns_catching_up: Int = 0,
 }
 
-pub fn Survey.new(others: Int) -> Survey { Survey { others } }
+pub fn Survey.new(owner: DriveId, drive_count: Int) -> Survey {
+  var others = Set<DriveId>()
+  for drive in 0..drive_count {
+    if drive != owner { others.add(drive) }
+  }
+
+  Survey { others }
+}
 
 pub fn Survey.restart(edit self) {
   if edit @answered is some(drives) { drives.clear() }
@@ -31,6 +38,12 @@ pub fn Survey.restart(edit self) {
 
 pub fn Survey.hear_from(edit self, drive: DriveId) {
   if edit @answered is some(drives) { drives.add(drive) }
+}
+
+// The drives that it's asking, and has had no answer from.
+pub fn Survey.unanswered(self) -> Set<DriveId> {
+  some(answered) = @answered else return Set()
+  @others.difference(answered)
 }
 
 fn Survey.is_just_back(self) -> Bool { @turns_since_restart < turns_to_catch_up }
@@ -44,7 +57,7 @@ pub fn Survey.allows_fetch(self, holders: Holders, is_at_risk: Bool) -> Bool {
   if not @is_needed(holders) or @turns_catching_up >= turns_to_give_up { return true }
   some(answered) = @answered else return false
   has_caught_up =
-    not @is_just_back() or answered.size == @others or @turns_catching_up >= turns_to_catch_up
+    not @is_just_back() or answered.size == @others.size or @turns_catching_up >= turns_to_catch_up
   (is_at_risk or has_caught_up) and holders.all().any(holder => answered.has(holder.drive))
 }
 
