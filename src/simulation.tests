@@ -773,7 +773,11 @@ test "a wiped drive replaces a lost copy within 200 ticks, however many are on t
   expect titles_on("bag", scenario, run(scenario, Faults {}, 1, 230)) == ["dub"]
 }
 
-data Held { place: Place, recording: Recording, since: Int }
+// `since` is none while a drive that was unplugged as it got the copy is still away.
+data Held { place: Place, recording: Recording, since: Int? }
+
+// It takes up to two ticks for the others to hear of a copy.
+fn Held.is_known_at(self, tick: Int) -> Bool { @since is some(since) and since + 2 <= tick }
 
 fn places_of(recording: Recording, held: [Held]) -> List<Place> {
   held.filter(other => other.recording == recording).map(other => other.place)
@@ -786,12 +790,10 @@ fn expect_no_move_takes_needed_room(scenario: Scenario, simulation: Simulation) 
   for entry in simulation.log {
     setup = scenario.drives.value_at(entry.drive)
     here = Place { drive: entry.drive, building: setup.building }
-
-    // It takes up to two ticks for the others to hear of a copy.
     if entry.event is :fetched(moved, _)
         and meets_rule(
           moved,
-          places_of(moved, held.filter(other => other.since + 2 <= entry.tick)),
+          places_of(moved, held.filter(other => other.is_known_at(entry.tick))),
         ) {
       used = held.sum(other => if other.place == here { Int(other.recording.gigabytes) } else { 0 })
       room = Int(setup.sizes.capacity) - setup.sizes.reserve - used
@@ -807,8 +809,18 @@ fn expect_no_move_takes_needed_room(scenario: Scenario, simulation: Simulation) 
     }
 
     match entry.event {
-      :unplugged => away.add(entry.drive)
-      :plugged_in => away.swap_remove(entry.drive)
+      :unplugged => {
+        away.add(entry.drive)
+        for edit other in held {
+          if other.place == here and not other.is_known_at(entry.tick) { other.since = none }
+        }
+      }
+      :plugged_in => {
+        away.swap_remove(entry.drive)
+        for edit other in held {
+          if other.place == here and other.since is none { other.since = entry.tick }
+        }
+      }
       :recorded(recording) | :fetched(recording, _) =>
         held.push(Held { place: here, recording, since: entry.tick })
       :dropped(recording, _) =>
