@@ -39,7 +39,7 @@ pub fn may_lessen_risk(
   place: Place,
   recording: Recording,
   locations: Locations,
-  unanswered: Set<DriveId> = Set(),
+  unanswered: Set<DriveId>,
 ) -> Bool {
   holders = locations.holders_of(recording)
   leaving = locations.present(holders.leaving).filter(holder => not unanswered.has(holder.drive))
@@ -61,7 +61,12 @@ fn drives_ahead(place: Place, staying: [Place], recording: Recording, locations:
 
 // The recordings that it's now this drive's turn to fetch, whether or not it has room for them.
 // Those with the fewest copies come first.
-pub fn Fetcher.take_turn(edit self, custody: Custody, locations: Locations) -> List<Recording> {
+pub fn Fetcher.take_turn(
+  edit self,
+  custody: Custody,
+  locations: Locations,
+  unanswered: Set<DriveId> = Set(),
+) -> List<Recording> {
   earlier = replace(edit @shortages, Map())
   stranded = locations.stranded()
   var due = List<Recording>()
@@ -77,7 +82,7 @@ pub fn Fetcher.take_turn(edit self, custody: Custody, locations: Locations) -> L
 
     // Replacing a spare copy could displace another spare, and so on without end.
     if not locations.is_moving(holders)
-        and not may_lessen_risk(custody.place, recording, locations) {
+        and not may_lessen_risk(custody.place, recording, locations, unanswered) {
       continue
     }
 

@@ -46,7 +46,7 @@ pub fn Planner.take_turn(
   plan = if custody.used > limit {
     @plan_to_shed(custody, locations, limit)
   } else {
-    due = @fetcher.take_turn(custody, locations)
+    due = @fetcher.take_turn(custody, locations, unanswered)
     @plan_to_fetch(due, custody, locations, limit - custody.used, unanswered)
   }
 

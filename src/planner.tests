@@ -216,6 +216,10 @@ test "a recording whose leaving copy may be gone comes after one at risk, and be
   expect first_plan([], 10, others, absent: [3]).fetches == [needy]
   expect first_plan([], 20, others, absent: [3]).fetches == [needy, doubtful]
   expect first_plan([], 20, others).fetches == [needy, moving]
+
+  var planner = Planner()
+  plan = planner.take_turn(holding(place_of(0, 0), []), heard_of(others), 20, Set.of([3]))
+  expect plan.fetches == [needy, doubtful]
 }
 
 test "a move waits for a doubtful recording whose turn hasn't come, but not for one out of reach" {
