@@ -640,3 +640,25 @@ test "the last room goes to a recording at risk, though a freed drive was taken 
     }
   })
 }
+
+test "a spare copy makes way, so that another drive gets its reserve back" with scenarios {
+  (first, second) = each(("dub 50", "horns 30"), ("horns 30", "dub 50"))
+  studio = """
+    drive console in town holds 100 GB keeps 30 GB free
+    drive vault in hill holds 500 GB
+    drive rack in town holds 30 GB
+    drive bag in town holds 30 GB
+    at 0 unplug console
+    at 0 unplug vault
+    at 0 record ska 30 GB on rack
+    at 50 plug vault
+    at 100 record {first} GB on console
+    at 150 record {second} GB on console
+    at 1000 record drums 30 GB on console
+    """
+  with_files(() => {
+    for seed in 1..=5 {
+      expect run_studio(studio, "{no_faults} --seed {seed}").exit_code == 0
+    }
+  })
+}
