@@ -269,3 +269,34 @@ pub fn cramped_studio(seed: Int) -> Scenario {
 
   parse(text)
 }
+
+// A studio whose small drives fill up with copies, which become spares when the large one comes
+// back. Then one or two drives are recorded on, into their reserves, and some others are shelved.
+// All its cues come before tick 300.
+pub fn brimming_studio(seed: Int) -> Scenario {
+  var rng = random.new(seed), text = ""
+  (desks, drives) = (rng.between(1, 2), rng.between(5, 8))
+  for drive in 0..drives {
+    (building, sizes) = if drive < desks {
+      (0, "150 GB keeps {10 * rng.between(5, 12)} GB free")
+    } else if drive == drives - 1 {
+      (1, "500 GB")
+    } else {
+      (max(rng.below(5) - 2, 0), "{10 * rng.between(2, 6)} GB")
+    }
+
+    text.add("drive d{drive} in b{building} holds {sizes}\n")
+  }
+
+  text.add("at 0 unplug d{drives - 1}\n")
+  for tick in 0..300 by 25 {
+    if tick == 100 { text.add("at 100 plug d{drives - 1}\n") }
+    copies = rng.choice([1, 2, 2, 2, 2, 3]) else panic("there's a choice")
+    drive = rng.below(if tick < 100 { drives - 1 } else { desks })
+    text.add("rule {copies} copies in {min(copies, 2)} buildings\n")
+    text.add("at {tick} record r{tick} {10 * rng.between(1, 5)} GB on d{drive}\n")
+    if rng.below(12) == 0 { text.add("at {tick + 1} unplug d{rng.below(drives - 1)}\n") }
+  }
+
+  parse(text)
+}

@@ -1,8 +1,8 @@
 import random
 import ./recordings { BuildingId, Place, Recording }
 import ./samples {
-  cramped_studio, crowded_studio, overflowing_studio, random_studio, shelving_studio,
-  swapping_studio, swapping_text, touring_studio, unlucky_studio,
+  brimming_studio, cramped_studio, crowded_studio, overflowing_studio, random_studio,
+  shelving_studio, swapping_studio, swapping_text, touring_studio, unlucky_studio,
 }
 import ./scenario { Action, parse }
 
@@ -491,14 +491,14 @@ fn room_on(id: DriveId, scenario: Scenario, network: Network) -> Int {
 }
 
 // The drive's free room, with that of the copies that it could drop on the word of drives that are
-// plugged in and keeping theirs.
+// plugged in and not being freed.
 fn room_to_be_had(id: DriveId, scenario: Scenario, network: Network) -> Int {
   custody = network.drives[id].custody
   spares = custody.copies.keys().filter(recording => {
     keepers = network.copies_of(recording).filter(place => {
       place.drive != id
         and not is_shelved(place.drive, scenario)
-        and room_on(place.drive, scenario, network) >= 0
+        and not network.drives[place.drive].is_being_freed
     })
 
     meets_rule(recording, keepers) and not custody.pins.any(pin => pin.recording == recording)
@@ -507,9 +507,27 @@ fn room_to_be_had(id: DriveId, scenario: Scenario, network: Network) -> Int {
   room_on(id, scenario, network) + spares.sum(recording => Int(recording.gigabytes))
 }
 
-// No drive that wants room has a copy that the drives that are plugged in could let it drop. One
-// that's into its reserve goes by their free room alone.
-fn expect_no_drive_is_held_up(scenario: Scenario, network: Network) {
+// How many gigabytes the drive has to keep for recordings at risk, which it could take if all the
+// other drives were plugged in.
+fn room_kept(place: Place, scenario: Scenario, network: Network) -> Int {
+  spares = network.drives[place.drive].custody.copies.keys().filter(recording => {
+    meets_rule(recording, network.copies_of(recording).filter(other => other != place))
+  })
+
+  room = room_on(place.drive, scenario, network) + spares.sum(spare => Int(spare.gigabytes))
+  needy = scenario.recordings.values().filter(recording => {
+    places = network.copies_of(recording)
+    recording.gigabytes <= room
+      and not places.is_empty()
+      and not places.has(place)
+      and would_gain_from(place.building, recording, places)
+  })
+
+  needy.sum(recording => Int(recording.gigabytes))
+}
+
+// No drive that wants room has a copy that the drives that are plugged in could let it drop.
+fn expect_no_drive_is_held_up(scenario: Scenario, network: Network, is_room_kept: Bool = false) {
   present = network.drives.filter(drive => not is_shelved(drive.custody.place.drive, scenario))
   for drive in present {
     id = drive.custody.place.drive
@@ -517,12 +535,8 @@ fn expect_no_drive_is_held_up(scenario: Scenario, network: Network) {
     for recording in drive.custody.copies {
       if drive.custody.pins.any(pin => pin.recording == recording) { continue }
       helpers = present.map(other => other.custody.place).filter(place => {
-        room = if drive.is_being_freed {
-          room_to_be_had(place.drive, scenario, network)
-        } else {
-          room_on(place.drive, scenario, network)
-        }
-
+        kept = if is_room_kept { room_kept(place, scenario, network) } else { 0 }
+        room = room_to_be_had(place.drive, scenario, network) - kept
         place.drive != id
           and (network.copies_of(recording).has(place) or room >= recording.gigabytes)
       })
@@ -873,4 +887,13 @@ test "nobody counts on a copy that a drive dropped just before it was taken away
   }
 
   expect cases > 30
+}
+
+test "no drive stays into its reserve while another could drop spares and take a copy off it" {
+  seed = each(0..200)
+  scenario = brimming_studio(seed)
+  simulation = run(scenario, Faults {}, seed, 600)
+  audit(scenario, simulation)
+  expect_no_drive_is_held_up(scenario, simulation.network, is_room_kept: true)
+  expect transfers_after(500, simulation) == []
 }
