@@ -44,6 +44,8 @@
 - A new recording may use a drive's reserve, and a fetched copy may not, even if it's at risk.
 - A drive that's into its reserve, or being freed, has others replace the copies that it wants rid
   of. A spare copy that only makes way for another isn't replaced.
+- A drive that's into its reserve offers only copies that the others could take, in their free room or
+  that of their spares. It doesn't count on room that they keep for a recording at risk.
 - A drive would rather move a copy than drop one that another drive also wants rid of, unless the
   move needs an absent drive.
 - While any copy is leaving, a drive calls each one that has been silent for 8 ticks. Once it has

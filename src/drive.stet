@@ -4,7 +4,7 @@ import ./custody { Custody }
 import ./fetching { lessens_risk }
 import ./locations { Contents, Locations, Record }
 import ./messages { Drop, Message, News, Outbox }
-import ./planner { Plan, Planner }
+import ./planner { Plan, Planner, pinned_for_absent }
 import ./recordings { DriveId, Gigabytes, Place, Recording, are_enough }
 import ./survey { Survey }
 
@@ -328,6 +328,7 @@ fn Drive.contents(self, plan: Plan) -> Contents {
     room: @room(),
     stranded: plan.stranded,
     is_making_room,
+    pinned: pinned_for_absent(@custody, @locations),
   }
 }
 

@@ -321,3 +321,14 @@ test "an answer passes on the write-offs" {
 
   expect drive.custody.written_off.keys() == [2]
 }
+
+test "a drive tells the others which of its copies are pinned for an absent drive" {
+  var drive = told_of([1, 2])
+  _ = drive.handle(:record(tune))
+  drop = Drop { drive: 2, number: 0, recording: tune }
+  _ = drive.handle(:message(place_of(2, 2), :pin_request(drop, [])))
+  absent = each(1, 2)
+  drive.locations = with_absent([absent], drive.locations)
+  _ = drive.handle(:turn)
+  expect drive.locations.records[0].contents.pinned.has(tune) == (absent == 2)
+}

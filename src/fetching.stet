@@ -24,7 +24,7 @@ fn adds_needed_building(place: Place, staying: [Place], rule: Rule) -> Bool {
     and count_buildings(staying) < rule.buildings
 }
 
-fn would_help(place: Place, staying: [Place], rule: Rule) -> Bool {
+pub fn would_help(place: Place, staying: [Place], rule: Rule) -> Bool {
   staying.size < rule.copies or adds_needed_building(place, staying, rule)
 }
 

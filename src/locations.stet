@@ -13,6 +13,8 @@ pub data Contents {
   stranded: Set<Recording> = Set(),
   // Its leaving copies are only spares that make way for others, and it needn't have them replaced.
   is_making_room: Bool = false,
+  // Copies that it can't drop, since they're pinned for a drive that's absent.
+  pinned: Set<Recording> = Set(),
 }
 
 pub data Record { place: Place, version: Int, contents: Contents }
@@ -63,23 +65,41 @@ pub fn Locations.stranded(self) -> Set<Recording> {
   stranded
 }
 
-// How many gigabytes each of the other drives that are present could offer, if it dropped its spare
-// copies. `kept` has the copies that the owner would pin for that.
-pub fn Locations.room_to_be_had(self, kept: Set<Recording>) -> Map<Place, Int> {
-  var rooms = Map<Place, Int>()
+// How many gigabytes a drive could offer if it dropped its spare copies. `at_most` also counts
+// those that it could only drop for a recording at risk, or once an absent drive is back.
+pub data Room { now: Int, at_most: Int }
+
+// The room on each of the other drives that are present. `kept` has the copies that the owner would
+// pin for them.
+pub fn Locations.room_to_be_had(self, kept: Set<Recording>) -> Map<Place, Room> {
+  var rooms = Map<Place, Room>()
   for drive, record in @records {
     if drive != @owner.drive and not @attendance.is_absent(drive) {
-      rooms[record.place] = record.contents.room
+      rooms[record.place] = Room { now: record.contents.room, at_most: record.contents.room }
     }
   }
 
   for recording, holders in @holders {
-    if holders.staying.size < recording.rule.copies { continue }
-    staying = @present(holders.staying)
-    for place in staying {
-      var witnesses = staying.filter(other => other != place)
-      if kept.has(recording) { witnesses.push(@owner) }
-      if recording.rule.is_met_by(witnesses) { rooms[place] += recording.gigabytes }
+    (rule, count) = (recording.rule, holders.staying.size + holders.leaving.size)
+    if count < rule.copies or (count == rule.copies and not kept.has(recording)) { continue }
+
+    var all = holders.all(), keepers = @present(holders.staying)
+    if kept.has(recording) {
+      all.push(@owner)
+      keepers.push(@owner)
+    }
+
+    for place in all {
+      edit room = rooms.get(place) else continue
+      contents = @records[place.drive].contents
+      is_own_room = holders.leaving.has(place) and not contents.is_making_room
+      if is_own_room or not rule.is_met_by(all.filter(other => other != place)) { continue }
+
+      room.at_most += recording.gigabytes
+      if rule.is_met_by(keepers.filter(other => other != place))
+          and not contents.pinned.has(recording) {
+        room.now += recording.gigabytes
+      }
     }
   }
 

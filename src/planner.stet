@@ -1,9 +1,9 @@
 // What a drive should fetch and drop to keep within its limit. A plan rests on hearsay, and is only
 // a proposal: a bad one can waste a transfer or get a drop refused, but can't lose a copy.
 import ./custody { Custody }
-import ./fetching { Fetcher, lessens_risk, may_lessen_risk }
-import ./locations { Locations }
-import ./recordings { DriveId, Recording }
+import ./fetching { Fetcher, lessens_risk, may_lessen_risk, would_help }
+import ./locations { Locations, Room }
+import ./recordings { DriveId, Place, Recording }
 
 // After each refusal a copy is left alone for twice as many turns, between these bounds.
 const shortest_rest = 8
@@ -87,16 +87,22 @@ type Prospect =
   | needs_absent_drive
   | stuck
 
+pub fn pinned_for_absent(custody: Custody, locations: Locations) -> Set<Recording> {
+  pins = custody.pins.filter(pin => locations.attendance.is_absent(pin.drive))
+  Set.of(pins.map(pin => pin.recording))
+}
+
 fn is_pinned_for_absent(recording: Recording, custody: Custody, locations: Locations) -> Bool {
   custody.pins.any(pin => pin.recording == recording and locations.attendance.is_absent(pin.drive))
 }
 
+// Without `rooms`, this goes by the free room in the others' records.
 fn Planner.prospect(
   self,
   recording: Recording,
   custody: Custody,
   locations: Locations,
-  stranded: Set<Recording>,
+  rooms: Map<Place, Room>,
 ) -> Prospect {
   if custody.attempts.has(recording) { return :being_dropped }
   if @is_resting(recording, custody) { return :refused }
@@ -104,12 +110,21 @@ fn Planner.prospect(
 
   (rule, holders) = (recording.rule, locations.holders_of(recording))
   if rule.is_met_by(locations.present(holders.staying)) { return :spare }
-  if rule.is_met_by(locations.present(holders.all())) { return :shared_with_leavers }
+  present = locations.present(holders.all())
+  if rule.is_met_by(present) { return :shared_with_leavers }
 
-  after_move = holders.all() + locations.places_with_room(recording)
-  if rule.is_met_by(locations.present(after_move)) { return :movable }
-  if stranded.has(recording) { return :movable_over_spares }
-  if rule.is_met_by(after_move) { :needs_absent_drive } else { :stuck }
+  with_room = locations.places_with_room(recording)
+  willing = locations.present(with_room).filter(place => {
+    not (rooms.get(place) is some(room) and room.now < recording.gigabytes)
+  })
+
+  if rule.is_met_by(present + willing) { return :movable }
+  if rule.is_met_by(present + takers_of(recording, rooms)) { return :movable_over_spares }
+  if rule.is_met_by(holders.all() + with_room) { :needs_absent_drive } else { :stuck }
+}
+
+fn takers_of(recording: Recording, rooms: Map<Place, Room>) -> List<Place> {
+  rooms.filter_map((place, room) => if room.now >= recording.gigabytes { place } else { none })
 }
 
 // The drive's copies in the order that they should go: by their prospects, and then by age.
@@ -117,34 +132,76 @@ fn Planner.rank_copies(
   self,
   custody: Custody,
   locations: Locations,
-  stranded: Set<Recording> = Set(),
+  rooms: Map<Place, Room> = Map(),
 ) -> List<(Prospect, Recording)> {
   custody.copies
-    .map(recording => (@prospect(recording, custody, locations, stranded), recording))
+    .map(recording => (@prospect(recording, custody, locations, rooms), recording))
     .sorted_by(((prospect, recording)) => (Int(prospect), recording.number))
 }
 
 // While a drive is absent, the copies that those who are present can't let this drive drop yet, but
 // could by taking copies of their own. For any other, making up for absent holders would be a
 // waste.
-fn find_stranded(custody: Custody, locations: Locations, limit: Int) -> Set<Recording> {
+fn find_stranded(
+  custody: Custody,
+  locations: Locations,
+  rooms: Map<Place, Room>,
+) -> Set<Recording> {
   if locations.attendance.is_full() { return Set() }
 
-  rooms = locations.room_to_be_had(kept: if limit > 0 { custody.copies } else { Set() })
   custody.copies.filter(recording => {
     holders = locations.present(locations.holders_of(recording).all())
-    takers = rooms.keys().filter(place => rooms[place] >= recording.gigabytes)
     not recording.rule.is_met_by(holders)
-      and recording.rule.is_met_by(holders + takers)
+      and recording.rule.is_met_by(holders + takers_of(recording, rooms))
       and not is_pinned_for_absent(recording, custody, locations)
   })
 }
 
+// How many gigabytes each of the other drives could give to a move. That's what `plan_to_fetch`
+// would find there: its spares' room too, but not what it keeps for recordings at risk.
+fn room_for_moves(custody: Custody, locations: Locations) -> Map<Place, Room> {
+  var rooms = locations.room_to_be_had(kept: custody.copies)
+  only_here = custody.copies.keys().filter(recording => not locations.holders.has(recording))
+  for recording in locations.holders.keys() + only_here {
+    var places = locations.holders_of(recording).all()
+    if custody.copies.has(recording) { places.push(custody.place) }
+    if places.is_empty() or recording.rule.is_met_by(places) { continue }
+    for place, edit room in rooms {
+      is_in_line = not places.has(place) and would_help(place, places, recording.rule)
+      if is_in_line and recording.gigabytes <= room.at_most { room.now -= recording.gigabytes }
+    }
+  }
+
+  rooms
+}
+
 fn Planner.plan_to_shed(self, custody: Custody, locations: Locations, limit: Int) -> Plan {
-  stranded = find_stranded(custody, locations, limit)
-  var plan = Plan {}, left = custody.used
-  for (prospect, recording) in @rank_copies(custody, locations, stranded) {
+  // A drive that's being freed offers every copy, so the others' room only matters to it if it may
+  // be stranded.
+  rooms = if limit > 0 {
+    room_for_moves(custody, locations)
+  } else if locations.attendance.is_full() {
+    Map()
+  } else {
+    locations.room_to_be_had(kept: Set())
+  }
+
+  stranded = find_stranded(custody, locations, rooms)
+  var plan = Plan {}, left = custody.used, ties_up_spares = false
+  for (prospect, recording) in @rank_copies(custody, locations, rooms) {
     if left <= limit { break }
+
+    // While a copy is leaving, no other is a spare on the strength of it. So a drive that can
+    // choose offers none that can't go, and only one such at a time, or two could wait for each
+    // other.
+    if limit > 0 and prospect is :needs_absent_drive | :stuck { break }
+    if limit > 0
+        and prospect is :movable_over_spares
+        and locations.present(locations.holders_of(recording).staying).size
+          >= recording.rule.copies {
+      if replace(edit ties_up_spares, true) { continue }
+    }
+
     left -= recording.gigabytes
     plan.leaving.push(recording)
     if stranded.has(recording) { plan.stranded.add(recording) }

@@ -190,7 +190,9 @@ test "a drive asks to do without an absent holder only if those present could th
 test "a drive in its reserve counts on room that only its own copy makes spare" {
   (dub, ska) = (session(0, copies: 1, buildings: 1), session(1, copies: 1, buildings: 1))
   others = [Contents { staying: [ska] }, Contents { staying: [dub] }]
-  expect find_stranded(holding(place_of(0, 0), [dub, ska]), with_absent([1], heard_of(others)), 10)
+  locations = with_absent([1], heard_of(others))
+  custody = holding(place_of(0, 0), [dub, ska])
+  expect find_stranded(custody, locations, locations.room_to_be_had(kept: custody.copies))
     == Set.of([ska])
   expect first_plan([dub, ska], 0, others, absent: [1]).stranded.is_empty()
 }
@@ -233,4 +235,37 @@ test "a move waits for a doubtful recording whose turn hasn't come, but not for 
   ]
   expect not first_plan([], 20, others, absent: [4]).fetches.has(moving)
   expect first_plan([], 20, others, absent: [3, 4]).fetches.has(moving)
+}
+
+test "a drive in its reserve offers a copy that another could take, and none that can't go" {
+  (large, small, spare) =
+    (session(0, gigabytes: 20), session(1), session(2, copies: 1, buildings: 1))
+  vault = Contents { staying: [large, small, spare] }
+  (taker, offered): (Contents, List<Recording>) = each(
+    (Contents { staying: [spare] }, [small]),
+    (Contents { leaving: [spare], is_making_room: true }, [small]),
+    (Contents { leaving: [spare] }, []),
+    (Contents { staying: [spare], pinned: Set.of([spare]) }, []),
+  )
+  expect first_plan([large, small], 5, [vault, taker]).leaving == offered
+}
+
+test "a drive in its reserve doesn't count on room that's kept for a recording at risk" {
+  (large, small) = (session(0, gigabytes: 20), session(1))
+  (needy, offered) = each((session(2), small), (session(2, gigabytes: 21), large))
+  others = [Contents { staying: [large, small, needy] }, Contents { room: 20 }]
+  expect first_plan([large, small], 20, others).leaving == [offered]
+}
+
+// Each of the two could go to a drive that has the other, if that were a spare.
+test "a drive in its reserve doesn't offer two copies that would wait for each other" {
+  (dub, ska) = (session(0), session(1))
+  locations = hearsay(place_of(0, 0), [
+    (place_of(1, 1), Contents { staying: [dub] }),
+    (place_of(2, 1), Contents { staying: [dub] }),
+    (place_of(3, 2), Contents { staying: [ska] }),
+    (place_of(4, 2), Contents { staying: [ska] }),
+  ])
+  var planner = Planner()
+  expect planner.take_turn(holding(place_of(0, 0), [dub, ska]), locations, 1).leaving == [dub]
 }
