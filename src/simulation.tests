@@ -897,3 +897,39 @@ test "no drive stays into its reserve while another could drop spares and take a
   expect_no_drive_is_held_up(scenario, simulation.network, is_room_kept: true)
   expect transfers_after(500, simulation) == []
 }
+
+// Drives 0 and 1 have the sessions. The others know that, but fetch nothing until tick 30, when new
+// recordings put them back in service.
+fn sessions_on_shelf(rule: Str, sessions: Int, cues: Str) -> Scenario {
+  drives = List.filled_by(5, drive => "drive d{drive} in b{drive % 3} holds 1000 GB\n")
+  records = List.filled_by(sessions, number => "at 0 record r{number} 1 GB on d0\n")
+  parse("""
+    {drives.join("")}
+    {rule}
+    at 0 free d2
+    at 0 free d3
+    at 0 free d4
+    {records.join("")}
+    at 20 unplug d1
+    {cues}
+    at 30 record a 1 GB on d2
+    at 30 record b 1 GB on d3
+    at 30 record c 1 GB on d4
+    at 400 plug d1
+    """)
+}
+
+test "waiting for the shelf takes about as many messages for 100 recordings as for one" {
+  (rule, cues) = each(
+    ("", "at 30 lose d0\nat 30 write off d0 on d2"),
+    ("", "at 20 free d0\nat 30 unplug d0"),
+    ("rule 3 copies in 3 buildings", "at 30 unplug d0"),
+  )
+  sent = [1, 100].map(sessions => {
+    scenario = sessions_on_shelf(rule, sessions, cues)
+    expect_no_useful_room(scenario, run(scenario, Faults {}, 1, 440).network)
+    [200, 399].map(tick => run(scenario, Faults {}, 1, tick).network.next_ticket)
+  })
+
+  expect sent[1][1] - sent[1][0] <= 2 * (sent[0][1] - sent[0][0])
+}
