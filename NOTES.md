@@ -49,8 +49,9 @@
 - A drive would rather move a copy than drop one that another drive also wants rid of, unless the
   move needs an absent drive.
 - While any copy is leaving, a drive calls each one that has been silent for 8 ticks. Once it has
-  heard a write-off, it also does so while it's in line to fetch a recording. Any message from an
-  absent drive makes it present again, and a restart doesn't begin the count again.
+  heard a write-off, it also does so while it's in line to fetch a recording, and so does any drive
+  that has asked for a copy 32 times. Any message from an absent drive makes it present again, and a
+  restart doesn't begin the count again.
 - An absence alone starts no transfer. An absent drive's copy is made up for only when that lets a
   drive that's present drop its own, or when the absent drive was giving that copy up.
 - If a drive falls silent while it's giving up a copy, a recording that would be short without that
@@ -72,6 +73,8 @@
   that isn't absent. A restart doesn't begin that wait again.
 - A drive keeps room for a copy that it's fetching through 32 requests. After that it goes on
   asking, but another copy may take the room.
+- A drive doesn't ask for a recording whose holders are all absent. It keeps its place in line, calls
+  the absent drives each tick, and asks on the turn after a holder is heard from.
 - A recording at risk comes before one that's only being moved. It may displace a copy that was made
   for a move, and a move never takes its room, even while its holders are unplugged or other drives
   are ahead in line. That can keep a drive from being freed.

@@ -6,21 +6,24 @@ import ./recordings { DriveId }
 const silence_until_called = 8
 const silence_until_absent = 32
 
-// How many roll calls have been held since each drive was last heard from.
-pub type Attendance { silences: Map<DriveId, Int> = Map() }
+// How many roll calls have been held since each drive was last heard from, by its number.
+pub type Attendance { silences: List<Int> = [] }
 
 pub fn Attendance.new() -> Attendance { Attendance {} }
 
-pub fn Attendance.hear_from(edit self, drive: DriveId) { @silences.swap_remove(drive) }
+pub fn Attendance.hear_from(edit self, drive: DriveId) {
+  if edit @silences.get(drive) is some(silence) { silence = 0 }
+}
 
 // Counts another turn of silence, and returns whether to ask the drive if it's there. One that's
-// absent isn't asked, since it will come asking for news when it's back.
+// absent needn't be asked, since it will come asking for news when it's back.
 pub fn Attendance.should_call(edit self, drive: DriveId) -> Bool {
-  @silences.increment(drive)
+  @silences.grow_to(drive + 1, 0)
+  @silences[drive] += 1
   silence_until_called <= @silences[drive] < silence_until_absent
 }
 
-pub fn Attendance.is_full(self) -> Bool { not @silences.any((drive, _) => @is_absent(drive)) }
+pub fn Attendance.is_full(self) -> Bool { @silences.all(silence => silence < silence_until_absent) }
 
 pub fn Attendance.is_absent(self, drive: DriveId) -> Bool {
   @silences.get(drive) is some(silence) and silence >= silence_until_absent

@@ -348,7 +348,8 @@ fn Drive.announce_drops(edit self, edit out: Outbox) {
 
   last = @locations.records[@custody.place.drive].contents
   leaving = last.leaving.filter(recording => @custody.copies.has(recording))
-  changed = @locations.publish(Contents { ..last, leaving, room: @room() })
+  stranded = last.stranded.intersection(@custody.copies)
+  changed = @locations.publish(Contents { ..last, leaving, stranded, room: @room() })
   if changed is some(record) { @announce(record, edit out) }
 }
 
@@ -385,17 +386,20 @@ fn Drive.ask_everyone(self, edit out: Outbox) {
 }
 
 // Who is absent matters while some drive wants rid of a copy. After a write-off it also matters to
-// a drive that's in line, or each shelved drive ahead of it would hold up the replacement.
+// a drive that's in line, or each shelved drive ahead of it would hold up the replacement. One
+// that's waiting for a holder goes on calling the absent, in place of asking for each recording.
 fn Drive.call_roll(edit self, edit out: Outbox) {
   claim if @custody.stands_by(old out) { @custody.stands_by(out) }
 
   is_any_leaving = @locations.records.any((_, record) => not record.contents.leaving.is_empty())
   is_replacing = not @custody.written_off.is_empty() and @planner.is_in_line()
-  if not is_any_leaving and not is_replacing { return }
+  is_waiting = @planner.is_waiting_for_holder()
+  if not is_any_leaving and not is_replacing and not is_waiting { return }
   for peer in 0..@drive_count {
-    if peer != @custody.place.drive and @locations.attendance.should_call(peer) {
-      out.send(peer, :roll_call)
-    }
+    if peer == @custody.place.drive { continue }
+    is_missed =
+      is_waiting and @locations.attendance.is_absent(peer) and not @custody.written_off.has(peer)
+    if @locations.attendance.should_call(peer) or is_missed { out.send(peer, :roll_call) }
   }
 }
 

@@ -11,11 +11,19 @@ import ./recordings { DriveId, Place, Recording, Rule, count_buildings }
 const turns_for_each_drive_ahead = 6
 const requests_until_overdue = 32
 
-// How long a recording has been stuck at this number of staying copies, and how often this drive
-// has asked for it in that time.
-data Shortage { copies: Int, turns: Int = 0, requests: Int = 0 }
+// The turns in which a recording has been stuck at this number of staying copies, and how often
+// this drive has asked for it in that time.
+data Shortage { copies: Int = 0, first_turn: Int = 0, last_turn: Int = -1, requests: Int = 0 }
 
-pub type Fetcher { shortages: Map<Recording, Shortage> = Map() }
+pub type Fetcher {
+  // The recordings that this drive is in line for, whether or not its turn has come.
+  pub readonly in_line: List<Recording> = [],
+  // Whether one of those is overdue, or has only absent holders.
+  pub readonly is_waiting_for_holder: Bool = false,
+  turn: Int = 0,
+  // The latest shortage of each recording, by its number. Thousands may be looked up in each turn.
+  shortages: List<Shortage> = [],
+}
 
 pub fn Fetcher.new() -> Fetcher { Fetcher {} }
 
@@ -60,14 +68,16 @@ fn drives_ahead(place: Place, staying: [Place], recording: Recording, locations:
 }
 
 // The recordings that it's now this drive's turn to fetch, whether or not it has room for them.
-// Those with the fewest copies come first.
+// Those with the fewest copies come first. It stays in line for one whose holders are all absent.
 pub fn Fetcher.take_turn(
   edit self,
   custody: Custody,
   locations: Locations,
   unanswered: Set<DriveId> = Set(),
 ) -> List<Recording> {
-  earlier = replace(edit @shortages, Map())
+  @turn += 1
+  @in_line.clear()
+  @is_waiting_for_holder = false
   stranded = locations.stranded()
   var due = List<Recording>()
   for recording, holders in locations.holders {
@@ -78,36 +88,43 @@ pub fn Fetcher.take_turn(
     }
 
     if not would_help(custody.place, staying, recording.rule) { continue }
-    if custody.copies.has(recording) or holders.all().is_empty() { continue }
+    if holders.is_empty() or custody.copies.has(recording) { continue }
 
-    // Replacing a spare copy could displace another spare, and so on without end.
-    if not locations.is_moving(holders)
+    // Replacing a spare copy could displace another spare, and so on without end. Any copy that's
+    // out of reach may be needed.
+    is_within_reach = locations.is_within_reach(holders)
+    if is_within_reach
+        and not locations.is_moving(holders)
         and not may_lessen_risk(custody.place, recording, locations, unanswered) {
       continue
     }
 
-    var shortage = Shortage { copies: staying.size }
-    if earlier.get(recording) is some(last) and last.copies == shortage.copies {
-      shortage = Shortage { ..last, turns: last.turns + 1 }
+    fresh = Shortage { copies: staying.size, first_turn: @turn, last_turn: @turn }
+    @shortages.grow_to(recording.number + 1, Shortage {})
+    edit shortage = @shortages[recording.number]
+    if shortage.copies != fresh.copies or shortage.last_turn < @turn - 1 { shortage = fresh }
+    shortage.last_turn = @turn
+    @in_line.push(recording)
+
+    if not is_within_reach or shortage.requests >= requests_until_overdue {
+      @is_waiting_for_holder = true
     }
 
-    @shortages[recording] = shortage
+    if not is_within_reach { continue }
+
     ahead = drives_ahead(custody.place, staying, recording, locations)
-    if shortage.turns >= ahead * turns_for_each_drive_ahead { due.push(recording) }
+    if @turn - shortage.first_turn >= ahead * turns_for_each_drive_ahead { due.push(recording) }
   }
 
   due.sorted_by(recording => (locations.holders_of(recording).all().size, recording.number))
 }
 
-// The recordings that this drive is in line for, whether or not its turn has come.
-pub fn Fetcher.in_line_for(self) -> List<Recording> { @shortages.keys() }
-
 // The drive is asking for this recording, which `take_turn` has just said is due.
 pub fn Fetcher.count_request(edit self, recording: Recording) {
-  @shortages[recording].requests += 1
+  @shortages[recording.number].requests += 1
 }
 
 // It has been asked for so often that its holders are probably unplugged.
 pub fn Fetcher.is_overdue(self, recording: Recording) -> Bool {
-  @shortages[recording].requests >= requests_until_overdue
+  @shortages[recording.number].requests >= requests_until_overdue
 }

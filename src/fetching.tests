@@ -25,6 +25,21 @@ test "drives step in one after another, and those in a needed building go first"
   expect wait_of(place_of(1, 0), heard, absent: [2]) == 6
 }
 
+test "a drive keeps its place in line while the only holder is absent, and asks when it's back" {
+  here = place_of(1, 0)
+  locations = hearsay(here, [
+    (place_of(0, 0), Contents { staying: [session(0)] }),
+    (place_of(2, 1), Contents { room: 100 }),
+  ])
+  var fetcher = Fetcher()
+  for _ in 0..10 {
+    expect fetcher.take_turn(holding(here, []), with_absent([0], locations)) == []
+    expect fetcher.in_line == [session(0)] and fetcher.is_waiting_for_holder
+  }
+
+  expect fetcher.take_turn(holding(here, []), locations) == [session(0)]
+}
+
 test "with enough copies, only another building helps" {
   heard = [0, 1].map(drive => (place_of(drive, 0), Contents { staying: [session(0)] }))
   expect wait_of(place_of(2, 0), heard) == none

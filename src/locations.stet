@@ -24,6 +24,8 @@ pub data Holders { staying: List<Place> = [], leaving: List<Place> = [] }
 
 pub fn Holders.all(self) -> List<Place> { @staying + @leaving }
 
+pub fn Holders.is_empty(self) -> Bool { @staying.is_empty() and @leaving.is_empty() }
+
 pub type Locations {
   owner: Place,
   pub readonly records: Map<DriveId, Frozen<Record>> = Map(),

@@ -61,7 +61,9 @@ pub fn Planner.take_turn(
   plan
 }
 
-pub fn Planner.is_in_line(self) -> Bool { not @fetcher.in_line_for().is_empty() }
+pub fn Planner.is_in_line(self) -> Bool { not @fetcher.in_line.is_empty() }
+
+pub fn Planner.is_waiting_for_holder(self) -> Bool { @fetcher.is_waiting_for_holder }
 
 // The copies that the drive has planned to drop and still holds, until it stops trying altogether.
 pub fn Planner.unwanted(self) -> List<Recording> {
@@ -229,7 +231,7 @@ fn Planner.plan_to_fetch(
   free: Int,
   unanswered: Set<DriveId>,
 ) -> Plan {
-  in_line = @fetcher.in_line_for()
+  in_line = @fetcher.in_line
   if due.is_empty() or gigabytes_of(in_line) <= free { return Plan { fetches: due } }
 
   ranked = @rank_copies(custody, locations)
