@@ -303,13 +303,14 @@ test "a move waits for a holder's answer, and on a drive that's just back for al
 }
 
 test "an answer doesn't outlast a restart, but a drive that keeps restarting still fetches" {
-  var drive = asked_to_take(is_at_risk: each(false, true))
+  (start, wait) = each((asked_to_take(false), 32), (asked_to_take(true), 32), (told_of([1]), 3))
+  var drive = copy start
   fetches = List.filled_by(50, _ => {
     _ = drive.handle(:restart)
     drive.fetches_in_turn([1, 2, 3])
   })
 
-  expect fetches.find(true) == 32
+  expect fetches.find(true) == wait
 }
 
 test "an answer passes on the write-offs" {

@@ -11,7 +11,9 @@ import ./recordings { DriveId }
 const turns_to_catch_up = 8
 
 // One that keeps restarting may never keep an answer until its next turn, and then does without.
+// It does so sooner for a recording that no drive is giving up, which is at risk by its records.
 const turns_to_give_up = 32
+const turns_to_give_up_for_risk = 3
 
 pub type Survey {
   others: Set<DriveId>,
@@ -54,7 +56,8 @@ pub fn Survey.is_needed(self, holders: Holders) -> Bool {
 }
 
 pub fn Survey.allows_fetch(self, holders: Holders, is_at_risk: Bool) -> Bool {
-  if not @is_needed(holders) or @turns_catching_up >= turns_to_give_up { return true }
+  most_turns = if holders.leaving.is_empty() { turns_to_give_up_for_risk } else { turns_to_give_up }
+  if not @is_needed(holders) or @turns_catching_up >= most_turns { return true }
   some(answered) = @answered else return false
   has_caught_up =
     not @is_just_back() or answered.size == @others.size or @turns_catching_up >= turns_to_catch_up
