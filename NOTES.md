@@ -80,8 +80,8 @@
   are ahead in line. That can keep a drive from being freed.
 - Before a drive fetches a copy that's leaving another, it asks all the others for news, and waits
   for a holder's answer. For 8 ticks after a restart or a wipe it does so before any fetch, and a
-  move then waits for all the answers, or for 8 ticks of asking. A drive that keeps restarting goes
-  ahead after 32, or after 3 if no drive is giving the recording up.
+  move then waits for all the answers, or for 8 ticks of asking. A drive that has restarted before
+  each of its last 32 turns doesn't wait.
 - A drop's wait for its pins doubles at most once for each try that ran out of time, and never for
   silence alone. It outlasts a restart, and is 6 ticks again once the copy is dropped.
 - After a refusal a drop rests for 8 ticks, doubling up to 32. A restart ends the rest.

@@ -303,14 +303,21 @@ test "a move waits for a holder's answer, and on a drive that's just back for al
 }
 
 test "an answer doesn't outlast a restart, but a drive that keeps restarting still fetches" {
-  (start, wait) = each((asked_to_take(false), 32), (asked_to_take(true), 32), (told_of([1]), 3))
-  var drive = copy start
+  var drive = each(asked_to_take(false), asked_to_take(true), told_of([1]))
   fetches = List.filled_by(50, _ => {
     _ = drive.handle(:restart)
     drive.fetches_in_turn([1, 2, 3])
   })
 
-  expect fetches.find(true) == wait
+  expect fetches.find(true) == 32
+}
+
+test "however long a drive had been asking, it asks again when it's back" {
+  var drive = each(asked_to_take(false), told_of([1]))
+  _ = drive.handle(:restart)
+  for _ in 0..each(1, 3, 7, 40) { _ = drive.fetches_in_turn([1, 2, 3]) }
+  _ = drive.handle(:restart)
+  expect not drive.fetches_in_turn([1, 2, 3])
 }
 
 test "an answer passes on the write-offs" {

@@ -7,21 +7,22 @@
 import ./locations { Holders }
 import ./recordings { DriveId }
 
-// Before a move, a drive that's just back asks this often, unless all the others answer sooner.
+// A drive is just back for this long. Before a move it then asks this often, in case an answer is
+// lost, unless all the others answer sooner.
 const turns_to_catch_up = 8
 
-// One that keeps restarting may never keep an answer until its next turn, and then does without.
-// It does so sooner for a recording that no drive is giving up, which is at risk by its records.
-const turns_to_give_up = 32
-const turns_to_give_up_for_risk = 3
+// One that restarts before each of this many turns may never keep an answer, and does without.
+const most_restless_turns = 32
 
+// All of this is on the drive's disk, but for the answers.
 pub type Survey {
   others: Set<DriveId>,
   // The drives that have answered, while it's asking.
   answered: Set<DriveId>? = none,
   turns_since_restart: Int = turns_to_catch_up,
-  // How many turns in a row it has asked while just back. A restart doesn't begin this again.
-  turns_catching_up: Int = 0,
+  // How many turns in a row it has asked, and how many in a row have followed a restart.
+  turns_asking: Int = 0,
+  restless_turns: Int = 0,
 }
 
 pub fn Survey.new(owner: DriveId, drive_count: Int) -> Survey {
@@ -56,16 +57,16 @@ pub fn Survey.is_needed(self, holders: Holders) -> Bool {
 }
 
 pub fn Survey.allows_fetch(self, holders: Holders, is_at_risk: Bool) -> Bool {
-  most_turns = if holders.leaving.is_empty() { turns_to_give_up_for_risk } else { turns_to_give_up }
-  if not @is_needed(holders) or @turns_catching_up >= most_turns { return true }
+  if not @is_needed(holders) or @restless_turns >= most_restless_turns { return true }
   some(answered) = @answered else return false
   has_caught_up =
-    not @is_just_back() or answered.size == @others.size or @turns_catching_up >= turns_to_catch_up
+    not @is_just_back() or answered.size == @others.size or @turns_asking >= turns_to_catch_up
   (is_at_risk or has_caught_up) and holders.all().any(holder => answered.has(holder.drive))
 }
 
 pub fn Survey.end_turn(edit self, has_asked: Bool) {
-  @turns_catching_up = if has_asked and @is_just_back() { @turns_catching_up + 1 } else { 0 }
+  @turns_asking = if has_asked { @turns_asking + 1 } else { 0 }
+  @restless_turns = if @turns_since_restart == 0 { @restless_turns + 1 } else { 0 }
   @turns_since_restart += 1
   if not has_asked { @answered = none } else if @answered is none { @answered = Set() }
 }
