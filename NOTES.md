@@ -1,13 +1,9 @@
 # Notes
 
 ## Open questions
-- What should `wipe` do to a drive that was told to free itself, but still holds a copy? The ticket
-  has it erased, which would break rule 2, and could break 1, 3, 4 and 11. So the wipe is refused,
-  even if the copy is a spare, and the drive goes on being freed. Should it wait until the drive is
-  empty instead?
-- The ticket has a wiped drive as blank as a new one. It keeps three things all the same: the count
-  of its drops (rules 2 and 4), the write-offs that it has heard (rule 13), and its own location
-  record, whose version the others go by. Can a real drive carry those through a reformat?
+- Rules 16 and 17 can't hold if no plugged-in drive ever heard that a shelved drive was giving up a
+  copy, because all those that did are lost or on the shelf too. The copy then still counts, as any
+  on the shelf does. Should a write-off have every shelved copy made again, to cover that?
 
 ## Rules that must always hold
 1. Freeing space never leaves a recording with fewer copies, or in fewer buildings, than it needs,
@@ -36,6 +32,12 @@
     and holds no pin for it.
 14. The report never counts a copy on a lost drive, written off or not.
 15. A wiped drive keeps its name, building, size and reserve.
+16. With no faults and enough room, lost copies are replaced within 200 ticks of the write-off,
+    whenever other drives were unplugged, and however many are on the shelf.
+17. With no faults, a move never takes the room that a recording at risk needs, if a plugged-in drive
+    has that recording.
+18. With no faults, a drive doesn't stay into its reserve while another could drop spares and take a
+    copy off it.
 
 ## Other rules
 - A recording's rule is fixed when it's made, and a drive stays in its building.
@@ -64,8 +66,6 @@
   verdict.
 - A drive that hears of a write-off tells all the others on its next turn, and every 8 ticks after
   that. If it's lost or taken away before any of them hears, the engineer has to say it again.
-- With no faults and enough room, 200 ticks after a write-off are enough to replace the lost copies,
-  however many drives are on the shelf.
 - A copy that's on its way from a lost drive is taken only if the other drive is still asking for it.
 - A `lose all in` that finds every drive already lost still has to come in order, and its tick still
   counts as the scenario's last.
@@ -87,6 +87,8 @@
 - After a refusal a drop rests for 8 ticks, doubling up to 32. A restart ends the rest.
 - A drive doesn't try a drop that its records say must fail, or that needs an absent drive's pin.
   The report lists what a drive that's being freed still holds.
+- A drive tells the others which copies it has dropped as soon as it has no drop open, or else on its
+  next turn.
 - Unplugging a drive calls off the drops that it had begun, as a crash does.
 - A freed drive stays empty until it's wiped, or something is recorded on it.
 - An empty drive is wiped even if it's NOT safe to free yet. It goes on releasing the pins that wait

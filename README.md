@@ -13,12 +13,12 @@ These are some of the lines that the first run prints:
 
     Timeline
       170  shuttle  to be freed
-      222  vault    fetched       blue-mountain-master from rack
-      226  shuttle  dropped       blue-mountain-master, pinned on console, rack, vault
-      239  console  drop refused  dancehall-riddim: needs 2 copies in 2 buildings; pinned on satchel; vault didn't answer
+      186  shuttle  drop refused  blue-mountain-master: needs 3 copies in 2 buildings; pinned on console, rack; vault didn't answer
+      232  vault    fetched       sunday-dub from shuttle
+      235  shuttle  dropped       sunday-dub, pinned on rack, vault
 
     Drives
-      vault    stony-hill     500 of 500 GB  5 recordings
+      vault    stony-hill     500 of 500 GB  5 recordings, unplugged
       shuttle  stony-hill       0 of 250 GB  0 recordings, SAFE TO FREE
 
     Recordings at risk
@@ -36,6 +36,7 @@ These are some of the lines that the first run prints:
 
 Every tick is played, and in each one every drive looks at every recording. So 3,000 recordings on 16
 drives over 3,000 ticks take about 4 seconds, and twice the recordings and ticks take four times that.
+A run takes up to twice as long if their only copies wait on the shelf after a loss.
 
 ## Scenarios
 | Line | Meaning |
@@ -78,9 +79,13 @@ being freed, or is into its reserve, then does without that one's pin and room, 
 present can take the copies that are needed. The extra copies are ordinary spares once it's back. If
 only the absent drive can help, the copy stays. None of this changes the four steps.
 
+If a drive falls silent while it's giving up a copy, the others can't tell whether it still has that.
+They make an extra copy if the recording would be short without it.
+
 src/custody.stet has those steps, src/patience.stet the wait, and src/attendance.stet the guess at who
-is absent. src/planner.stet and src/fetching.stet choose what to move, and src/drive.stet joins them
-into a node. src/network.stet states the rules about all the drives together.
+is absent. src/planner.stet and src/fetching.stet choose what to move, src/survey.stet has a drive ask
+for news first, and src/drive.stet joins them into a node. src/network.stet states the rules about all
+the drives together.
 
 ## When a drive is lost
 The report stops counting a lost drive's copies at once, but to the other drives it's only absent. They
@@ -107,8 +112,16 @@ freed. The wipe doesn't wait, and the exit code goes by the drive's verdict as u
 - A drive that hasn't heard a write-off can't know that a holder was lost after confirming, so its drop
   may go ahead. That's the only way that a drop can leave a recording short.
 - Copies on unplugged drives count toward a recording's rule, but toward a drop only once confirmed.
+- A drive that's just back puts off a move for up to 8 ticks of asking the others for news, so that a
+  recording at risk gets the room first. It can't allow for one that no plugged-in drive knows of, or
+  whose news keeps getting lost. Nor can any drive allow for news from the very tick of its move, or for
+  a loss that isn't written off.
+- A copy that a shelved drive has dropped still counts, if every drive that heard it was leaving is lost
+  or on the shelf too.
+- A real drive has to carry three things through a reformat: its count of drops, its write-offs and its
+  own record.
 - Drives don't reshuffle needed copies to make room. So a tight archive can stay at risk, or a drive
-  stay unfreed, where another layout fits. The example's shuttle does in 4 or 5 seeds of 100.
+  stay unfreed, where another layout fits. The example's shuttle does in about 5 seeds of 100.
 - A recording that doesn't fit is turned away, and doesn't wait, even if its drive has spare copies.
   It's listed as at risk.
 - The verdict "safe to free" is the simulation's, which can see that none of the drive's requests for a
@@ -136,8 +149,7 @@ and whichever they take to be absent:
   freed.
 - Once such a drive is safe to free, it stays so until it's lost, wiped or recorded on. *Safe to free*
   means that it's empty, no other drive holds a pin for it, and none of its requests for a pin can still
-  arrive. It doesn't mean that the others know that it's empty. If it's taken away just after a drop,
-  they may go on counting that copy, and so fail to replace one that's lost later (see REVIEWS.md).
+  arrive. That the others then stop counting on its copies is only tested.
 - A wipe leaves a drive that holds a copy just as it was. An empty one is no longer being freed, and
   has no record of the others. It keeps its building, size and reserve, and all the rules above hold
   through a wipe.
@@ -168,8 +180,10 @@ and printing them are only tested.
   released and transfers come to an end. That includes slow networks, and drives that are absent or
   have come back. Drives that never dropped a copy would pass the proofs.
 - That a write-off reaches every drive, that they then leave the lost drive's copies and room out of
-  their plans, and that 200 ticks without faults are enough to replace those copies. Bug 1 in REVIEWS.md
-  is a case where they aren't.
+  their plans, and that 200 ticks without faults are enough to replace those copies. That includes a drive
+  being taken away in the tick after a drop.
+- That, without faults, a move never takes the room that a recording at risk needs, and no drive stays
+  into its reserve while another could drop spares and take a copy off it.
 - That a wiped drive fetches copies again, and that the others can move theirs to it.
 - That the others hear what a freed drive gave up, so that they can be freed after it's taken away.
 - Merging location records, telling who is absent, choosing what to fetch and drop, and how long a drop

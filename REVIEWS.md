@@ -1,4 +1,5 @@
 # Reviews
+Bugs 1 to 5 below have since been fixed. The owner has left the other points as built.
 
 ## 2027-01-08, at 27a0e94
 CALM stands for `--loss 0 --repeat 0 --delay 0 --crash 0 --unplug 0`.
