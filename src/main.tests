@@ -86,6 +86,54 @@ const quiet = """
     messages  0 sent, 0 lost, 0 repeated, 0 delayed, 0 missed while unplugged
   """
 
+test "lines may end in CR LF, and a comment may start inside a word" with scenarios {
+  studio = """
+    {lone_desk}
+    {one_copy}
+    at 1 record dub 50 GB on desk
+    at 2 crash desk#2
+    at 10 record ska 60 GB on desk
+
+    """
+  stdout = """
+    Timeline
+      1  desk  recorded  dub, 50 GB
+      2  desk  crashed
+
+    Faults
+      drives    1 crash, 0 unpluggings
+      messages  0 sent, 0 lost, 0 repeated, 0 delayed, 0 missed while unplugged
+
+    Drives
+      desk  town  50 of 100 GB  1 recording
+
+    Recordings at risk
+      none
+
+    """
+  with_files(() => {
+    expect run_studio(studio.replace("\n", "\r\n"), "{no_faults} --verbose --until 9")
+      == CommandResult { exit_code: 0, stdout }
+  })
+}
+
+test "a drive is there from tick 0, wherever it's declared" with scenarios {
+  studio = """
+    drive desk in town holds 100 GB
+    at 0 record dub 50 GB on desk
+    at 500 unplug desk
+    drive vault in hill holds 100 GB
+    """
+  with_files(() => {
+    expect run_studio(studio, "{no_faults} --until 100").exit_code == 0
+  })
+}
+
+test "a building that's typed in two ways doesn't meet a rule of two" with scenarios {
+  studio = "{lone_desk}\ndrive rack in TOWN holds 100 GB\nat 0 record dub 50 GB on desk"
+  with_files(() => { expect run_studio(studio).exit_code == 1 })
+}
+
 test "a drive that isn't safe to free gives 4, but a recording at risk still gives 1"
     with scenarios {
   (rule, exit_code, risks) = each(
@@ -204,6 +252,17 @@ test "a pin on an absent drive keeps an empty drive from being safe to free" wit
     expect outcome.exit_code == 4
     expect run_studio("{studio}\nat 300 plug rack").exit_code == 0
   })
+}
+
+test "a drive that keeps all its room free is emptied for the next recording" with scenarios {
+  studio = """
+    drive desk in town holds 100 GB keeps 100 GB free
+    drive rack in town holds 500 GB
+    drive vault in hill holds 500 GB
+    at 0 record dub 100 GB on desk
+    at 200 record ska 100 GB on desk
+    """
+  with_files(() => { expect run_studio(studio).exit_code == 0 })
 }
 
 test "a drive gets its reserve back without the room of one that's on the shelf" with scenarios {
@@ -369,6 +428,40 @@ test "a write-off plugs in the drive that's told, and the report shows it once i
   })
 }
 
+test "a row says that a drive is written off, though no drive in use has heard that"
+    with scenarios {
+  studio = """
+    drive desk in town holds 100 GB
+    drive bag in hill holds 100 GB
+    at 0 unplug bag
+    at 0 record dub 50 GB on desk
+    at 0 lose desk
+    at 3 write off desk on bag
+    at 3 unplug bag
+    """
+  stdout = """
+    Timeline
+      0  desk  recorded   dub, 50 GB
+      0  desk  lost       1 recording
+      3  bag   wrote off  desk
+
+    Faults
+      drives    0 crashes, 2 unpluggings
+      messages  0 sent, 0 lost, 0 repeated, 0 delayed, 0 missed while unplugged
+
+    Drives
+      desk  town  0 of 100 GB  LOST, written off
+      bag   hill  0 of 100 GB  0 recordings, unplugged
+
+    Recordings at risk
+      dub  was lost, and is on no drive
+
+    """
+  with_files(() => {
+    expect run_studio(studio) == CommandResult { exit_code: 1, stdout }
+  })
+}
+
 test "a drive that's only unplugged can't be written off" with scenarios {
   studio = """
     drive rack in town holds 500 GB
@@ -530,6 +623,46 @@ test "a wipe that comes too soon is refused, and the drive goes on being freed" 
   })
 }
 
+test "a refused wipe leaves the exit code to the drive's verdict" with scenarios {
+  alone = """
+    {lone_desk}
+    {one_copy}
+    at 1 record dub 50 GB on desk
+    at 2 record ska 30 GB on desk
+    at 5 free desk
+    at 9 wipe desk
+    """
+  stdout = """
+    Timeline
+      1  desk  recorded      dub, 50 GB
+      2  desk  recorded      ska, 30 GB
+      5  desk  to be freed
+      9  desk  wipe refused  it still holds dub, ska
+
+    {quiet}
+
+    Drives
+      desk  town  80 of 100 GB  2 recordings, NOT safe to free: it still holds dub, ska
+
+    Recordings at risk
+      none
+
+    """
+  emptied_later = """
+    drive desk in town holds 100 GB
+    drive vault in hill holds 100 GB
+    drive rack in town holds 100 GB
+    at 0 record dub 50 GB on desk
+    at 50 free desk
+    at 50 wipe desk
+    """
+  with_files(() => {
+    expect run_studio(alone) == CommandResult { exit_code: 4, stdout }
+    outcome = run_studio(emptied_later)
+    expect outcome.exit_code == 0 and outcome.stdout.contains("wipe refused")
+  })
+}
+
 test "a bad wipe or an unknown verb exits with 2" with scenarios {
   (cues, complaint) = each(
     (
@@ -548,6 +681,15 @@ test "a bad wipe or an unknown verb exits with 2" with scenarios {
   with_files(() => {
     expect run_studio("{trio}\n{cues}", "")
       == CommandResult { exit_code: 2, stderr: "safe-to-free: {complaint}\n" }
+  })
+}
+
+test "a wipe that's out of order is reported as that, though its drive isn't freed" with scenarios {
+  with_files(() => {
+    expect run_studio("{lone_desk}\nat 10 plug desk\nat 5 wipe desk", "") == CommandResult {
+      exit_code: 2,
+      stderr: "safe-to-free: line 3: tick 5 is earlier than tick 10 above\n",
+    }
   })
 }
 
