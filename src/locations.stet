@@ -27,7 +27,7 @@ pub fn Holders.all(self) -> List<Place> { @staying + @leaving }
 pub fn Holders.is_empty(self) -> Bool { @staying.is_empty() and @leaving.is_empty() }
 
 pub type Locations {
-  owner: Place,
+  pub readonly owner: Place,
   pub readonly records: Map<DriveId, Frozen<Record>> = Map(),
   // An index of the records. It leaves out the owner, which knows its own copies firsthand.
   pub readonly holders: Map<Recording, Holders> = Map(),
@@ -65,47 +65,6 @@ pub fn Locations.stranded(self) -> Set<Recording> {
   }
 
   stranded
-}
-
-// How many gigabytes a drive could offer if it dropped its spare copies. `at_most` also counts
-// those that it could only drop for a recording at risk, or once an absent drive is back.
-pub data Room { now: Int, at_most: Int }
-
-// The room on each of the other drives that are present. `kept` has the copies that the owner would
-// pin for them.
-pub fn Locations.room_to_be_had(self, kept: Set<Recording>) -> Map<Place, Room> {
-  var rooms = Map<Place, Room>()
-  for drive, record in @records {
-    if drive != @owner.drive and not @attendance.is_absent(drive) {
-      rooms[record.place] = Room { now: record.contents.room, at_most: record.contents.room }
-    }
-  }
-
-  for recording, holders in @holders {
-    (rule, count) = (recording.rule, holders.staying.size + holders.leaving.size)
-    if count < rule.copies or (count == rule.copies and not kept.has(recording)) { continue }
-
-    var all = holders.all(), keepers = @present(holders.staying)
-    if kept.has(recording) {
-      all.push(@owner)
-      keepers.push(@owner)
-    }
-
-    for place in all {
-      edit room = rooms.get(place) else continue
-      contents = @records[place.drive].contents
-      is_own_room = holders.leaving.has(place) and not contents.is_making_room
-      if is_own_room or not rule.is_met_by(all.filter(other => other != place)) { continue }
-
-      room.at_most += recording.gigabytes
-      if rule.is_met_by(keepers.filter(other => other != place))
-          and not contents.pinned.has(recording) {
-        room.now += recording.gigabytes
-      }
-    }
-  }
-
-  rooms
 }
 
 // The other drives that are said to have room for a recording, and no copy of it.

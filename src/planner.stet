@@ -1,9 +1,10 @@
 // What a drive should fetch and drop to keep within its limit. A plan rests on hearsay, and is only
 // a proposal: a bad one can waste a transfer or get a drop refused, but can't lose a copy.
 import ./custody { Custody }
-import ./fetching { Fetcher, lessens_risk, may_lessen_risk, would_help }
-import ./locations { Locations, Room }
-import ./recordings { DriveId, Place, Recording }
+import ./fetching { Fetcher, lessens_risk, may_lessen_risk }
+import ./locations { Locations }
+import ./recordings { DriveId, Recording }
+import ./room { OthersRoom }
 
 // After each refusal a copy is left alone for twice as many turns, between these bounds.
 const shortest_rest = 8
@@ -98,13 +99,12 @@ fn is_pinned_for_absent(recording: Recording, custody: Custody, locations: Locat
   custody.pins.any(pin => pin.recording == recording and locations.attendance.is_absent(pin.drive))
 }
 
-// Without `rooms`, this goes by the free room in the others' records.
 fn Planner.prospect(
   self,
   recording: Recording,
   custody: Custody,
   locations: Locations,
-  rooms: Map<Place, Room>,
+  others: OthersRoom,
 ) -> Prospect {
   if custody.attempts.has(recording) { return :being_dropped }
   if @is_resting(recording, custody) { return :refused }
@@ -116,17 +116,10 @@ fn Planner.prospect(
   if rule.is_met_by(present) { return :shared_with_leavers }
 
   with_room = locations.places_with_room(recording)
-  willing = locations.present(with_room).filter(place => {
-    not (rooms.get(place) is some(room) and room.now < recording.gigabytes)
-  })
-
+  willing = with_room.filter(place => others.could_take(place, recording))
   if rule.is_met_by(present + willing) { return :movable }
-  if rule.is_met_by(present + takers_of(recording, rooms)) { return :movable_over_spares }
+  if rule.is_met_by(present + others.takers_of(recording)) { return :movable_over_spares }
   if rule.is_met_by(holders.all() + with_room) { :needs_absent_drive } else { :stuck }
-}
-
-fn takers_of(recording: Recording, rooms: Map<Place, Room>) -> List<Place> {
-  rooms.filter_map((place, room) => if room.now >= recording.gigabytes { place } else { none })
 }
 
 // The drive's copies in the order that they should go: by their prospects, and then by age.
@@ -134,63 +127,41 @@ fn Planner.rank_copies(
   self,
   custody: Custody,
   locations: Locations,
-  rooms: Map<Place, Room> = Map(),
+  others: OthersRoom,
 ) -> List<(Prospect, Recording)> {
   custody.copies
-    .map(recording => (@prospect(recording, custody, locations, rooms), recording))
+    .map(recording => (@prospect(recording, custody, locations, others), recording))
     .sorted_by(((prospect, recording)) => (Int(prospect), recording.number))
 }
 
 // While a drive is absent, the copies that those who are present can't let this drive drop yet, but
 // could by taking copies of their own. For any other, making up for absent holders would be a
 // waste.
-fn find_stranded(
-  custody: Custody,
-  locations: Locations,
-  rooms: Map<Place, Room>,
-) -> Set<Recording> {
+fn find_stranded(custody: Custody, locations: Locations, others: OthersRoom) -> Set<Recording> {
   if locations.attendance.is_full() { return Set() }
 
   custody.copies.filter(recording => {
     holders = locations.present(locations.holders_of(recording).all())
     not recording.rule.is_met_by(holders)
-      and recording.rule.is_met_by(holders + takers_of(recording, rooms))
+      and recording.rule.is_met_by(holders + others.takers_of(recording))
       and not is_pinned_for_absent(recording, custody, locations)
   })
-}
-
-// How many gigabytes each of the other drives could give to a move. That's what `plan_to_fetch`
-// would find there: its spares' room too, but not what it keeps for recordings at risk.
-fn room_for_moves(custody: Custody, locations: Locations) -> Map<Place, Room> {
-  var rooms = locations.room_to_be_had(kept: custody.copies)
-  only_here = custody.copies.keys().filter(recording => not locations.holders.has(recording))
-  for recording in locations.holders.keys() + only_here {
-    var places = locations.holders_of(recording).all()
-    if custody.copies.has(recording) { places.push(custody.place) }
-    if places.is_empty() or recording.rule.is_met_by(places) { continue }
-    for place, edit room in rooms {
-      is_in_line = not places.has(place) and would_help(place, places, recording.rule)
-      if is_in_line and recording.gigabytes <= room.at_most { room.now -= recording.gigabytes }
-    }
-  }
-
-  rooms
 }
 
 fn Planner.plan_to_shed(self, custody: Custody, locations: Locations, limit: Int) -> Plan {
   // A drive that's being freed offers every copy, so the others' room only matters to it if it may
   // be stranded.
-  rooms = if limit > 0 {
-    room_for_moves(custody, locations)
+  others = if limit > 0 {
+    OthersRoom.after_rescues(custody, locations)
   } else if locations.attendance.is_full() {
-    Map()
+    OthersRoom.free(locations)
   } else {
-    locations.room_to_be_had(kept: Set())
+    OthersRoom.with_spares(locations, kept: Set())
   }
 
-  stranded = find_stranded(custody, locations, rooms)
+  stranded = find_stranded(custody, locations, others)
   var plan = Plan {}, left = custody.used, ties_up_spares = false
-  for (prospect, recording) in @rank_copies(custody, locations, rooms) {
+  for (prospect, recording) in @rank_copies(custody, locations, others) {
     if left <= limit { break }
 
     // While a copy is leaving, no other is a spare on the strength of it. So a drive that can
@@ -234,7 +205,7 @@ fn Planner.plan_to_fetch(
   in_line = @fetcher.in_line
   if due.is_empty() or gigabytes_of(in_line) <= free { return Plan { fetches: due } }
 
-  ranked = @rank_copies(custody, locations)
+  ranked = @rank_copies(custody, locations, OthersRoom.free(locations))
   at_risk = due.filter(recording => lessens_risk(custody.place, recording, locations))
   rescue = @fit(at_risk, pick(ranked, [:being_dropped, :spare, :shared_with_leavers]), free)
   if not rescue.drops.is_empty() { return rescue }
