@@ -3,12 +3,10 @@
 import ./custody { Custody }
 import ./fetching { Fetcher, lessens_risk, may_lessen_risk }
 import ./locations { Locations }
+import ./prospects { Candidate, Prospect, Prospects }
 import ./recordings { DriveId, Recording }
+import ./rests { Rests }
 import ./room { OthersRoom }
-
-// After each refusal a copy is left alone for twice as many turns, between these bounds.
-const shortest_rest = 8
-const longest_rest = 32
 
 pub data Plan {
   fetches: List<Recording> = [],
@@ -19,10 +17,8 @@ pub data Plan {
   stranded: Set<Recording> = Set(),
 }
 
-data Rest { length: Int, turns_left: Int }
-
 // `fetcher` is on the drive's disk, or a drive that often restarts would never get its turn.
-pub type Planner { fetcher: Fetcher = Fetcher(), rests: Map<Recording, Rest> = Map() }
+pub type Planner { fetcher: Fetcher = Fetcher(), rests: Rests = Rests() }
 
 pub fn Planner.new() -> Planner { Planner {} }
 
@@ -39,11 +35,7 @@ pub fn Planner.take_turn(
   limit: Int,
   unanswered: Set<DriveId> = Set(),
 ) -> Plan {
-  @rests.retain((recording, _) => custody.copies.has(recording))
-  for recording, edit rest in @rests {
-    if rest.turns_left > 0 and not custody.attempts.has(recording) { rest.turns_left -= 1 }
-  }
-
+  @rests.count_turn(custody)
   plan = if custody.used > limit {
     @plan_to_shed(custody, locations, limit)
   } else {
@@ -53,10 +45,7 @@ pub fn Planner.take_turn(
 
   for recording in plan.fetches { @fetcher.count_request(recording) }
   for recording in plan.drops {
-    if custody.attempts.has(recording) { continue }
-    length =
-      @rests.get(recording).map(last => min(last.length * 2, longest_rest)) else shortest_rest
-    @rests[recording] = Rest { length, turns_left: length }
+    if not custody.attempts.has(recording) { @rests.count_try(recording) }
   }
 
   plan
@@ -66,87 +55,7 @@ pub fn Planner.is_in_line(self) -> Bool { not @fetcher.in_line.is_empty() }
 
 pub fn Planner.is_waiting_for_holder(self) -> Bool { @fetcher.is_waiting_for_holder }
 
-// The copies that the drive has planned to drop and still holds, until it stops trying altogether.
-pub fn Planner.unwanted(self) -> List<Recording> {
-  if @rests.any((_, rest) => rest.turns_left > 0) { @rests.keys() } else { [] }
-}
-
-// Whether a drop of this copy was refused a short while ago.
-fn Planner.is_resting(self, recording: Recording, custody: Custody) -> Bool {
-  @rests.get(recording) is some(rest)
-    and rest.turns_left > 0
-    and not custody.attempts.has(recording)
-}
-
-// How good a copy is to give up, from best to worst. Dropping one that's shared with leavers may
-// leave one of them stuck with its own.
-type Prospect =
-  | being_dropped
-  | spare
-  | movable
-  | shared_with_leavers
-  | movable_over_spares
-  | refused
-  | needs_absent_drive
-  | stuck
-
-pub fn pinned_for_absent(custody: Custody, locations: Locations) -> Set<Recording> {
-  pins = custody.pins.filter(pin => locations.attendance.is_absent(pin.drive))
-  Set.of(pins.map(pin => pin.recording))
-}
-
-fn is_pinned_for_absent(recording: Recording, custody: Custody, locations: Locations) -> Bool {
-  custody.pins.any(pin => pin.recording == recording and locations.attendance.is_absent(pin.drive))
-}
-
-fn Planner.prospect(
-  self,
-  recording: Recording,
-  custody: Custody,
-  locations: Locations,
-  others: OthersRoom,
-) -> Prospect {
-  if custody.attempts.has(recording) { return :being_dropped }
-  if @is_resting(recording, custody) { return :refused }
-  if is_pinned_for_absent(recording, custody, locations) { return :needs_absent_drive }
-
-  (rule, holders) = (recording.rule, locations.holders_of(recording))
-  if rule.is_met_by(locations.present(holders.staying)) { return :spare }
-  present = locations.present(holders.all())
-  if rule.is_met_by(present) { return :shared_with_leavers }
-
-  with_room = locations.places_with_room(recording)
-  willing = with_room.filter(place => others.could_take(place, recording))
-  if rule.is_met_by(present + willing) { return :movable }
-  if rule.is_met_by(present + others.takers_of(recording)) { return :movable_over_spares }
-  if rule.is_met_by(holders.all() + with_room) { :needs_absent_drive } else { :stuck }
-}
-
-// The drive's copies in the order that they should go: by their prospects, and then by age.
-fn Planner.rank_copies(
-  self,
-  custody: Custody,
-  locations: Locations,
-  others: OthersRoom,
-) -> List<(Prospect, Recording)> {
-  custody.copies
-    .map(recording => (@prospect(recording, custody, locations, others), recording))
-    .sorted_by(((prospect, recording)) => (Int(prospect), recording.number))
-}
-
-// While a drive is absent, the copies that those who are present can't let this drive drop yet, but
-// could by taking copies of their own. For any other, making up for absent holders would be a
-// waste.
-fn find_stranded(custody: Custody, locations: Locations, others: OthersRoom) -> Set<Recording> {
-  if locations.attendance.is_full() { return Set() }
-
-  custody.copies.filter(recording => {
-    holders = locations.present(locations.holders_of(recording).all())
-    not recording.rule.is_met_by(holders)
-      and recording.rule.is_met_by(holders + others.takers_of(recording))
-      and not is_pinned_for_absent(recording, custody, locations)
-  })
-}
+pub fn Planner.unwanted(self) -> List<Recording> { @rests.unwanted() }
 
 fn Planner.plan_to_shed(self, custody: Custody, locations: Locations, limit: Int) -> Plan {
   // A drive that's being freed offers every copy, so the others' room only matters to it if it may
@@ -159,9 +68,9 @@ fn Planner.plan_to_shed(self, custody: Custody, locations: Locations, limit: Int
     OthersRoom.with_spares(locations, kept: Set())
   }
 
-  stranded = find_stranded(custody, locations, others)
+  prospects = Prospects(custody, locations, @rests, others)
   var plan = Plan {}, left = custody.used, ties_up_spares = false
-  for (prospect, recording) in @rank_copies(custody, locations, others) {
+  for Candidate { prospect, recording } in prospects.ranked() {
     if left <= limit { break }
 
     // While a copy is leaving, no other is a spare on the strength of it. So a drive that can
@@ -177,10 +86,10 @@ fn Planner.plan_to_shed(self, custody: Custody, locations: Locations, limit: Int
 
     left -= recording.gigabytes
     plan.leaving.push(recording)
-    if stranded.has(recording) { plan.stranded.add(recording) }
     if prospect is :being_dropped | :spare | :shared_with_leavers { plan.drops.push(recording) }
   }
 
+  plan.stranded = prospects.stranded_among(plan.leaving)
   plan
 }
 
@@ -188,8 +97,10 @@ fn gigabytes_of(recordings: [Recording]) -> Int {
   recordings.sum(recording => Int(recording.gigabytes))
 }
 
-fn pick(ranked: [(Prospect, Recording)], prospects: [Prospect]) -> List<Recording> {
-  ranked.filter(((prospect, _)) => prospects.has(prospect)).map(((_, recording)) => recording)
+fn pick(ranked: [Candidate], prospects: [Prospect]) -> List<Recording> {
+  ranked
+    .filter(candidate => prospects.has(candidate.prospect))
+    .map(candidate => candidate.recording)
 }
 
 // Recordings that are at risk come first, and may displace any copy that can be dropped. Those
@@ -205,7 +116,7 @@ fn Planner.plan_to_fetch(
   in_line = @fetcher.in_line
   if due.is_empty() or gigabytes_of(in_line) <= free { return Plan { fetches: due } }
 
-  ranked = @rank_copies(custody, locations, OthersRoom.free(locations))
+  ranked = Prospects(custody, locations, @rests, OthersRoom.free(locations)).ranked()
   at_risk = due.filter(recording => lessens_risk(custody.place, recording, locations))
   rescue = @fit(at_risk, pick(ranked, [:being_dropped, :spare, :shared_with_leavers]), free)
   if not rescue.drops.is_empty() { return rescue }
