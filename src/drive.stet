@@ -4,7 +4,8 @@ import ./custody { Custody }
 import ./fetching { lessens_risk }
 import ./locations { Contents, Locations, Record }
 import ./messages { Drop, Message, News, Outbox }
-import ./planner { Plan, Planner }
+import ./plan { Plan }
+import ./planner { Planner }
 import ./prospects { pinned_for_absent }
 import ./recordings { DriveId, Gigabytes, Place, Recording, are_enough }
 import ./survey { Survey }

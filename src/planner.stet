@@ -1,21 +1,13 @@
-// What a drive should fetch and drop to keep within its limit. A plan rests on hearsay, and is only
-// a proposal: a bad one can waste a transfer or get a drop refused, but can't lose a copy.
+// Chooses, in each turn, what a drive should fetch and drop to keep within its limit.
 import ./custody { Custody }
 import ./fetching { Fetcher, lessens_risk, may_lessen_risk }
 import ./locations { Locations }
-import ./prospects { Candidate, Prospect, Prospects }
+import ./plan { Plan }
+import ./prospects { Prospects, droppable_among, spares_among }
 import ./recordings { DriveId, Recording }
 import ./rests { Rests }
 import ./room { OthersRoom }
-
-pub data Plan {
-  fetches: List<Recording> = [],
-  drops: List<Recording> = [],
-  // The copies that other drives should replace.
-  leaving: List<Recording> = [],
-  // Those of them for which the absent holders' copies should be made up for too.
-  stranded: Set<Recording> = Set(),
-}
+import ./shedding { plan_to_empty, plan_to_trim }
 
 // `fetcher` is on the drive's disk, or a drive that often restarts would never get its turn.
 pub type Planner { fetcher: Fetcher = Fetcher(), rests: Rests = Rests() }
@@ -36,11 +28,13 @@ pub fn Planner.take_turn(
   unanswered: Set<DriveId> = Set(),
 ) -> Plan {
   @rests.count_turn(custody)
-  plan = if custody.used > limit {
-    @plan_to_shed(custody, locations, limit)
-  } else {
+  plan = if custody.used <= limit {
     due = @fetcher.take_turn(custody, locations, unanswered)
     @plan_to_fetch(due, custody, locations, limit - custody.used, unanswered)
+  } else if limit == 0 {
+    plan_to_empty(custody, locations, @rests)
+  } else {
+    plan_to_trim(custody, locations, @rests, limit)
   }
 
   for recording in plan.fetches { @fetcher.count_request(recording) }
@@ -57,50 +51,8 @@ pub fn Planner.is_waiting_for_holder(self) -> Bool { @fetcher.is_waiting_for_hol
 
 pub fn Planner.unwanted(self) -> List<Recording> { @rests.unwanted() }
 
-fn Planner.plan_to_shed(self, custody: Custody, locations: Locations, limit: Int) -> Plan {
-  // A drive that's being freed offers every copy, so the others' room only matters to it if it may
-  // be stranded.
-  others = if limit > 0 {
-    OthersRoom.after_rescues(custody, locations)
-  } else if locations.attendance.is_full() {
-    OthersRoom.free(locations)
-  } else {
-    OthersRoom.with_spares(locations, kept: Set())
-  }
-
-  prospects = Prospects(custody, locations, @rests, others)
-  var plan = Plan {}, left = custody.used, ties_up_spares = false
-  for Candidate { prospect, recording } in prospects.ranked() {
-    if left <= limit { break }
-
-    // While a copy is leaving, no other is a spare on the strength of it. So a drive that can
-    // choose offers none that can't go, and only one such at a time, or two could wait for each
-    // other.
-    if limit > 0 and prospect is :needs_absent_drive | :stuck { break }
-    if limit > 0
-        and prospect is :movable_over_spares
-        and locations.present(locations.holders_of(recording).staying).size
-          >= recording.rule.copies {
-      if replace(edit ties_up_spares, true) { continue }
-    }
-
-    left -= recording.gigabytes
-    plan.leaving.push(recording)
-    if prospect is :being_dropped | :spare | :shared_with_leavers { plan.drops.push(recording) }
-  }
-
-  plan.stranded = prospects.stranded_among(plan.leaving)
-  plan
-}
-
 fn gigabytes_of(recordings: [Recording]) -> Int {
   recordings.sum(recording => Int(recording.gigabytes))
-}
-
-fn pick(ranked: [Candidate], prospects: [Prospect]) -> List<Recording> {
-  ranked
-    .filter(candidate => prospects.has(candidate.prospect))
-    .map(candidate => candidate.recording)
 }
 
 // Recordings that are at risk come first, and may displace any copy that can be dropped. Those
@@ -118,7 +70,7 @@ fn Planner.plan_to_fetch(
 
   ranked = Prospects(custody, locations, @rests, OthersRoom.free(locations)).ranked()
   at_risk = due.filter(recording => lessens_risk(custody.place, recording, locations))
-  rescue = @fit(at_risk, pick(ranked, [:being_dropped, :spare, :shared_with_leavers]), free)
+  rescue = @fit(at_risk, droppable_among(ranked), free)
   if not rescue.drops.is_empty() { return rescue }
 
   // Room is also kept for one that's waiting for this drive's turn, or for a refused drop to be
@@ -135,7 +87,7 @@ fn Planner.plan_to_fetch(
 
   // One that may be at risk goes before the other replacements, if it could be had. It displaces
   // only spares, or two such could displace each other whenever a drive fell silent.
-  spares = pick(ranked, [:being_dropped, :spare])
+  spares = spares_among(ranked)
   room = free - kept + gigabytes_of(spares)
   in_doubt = Set.of(in_line.filter(recording => {
     recording.gigabytes <= room

@@ -18,6 +18,20 @@ pub type Prospect =
 
 pub data Candidate { recording: Recording, prospect: Prospect }
 
+// The copies that can be dropped now.
+pub fn droppable_among(candidates: [Candidate]) -> List<Recording> {
+  candidates
+    .filter(candidate => candidate.prospect is :being_dropped | :spare | :shared_with_leavers)
+    .map(candidate => candidate.recording)
+}
+
+// Those of them that can be dropped at no cost to another drive, or that are already going.
+pub fn spares_among(candidates: [Candidate]) -> List<Recording> {
+  candidates
+    .filter(candidate => candidate.prospect is :being_dropped | :spare)
+    .map(candidate => candidate.recording)
+}
+
 // What the copies are judged by, in one turn.
 pub type Prospects {
   custody: read Custody,
