@@ -1,6 +1,8 @@
 import random
 import ./locations { Contents }
 import ./messages { Drop, Outbox }
+import ./prospects { Prospects }
+import ./room { OthersRoom }
 import ./samples { hearsay, holding, place_of, session, with_absent }
 
 // What drive 0 has heard of the others, which are each in a building of their own.
