@@ -356,8 +356,8 @@ fn Drive.announce_drops(edit self, edit out: Outbox) {
 }
 
 fn Drive.may_fetch(self, recording: Recording) -> Bool {
-  is_at_risk = lessens_risk(@custody.place, recording, @locations)
-  @survey.allows_fetch(@locations.holders_of(recording), is_at_risk)
+  holders = @locations.holders_of(recording)
+  @survey.allows_fetch(holders, is_at_risk: lessens_risk(@custody.place, holders, recording.rule))
 }
 
 // Each turn tries the next holder, since any of them may be unplugged.

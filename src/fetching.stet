@@ -5,7 +5,7 @@
 // that's known to be absent loses its place.
 import random
 import ./custody { Custody }
-import ./locations { Locations }
+import ./locations { Holders, Locations }
 import ./recordings { DriveId, Place, Recording, Rule, count_buildings }
 
 const turns_for_each_drive_ahead = 6
@@ -37,21 +37,21 @@ pub fn would_help(place: Place, staying: [Place], rule: Rule) -> Bool {
 }
 
 // Whether a copy in this place would help even if those that are leaving all stayed.
-pub fn lessens_risk(place: Place, recording: Recording, locations: Locations) -> Bool {
-  would_help(place, locations.holders_of(recording).all(), recording.rule)
+pub fn lessens_risk(place: Place, holders: Holders, rule: Rule) -> Bool {
+  would_help(place, holders.all(), rule)
 }
 
 // Whether it would help if a drive that was giving up its copy has done so, unheard. That goes for
 // those that are absent, and those in `unanswered`.
 pub fn may_lessen_risk(
   place: Place,
-  recording: Recording,
+  holders: Holders,
+  rule: Rule,
   locations: Locations,
   unanswered: Set<DriveId>,
 ) -> Bool {
-  holders = locations.holders_of(recording)
   leaving = locations.present(holders.leaving).filter(holder => not unanswered.has(holder.drive))
-  would_help(place, holders.staying + leaving, recording.rule)
+  would_help(place, holders.staying + leaving, rule)
 }
 
 // Drives in a needed building come first. Beyond that, each recording shuffles the drives in its
@@ -95,7 +95,7 @@ pub fn Fetcher.take_turn(
     is_within_reach = locations.is_within_reach(holders)
     if is_within_reach
         and not locations.is_moving(holders)
-        and not may_lessen_risk(custody.place, recording, locations, unanswered) {
+        and not may_lessen_risk(custody.place, holders, recording.rule, locations, unanswered) {
       continue
     }
 

@@ -7,7 +7,6 @@ import ./plan { Plan }
 import ./prospects { Prospects, droppable_among, spares_among }
 import ./recordings { DriveId, Place, Recording }
 import ./rests { Rests }
-import ./room { OthersRoom }
 
 // `due` has the recordings in line whose turn has come. Those at risk come first, and may displace
 // any copy that can be dropped. The others get the room that's left.
@@ -22,7 +21,7 @@ pub fn plan_to_fetch(
 ) -> Plan {
   if due.is_empty() or gigabytes_of(fetcher.in_line) <= free { return Plan { fetches: due } }
 
-  ranked = Prospects(custody, locations, rests, OthersRoom.free(locations)).ranked()
+  ranked = Prospects(custody, locations, rests).rank_without_moves()
   now = Space(free, droppable_among(ranked))
   in_time = Space(free, droppable_in_time(custody, locations))
   fitting = fetcher.in_line.filter(recording => now.fits(recording) or in_time.fits(recording))
@@ -66,10 +65,11 @@ fn sort_by_need(
 ) -> Needs {
   var needs = Needs {}
   for recording in recordings {
-    if lessens_risk(place, recording, locations) {
+    holders = locations.holders[recording]
+    if lessens_risk(place, holders, recording.rule) {
       needs.at_risk.add(recording)
-    } else if locations.is_within_reach(locations.holders[recording])
-        and may_lessen_risk(place, recording, locations, unanswered) {
+    } else if locations.is_within_reach(holders)
+        and may_lessen_risk(place, holders, recording.rule, locations, unanswered) {
       needs.in_doubt.add(recording)
     } else {
       needs.moving.add(recording)
@@ -92,8 +92,7 @@ fn Needs.next_after_rescues(take self, space: Space) -> Set<Recording> {
   if in_doubt.is_empty() { @moving } else { in_doubt }
 }
 
-// Some free gigabytes, and the copies that may be dropped for more, in the order that they would
-// go.
+// Some free gigabytes, and the copies that may be dropped for more, with the first to go first.
 data Space { free: Int, droppable: List<Recording>, total: Int }
 
 fn Space.new(free: Int, take droppable: List<Recording>) -> Space {

@@ -195,7 +195,7 @@ test "a drive in its reserve counts on room that only its own copy makes spare" 
   locations = with_absent([1], heard_of(others))
   custody = holding(place_of(0, 0), [dub, ska])
   room = OthersRoom.with_spares(locations, kept: custody.copies)
-  expect Prospects(custody, locations, Rests(), room).stranded_among([dub, ska]) == Set.of([ska])
+  expect Prospects(custody, locations, Rests()).stranded_among([dub, ska], room) == Set.of([ska])
   expect first_plan([dub, ska], 0, others, absent: [1]).stranded.is_empty()
 }
 

@@ -37,7 +37,6 @@ pub type Prospects {
   custody: read Custody,
   locations: read Locations,
   rests: read Rests,
-  others: OthersRoom,
   pinned_for_absent: Set<Recording>,
 }
 
@@ -45,10 +44,9 @@ pub fn Prospects.new(
   custody: read Custody,
   locations: read Locations,
   rests: read Rests,
-  take others: OthersRoom,
 ) -> Prospects {
   pinned = pinned_for_absent(custody, locations)
-  Prospects { custody, locations, rests, others, pinned_for_absent: pinned }
+  Prospects { custody, locations, rests, pinned_for_absent: pinned }
 }
 
 // The copies that can't be dropped until an absent drive is back or written off.
@@ -57,40 +55,56 @@ pub fn pinned_for_absent(custody: Custody, locations: Locations) -> Set<Recordin
   Set.of(pins.map(pin => pin.recording))
 }
 
-// The drive's copies in the order that they should go: by their prospects, and then by age.
-pub fn Prospects.ranked(self) -> List<Candidate> {
-  @custody.copies
-    .map(recording => Candidate { recording, prospect: @judge(recording) })
-    .sorted_by(candidate => (Int(candidate.prospect), candidate.recording.number))
+// All the drive's copies, in the order that they should go.
+pub fn Prospects.rank_all(self, others: OthersRoom) -> List<Candidate> {
+  best_first(@custody.copies.map(recording => {
+    Candidate { recording, prospect: @without_move(recording) else @of_move(recording, others) }
+  }))
 }
 
-fn Prospects.judge(self, recording: Recording) -> Prospect {
+// The same, without the copies that the others would have to replace first.
+pub fn Prospects.rank_without_moves(self) -> List<Candidate> {
+  best_first(@custody.copies.filter_map(recording => {
+    Candidate { recording, prospect: try @without_move(recording) }
+  }))
+}
+
+// Of two with the same prospect, the older goes first.
+fn best_first(candidates: [Candidate]) -> List<Candidate> {
+  candidates.sorted_by(candidate => (Int(candidate.prospect), candidate.recording.number))
+}
+
+// This is none if the copy's prospect depends on the others' room.
+fn Prospects.without_move(self, recording: Recording) -> Prospect? {
   if @custody.attempts.has(recording) { return :being_dropped }
   if @rests.is_resting(recording, @custody) { return :refused }
   if @pinned_for_absent.has(recording) { return :needs_absent_drive }
 
   (rule, holders) = (recording.rule, @locations.holders_of(recording))
   if rule.is_met_by(@locations.present(holders.staying)) { return :spare }
-  present = @locations.present(holders.all())
-  if rule.is_met_by(present) { return :shared_with_leavers }
+  if rule.is_met_by(@locations.present(holders.all())) { :shared_with_leavers } else { none }
+}
+
+fn Prospects.of_move(self, recording: Recording, others: OthersRoom) -> Prospect {
+  (rule, holders) = (recording.rule, @locations.holders_of(recording).all())
+  present = @locations.present(holders)
+  if rule.is_met_by(present + others.takers_without_drops(recording)) { return :movable }
+  if rule.is_met_by(present + others.takers_of(recording)) { return :movable_over_spares }
 
   with_room = @locations.places_with_room(recording)
-  willing = with_room.filter(place => @others.could_take(place, recording))
-  if rule.is_met_by(present + willing) { return :movable }
-  if rule.is_met_by(present + @others.takers_of(recording)) { return :movable_over_spares }
-  if rule.is_met_by(holders.all() + with_room) { :needs_absent_drive } else { :stuck }
+  if rule.is_met_by(holders + with_room) { :needs_absent_drive } else { :stuck }
 }
 
 // While a drive is absent, the copies that those who are present can't let this drive drop yet, but
 // could by taking copies of their own. For any other, making up for absent holders would be a
 // waste.
-pub fn Prospects.stranded_among(self, copies: [Recording]) -> Set<Recording> {
+pub fn Prospects.stranded_among(self, copies: [Recording], others: OthersRoom) -> Set<Recording> {
   if @locations.attendance.is_full() { return Set() }
 
   Set.of(copies.filter(recording => {
     holders = @locations.present(@locations.holders_of(recording).all())
     not recording.rule.is_met_by(holders)
-      and recording.rule.is_met_by(holders + @others.takers_of(recording))
+      and recording.rule.is_met_by(holders + others.takers_of(recording))
       and not @pinned_for_absent.has(recording)
   }))
 }

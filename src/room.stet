@@ -5,9 +5,10 @@ import ./fetching { would_help }
 import ./locations { Locations }
 import ./recordings { Place, Recording }
 
-// How many gigabytes a drive could give to a move, and to a recording at risk. The second also
-// counts the copies that it would only drop for such a recording, or once an absent drive is back.
-data Room { for_move: Int, for_rescue: Int }
+// How many gigabytes a drive has free, could give to a move, and could give to a recording at risk.
+// The last also counts the copies that it would only drop for such a recording, or once an absent
+// drive is back.
+data Room { free: Int, for_move: Int, for_rescue: Int }
 
 pub type OthersRoom { by_place: Map<Place, Room> }
 
@@ -17,7 +18,7 @@ pub fn OthersRoom.free(locations: Locations) -> OthersRoom {
   for drive, record in locations.records {
     if drive == locations.owner.drive or locations.attendance.is_absent(drive) { continue }
     free = record.contents.room
-    by_place[record.place] = Room { for_move: free, for_rescue: free }
+    by_place[record.place] = Room { free, for_move: free, for_rescue: free }
   }
 
   OthersRoom { by_place }
@@ -74,14 +75,16 @@ pub fn OthersRoom.after_rescues(custody: Custody, locations: Locations) -> Other
   others
 }
 
-// Whether this drive has the room to take a copy that's being moved.
-pub fn OthersRoom.could_take(self, place: Place, recording: Recording) -> Bool {
-  @by_place.get(place) is some(room) and room.for_move >= recording.gigabytes
-}
-
-// All the drives that have that room, whether or not they hold the recording already.
+// The drives that could give a move of this recording its room, even if they hold it already.
 pub fn OthersRoom.takers_of(self, recording: Recording) -> List<Place> {
   @by_place.filter_map((place, room) => {
     if room.for_move >= recording.gigabytes { place } else { none }
+  })
+}
+
+// Those of them that have that room free.
+pub fn OthersRoom.takers_without_drops(self, recording: Recording) -> List<Place> {
+  @by_place.filter_map((place, room) => {
+    if min(room.free, room.for_move) >= recording.gigabytes { place } else { none }
   })
 }

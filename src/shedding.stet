@@ -15,22 +15,23 @@ pub fn plan_to_empty(custody: Custody, locations: Locations, rests: Rests) -> Pl
     OthersRoom.with_spares(locations, kept: Set())
   }
 
-  prospects = Prospects(custody, locations, rests, others)
-  plan_to_give_up(prospects.ranked(), prospects)
+  prospects = Prospects(custody, locations, rests)
+  plan_to_give_up(prospects.rank_all(others), prospects, others)
 }
 
 // This is for a drive that keeps some of its copies. It offers the best ones to give up, until the
 // rest are within its limit.
 pub fn plan_to_trim(custody: Custody, locations: Locations, rests: Rests, limit: Int) -> Plan {
-  prospects = Prospects(custody, locations, rests, OthersRoom.after_rescues(custody, locations))
+  others = OthersRoom.after_rescues(custody, locations)
+  prospects = Prospects(custody, locations, rests)
   var chosen = List<Candidate>(), left = custody.used
-  for candidate in worth_offering(prospects.ranked(), locations) {
+  for candidate in worth_offering(prospects.rank_all(others), locations) {
     if left <= limit { break }
     chosen.push(candidate)
     left -= candidate.recording.gigabytes
   }
 
-  plan_to_give_up(chosen, prospects)
+  plan_to_give_up(chosen, prospects, others)
 }
 
 // While a copy is leaving, no other is a spare on the strength of it. So it does harm to offer one
@@ -52,8 +53,8 @@ fn needs_and_ties_up_spares(candidate: Candidate, locations: Locations) -> Bool 
     and locations.present(locations.holders_of(recording).staying).size >= recording.rule.copies
 }
 
-fn plan_to_give_up(chosen: [Candidate], prospects: Prospects) -> Plan {
+fn plan_to_give_up(chosen: [Candidate], prospects: Prospects, others: OthersRoom) -> Plan {
   leaving = chosen.map(candidate => candidate.recording)
-  stranded = prospects.stranded_among(leaving)
+  stranded = prospects.stranded_among(leaving, others)
   Plan { drops: droppable_among(chosen), leaving, stranded }
 }
