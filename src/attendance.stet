@@ -2,9 +2,12 @@
 // network is silent too, so it's only for planning.
 import ./recordings { DriveId }
 
-// A drive is called on each turn between these, and is absent if it still hasn't said anything.
-const silence_until_called = 8
+// How many roll calls a drive has to miss.
+const silence_until_quiet = 8
 const silence_until_absent = 32
+
+// A quiet drive has said nothing for a while, but is still counted on.
+pub type Standing = heard_lately | quiet | newly_absent | still_absent
 
 // How many roll calls have been held since each drive was last heard from, by its number.
 pub type Attendance { silences: List<Int> = [] }
@@ -15,15 +18,19 @@ pub fn Attendance.hear_from(edit self, drive: DriveId) {
   if edit @silences.get(drive) is some(silence) { silence = 0 }
 }
 
-// Counts another turn of silence, and returns whether to ask the drive if it's there. One that's
-// absent needn't be asked, since it will come asking for news when it's back.
-pub fn Attendance.should_call(edit self, drive: DriveId) -> Bool {
+// Counts another turn of silence from the drive, and returns where that leaves it.
+pub fn Attendance.count_silence(edit self, drive: DriveId) -> ignorable Standing {
   @silences.grow_to(drive + 1, 0)
   @silences[drive] += 1
-  silence_until_called <= @silences[drive] < silence_until_absent
+  silence = @silences[drive]
+  if silence < silence_until_quiet { return :heard_lately }
+  if silence < silence_until_absent { return :quiet }
+  if silence == silence_until_absent { :newly_absent } else { :still_absent }
 }
 
-pub fn Attendance.is_full(self) -> Bool { @silences.all(silence => silence < silence_until_absent) }
+pub fn Attendance.is_anyone_absent(self) -> Bool {
+  @silences.any(silence => silence >= silence_until_absent)
+}
 
 pub fn Attendance.is_absent(self, drive: DriveId) -> Bool {
   @silences.get(drive) is some(silence) and silence >= silence_until_absent

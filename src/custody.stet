@@ -54,7 +54,9 @@ pub spec fn Custody.stands_by(self, out: Outbox) -> Bool {
       :audio(recording) => @copies.has(recording)
       :pinned(drop) => @pins.has(drop)
       :settled(drop) => @has_settled(drop)
-      :written_off(drives) | :answer(_, drives) => every drive in drives { @written_off.has(drive) }
+      :written_off(drives) | :survey_answer(_, drives) => every drive in drives {
+        @written_off.has(drive)
+      }
       else => true
     }
   }

@@ -71,7 +71,7 @@ pub type Input =
 pub spec fn writes_off(input: Input, drive: DriveId) -> Bool {
   match input {
     :write_off(lost) => lost == drive
-    :message(_, :written_off(drives) | :answer(_, drives)) => drives.has(drive)
+    :message(_, :written_off(drives) | :survey_answer(_, drives)) => drives.has(drive)
     else => false
   }
 }
@@ -244,14 +244,14 @@ fn Drive.receive(edit self, sender: Place, message: Message, edit out: Outbox) {
   @locations.attendance.hear_from(sender.drive)
   was_dropping = not @custody.attempts.is_empty()
   match message {
-    :versions(versions) => {
+    :ask_if_newer(versions) => {
       news = @locations.newer_than(versions)
-      if not news.is_empty() { out.send(sender.drive, :records(news)) }
+      if not news.is_empty() { out.send(sender.drive, :newer_records(news)) }
     }
-    :records(news) => @learn(news)
-    :survey(versions) =>
-      out.send(sender.drive, :answer(@locations.newer_than(versions), @custody.written_off))
-    :answer(news, lost) => {
+    :newer_records(news) => @learn(news)
+    :survey_question(versions) =>
+      out.send(sender.drive, :survey_answer(@locations.newer_than(versions), @custody.written_off))
+    :survey_answer(news, lost) => {
       @write_off(lost)
       @learn(news)
       @survey.hear_from(sender.drive)
@@ -313,7 +313,7 @@ fn Drive.take_turn(edit self, edit out: Outbox) {
 
   if changed is some(record) { @announce(record, edit out) }
   needs_survey = plan.fetches.any(recording => @survey.is_needed(@locations.holders_of(recording)))
-  if needs_survey { @ask_everyone(edit out) } else { @ask_for_news(edit out) }
+  if needs_survey { @survey_all(edit out) } else { @ask_one_if_newer(edit out) }
   @survey.end_turn(has_asked: needs_survey)
   @call_roll(edit out)
   @spread_write_offs(edit out)
@@ -339,7 +339,7 @@ fn Drive.announce(self, record: Frozen<Record>, edit out: Outbox) {
   claim if @custody.stands_by(old out) { @custody.stands_by(out) }
 
   for peer in 0..@drive_count {
-    if peer != @custody.place.drive { out.send(peer, :records([record])) }
+    if peer != @custody.place.drive { out.send(peer, :newer_records([record])) }
   }
 }
 
@@ -369,21 +369,21 @@ fn Drive.ask_for_copy(self, recording: Recording, edit out: Outbox) {
 }
 
 // Each turn asks the next of the other drives.
-fn Drive.ask_for_news(self, edit out: Outbox) {
+fn Drive.ask_one_if_newer(self, edit out: Outbox) {
   claim if @custody.stands_by(old out) { @custody.stands_by(out) }
 
   others = @drive_count - 1
   if others == 0 { return }
   peer = (@custody.place.drive + 1 + @turns % others) % @drive_count
-  out.send(peer, :versions(@locations.versions()))
+  out.send(peer, :ask_if_newer(@locations.versions()))
 }
 
-fn Drive.ask_everyone(self, edit out: Outbox) {
+fn Drive.survey_all(self, edit out: Outbox) {
   claim if @custody.stands_by(old out) { @custody.stands_by(out) }
 
   versions = @locations.versions()
   for peer in 0..@drive_count {
-    if peer != @custody.place.drive { out.send(peer, :survey(versions)) }
+    if peer != @custody.place.drive { out.send(peer, :survey_question(versions)) }
   }
 }
 
@@ -399,9 +399,13 @@ fn Drive.call_roll(edit self, edit out: Outbox) {
   if not is_any_leaving and not is_replacing and not is_waiting { return }
   for peer in 0..@drive_count {
     if peer == @custody.place.drive { continue }
-    is_missed =
-      is_waiting and @locations.attendance.is_absent(peer) and not @custody.written_off.has(peer)
-    if @locations.attendance.should_call(peer) or is_missed { out.send(peer, :roll_call) }
+    is_called = match @locations.attendance.count_silence(peer) {
+      :heard_lately | :newly_absent => false
+      :quiet => true
+      :still_absent => is_waiting and not @custody.written_off.has(peer)
+    }
+
+    if is_called { out.send(peer, :roll_call) }
   }
 }
 
@@ -418,6 +422,6 @@ fn Drive.spread_write_offs(edit self, edit out: Outbox) {
   for peer in 0..@drive_count {
     if peer == @custody.place.drive or @custody.written_off.has(peer) { continue }
     out.send(peer, :written_off(@custody.written_off))
-    if turns == 0 { out.send(peer, :versions(@locations.versions())) }
+    if turns == 0 { out.send(peer, :ask_if_newer(@locations.versions())) }
   }
 }

@@ -5,7 +5,7 @@ const tune = session(0)
 
 fn Drive.hear(edit self, holder: Size, version: Int, staying: [Recording]) {
   record = Record { place: place_of(holder, holder), version, contents: Contents { staying } }
-  _ = @handle(:message(place_of(1, 1), :records([Frozen.of(record)])))
+  _ = @handle(:message(place_of(1, 1), :newer_records([Frozen.of(record)])))
 }
 
 // Drive 0 of three, which has heard that these drives hold the tune.
@@ -25,8 +25,8 @@ fn Drive.turn_in_company(edit self) -> Outbox {
 fn Drive.fetches_in_turn(edit self, answering: [Size]) -> Bool {
   letters = @handle(:turn).letters
   for letter in letters {
-    if letter.message is :survey(_) and answering.has(letter.to) {
-      _ = @handle(:message(place_of(letter.to, letter.to), :answer([], Set())))
+    if letter.message is :survey_question(_) and answering.has(letter.to) {
+      _ = @handle(:message(place_of(letter.to, letter.to), :survey_answer([], Set())))
     }
   }
 
@@ -102,7 +102,7 @@ test "a spare copy that only makes way for another isn't replaced" {
   expect drive.custody.attempts.has(tune)
 
   // The other drive knows of just one copy that's staying.
-  _ = other.handle(:message(place_of(0, 0), :records([drive.locations.records[0]])))
+  _ = other.handle(:message(place_of(0, 0), :newer_records([drive.locations.records[0]])))
   other.hear(2, 1, [tune])
   expect List.filled_by(20, _ => other.fetches_in_turn([0, 2])).has(true) == is_freed
 }
@@ -150,7 +150,7 @@ test "a recording puts a freed drive back in service, unless it's turned away" {
 test "a drive asks each of the others for news, even if it restarts after every turn" {
   var drive = told_of([])
   for peer in [2, 1, 2, 1] {
-    questions = drive.handle(:turn).letters.filter(letter => letter.message is :versions(_))
+    questions = drive.handle(:turn).letters.filter(letter => letter.message is :ask_if_newer(_))
     expect questions.map(letter => Int(letter.to)) == [peer]
     _ = drive.handle(:restart)
   }
@@ -160,9 +160,9 @@ test "a drive announces its record to all the others, once for each change" {
   var drive = told_of([])
   for number in 0..2 {
     _ = drive.handle(:record(session(number)))
-    news = drive.handle(:turn).letters.filter(letter => letter.message is :records(_))
+    news = drive.handle(:turn).letters.filter(letter => letter.message is :newer_records(_))
     expect news.map(letter => Int(letter.to)) == [1, 2]
-    expect not drive.handle(:turn).letters.any(letter => letter.message is :records(_))
+    expect not drive.handle(:turn).letters.any(letter => letter.message is :newer_records(_))
   }
 }
 
@@ -185,8 +185,16 @@ test "a drive that wants rid of a copy calls a silent one, which is absent after
     if restarts { _ = drive.handle(:restart) }
   }
 
-  _ = drive.handle(:message(place_of(2, 2), :versions(Map())))
+  _ = drive.handle(:message(place_of(2, 2), :ask_if_newer(Map())))
   expect not drive.locations.attendance.is_absent(2)
+}
+
+test "a drive that waits for an absent holder calls it again, from the turn after it's absent" {
+  var drive = told_of([1])
+  while not drive.planner.is_waiting_for_holder() { _ = drive.handle(:turn) }
+  for roll_calls in 2..50 {
+    expect drive.calls_in_turn().has(1) == (roll_calls >= 8 and roll_calls != 32)
+  }
 }
 
 test "while no copy is leaving, a drive answers a roll call but holds none" {
@@ -202,7 +210,7 @@ test "a written-off drive's copies and room aren't counted, whatever records or 
   other = session(1)
   contents = Contents { staying: [tune], leaving: [other], room: 100 }
   news = [1, 2].map(version => Frozen.of(Record { place: place_of(2, 2), version, contents }))
-  _ = drive.handle(:message(place_of(1, 1), :records([news[0]])))
+  _ = drive.handle(:message(place_of(1, 1), :newer_records([news[0]])))
   expect drive.locations.places_with_room(session(2)) == [place_of(2, 2)]
 
   _ = drive.handle(:write_off(2))
@@ -213,9 +221,9 @@ test "a written-off drive's copies and room aren't counted, whatever records or 
       place_of(1, 1),
       each(
         Message.present,
-        Message.records(news),
+        Message.newer_records(news),
         Message.pin_request(drop, news),
-        Message.answer(news, Set()),
+        Message.survey_answer(news, Set()),
       ),
     )
   )
@@ -323,7 +331,7 @@ test "however long a drive had been asking, it asks again when it's back" {
 test "an answer passes on the write-offs" {
   var drive = told_of([]), other = Drive(place_of(1, 1), Sizes { capacity: 10 }, 3)
   _ = other.handle(:write_off(2))
-  for letter in other.handle(:message(place_of(0, 0), :survey(Map()))).letters {
+  for letter in other.handle(:message(place_of(0, 0), :survey_question(Map()))).letters {
     _ = drive.handle(:message(place_of(1, 1), letter.message))
   }
 

@@ -19,6 +19,9 @@ pub data Contents {
 
 pub data Record { place: Place, version: Int, contents: Contents }
 
+// Which version of each drive's record a drive has.
+pub type Versions = Map<DriveId, Int>
+
 // The drives that are said to hold one recording.
 pub data Holders { staying: List<Place> = [], leaving: List<Place> = [] }
 
@@ -136,11 +139,11 @@ fn Locations.remove_from_index(edit self, record: Frozen<Record>) {
   }
 }
 
-pub fn Locations.versions(self) -> Map<DriveId, Int> {
+pub fn Locations.versions(self) -> Versions {
   Map.of_pairs(@records.map((drive, record) => (drive, record.version)))
 }
 
 // The records that would be news to a drive that has these versions.
-pub fn Locations.newer_than(self, versions: Map<DriveId, Int>) -> List<Frozen<Record>> {
+pub fn Locations.newer_than(self, versions: Versions) -> List<Frozen<Record>> {
   @records.values().filter(record => record.version > (versions.get(record.place.drive) else 0))
 }

@@ -1,6 +1,6 @@
 // What drives say to each other. Any message may be lost, repeated or delivered late.
 import ./events { Event }
-import ./locations { Record }
+import ./locations { Record, Versions }
 import ./recordings { DriveId, Recording }
 
 // One attempt by one drive to drop its copy. A drive never uses a number twice, so an answer about
@@ -12,20 +12,20 @@ pub type News = List<Frozen<Record>>
 // A request for a pin carries its sender's records. So whoever keeps a recording has heard of each
 // copy that was given up, even if that drive is taken away before it can say another word.
 pub type Message =
-  | versions(Map<DriveId, Int>)  // These are the location records that I have.
-  | records(News)                // Here are newer ones.
-  | survey(Map<DriveId, Int>)    // I have these records, and need all your news before I fetch.
-  | answer(News, Set<DriveId>)   // Here are any newer ones, and the drives that are written off.
-  | roll_call                    // Are you there?
-  | present                      // I am.
-  | fetch(Recording)             // Send me a copy.
-  | audio(Recording)             // Here it is.
-  | pin_request(Drop, News)      // Keep your copy until I say that this drop is settled.
-  | pinned(Drop)                 // I have a copy, and have pinned it for this drop.
-  | no_copy(Drop)                // I have nothing to pin.
-  | dropping_too(Drop)           // I'm trying to drop mine, and I go first.
-  | settled(Drop)                // This drop has happened, or it never will.
-  | written_off(Set<DriveId>)    // The engineer says that these drives won't be back.
+  | ask_if_newer(Versions)             // I have these records. Say nothing unless you have newer.
+  | newer_records(News)                // Here are records that you may not have.
+  | survey_question(Versions)          // I have these records. Answer even if you have no newer.
+  | survey_answer(News, Set<DriveId>)  // Here are any newer, and the drives that are written off.
+  | roll_call                          // Are you there?
+  | present                            // I am.
+  | fetch(Recording)                   // Send me a copy.
+  | audio(Recording)                   // Here it is.
+  | pin_request(Drop, News)            // Keep your copy until I say that this drop is settled.
+  | pinned(Drop)                       // I have a copy, and have pinned it for this drop.
+  | no_copy(Drop)                      // I have nothing to pin.
+  | dropping_too(Drop)                 // I'm trying to drop mine, and I go first.
+  | settled(Drop)                      // This drop has happened, or it never will.
+  | written_off(Set<DriveId>)          // The engineer says that these drives won't be back.
 
 pub data Letter { to: DriveId, message: Message }
 

@@ -212,7 +212,7 @@ spec fn witnesses_are_pinned(drives: [Drive]) -> Bool {
 spec fn is_truthful(drives: [Drive], sender: Int, message: Message) -> Bool {
   match message {
     :pinned(drop) => kept_pin(drives, sender, drop) or is_settled(drives, drop)
-    :written_off(lost) | :answer(_, lost) => every id in lost { is_written_off(drives, id) }
+    :written_off(lost) | :survey_answer(_, lost) => every id in lost { is_written_off(drives, id) }
     :settled(drop) => is_settled(drives, drop)
     else => true
   }

@@ -134,7 +134,7 @@ fn Network.free_next(edit self, id: DriveId, is_lost: fn(Envelope) -> Bool) -> B
 
 test "nobody counts on a drive that was freed and taken away, though its announcement was lost" {
   var network = all_holding([session(0)], [0, 0, 1], empty: [0])
-  expect network.free_next(0, envelope => envelope.message is :records(_))
+  expect network.free_next(0, envelope => envelope.message is :newer_records(_))
   expect network.free_next(1, _ => false)
   expect network.holders(session(0)) == [2, 3]
 }
@@ -241,7 +241,7 @@ fn just_dropped() -> Network {
 
 test "a drive announces a drop without waiting for its next turn" {
   announcements = just_dropped().in_flight.filter_map((_, envelope) => {
-    :records([record]) = envelope.message else return none
+    :newer_records([record]) = envelope.message else return none
     (Int(envelope.to), record.place.drive == 0 and record.contents == Contents {})
   })
 

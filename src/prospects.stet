@@ -99,7 +99,7 @@ fn Prospects.of_move(self, recording: Recording, others: OthersRoom) -> Prospect
 // could by taking copies of their own. For any other, making up for absent holders would be a
 // waste.
 pub fn Prospects.stranded_among(self, copies: [Recording], others: OthersRoom) -> Set<Recording> {
-  if @locations.attendance.is_full() { return Set() }
+  if not @locations.attendance.is_anyone_absent() { return Set() }
 
   Set.of(copies.filter(recording => {
     holders = @locations.present(@locations.holders_of(recording).all())

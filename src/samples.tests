@@ -37,7 +37,7 @@ pub fn hearsay(owner: Place, heard: [(Place, Contents)]) -> Locations {
 // The same records, after these drives have missed enough roll calls to be absent.
 pub fn with_absent(drives: [DriveId], take locations: Locations) -> Locations {
   for drive in drives {
-    while not locations.attendance.is_absent(drive) { _ = locations.attendance.should_call(drive) }
+    while not locations.attendance.is_absent(drive) { locations.attendance.count_silence(drive) }
   }
 
   locations

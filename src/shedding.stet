@@ -9,10 +9,10 @@ import ./room { OthersRoom }
 // This is for a drive that wants no copy at all: one that's being freed, or that keeps all its room
 // free. It offers every copy, so the others' spares only matter to it if a copy may be stranded.
 pub fn plan_to_empty(custody: Custody, locations: Locations, rests: Rests) -> Plan {
-  others = if locations.attendance.is_full() {
-    OthersRoom.free(locations)
-  } else {
+  others = if locations.attendance.is_anyone_absent() {
     OthersRoom.with_spares(locations, kept: Set())
+  } else {
+    OthersRoom.free(locations)
   }
 
   prospects = Prospects(custody, locations, rests)
