@@ -2,15 +2,13 @@
 // it.
 import ./custody { Custody }
 import ./fetching { lessens_risk }
-import ./locations { Contents, Locations, Record }
+import ./gossip { Gossip }
+import ./locations { Contents, Locations }
 import ./messages { Drop, Message, News, Outbox }
 import ./plan { Plan }
 import ./planner { Planner }
 import ./prospects { pinned_for_absent }
 import ./recordings { DriveId, Gigabytes, Place, Recording, are_enough }
-import ./survey { Survey }
-
-const turns_between_reminders = 8
 
 // `reserve` is the room that the drive tries to keep free for new recordings.
 pub data Sizes { capacity: Gigabytes, reserve: u32 = 0 } where reserve <= capacity
@@ -21,16 +19,14 @@ pub type Fate = intact | lost | written_off
 pub type Drive {
   pub readonly fate: Fate = :intact,
   pub readonly pins_when_lost: ProofOnly<Set<Drop>> = proof_only(Set()),
-  // These are on its disk, but for what `custody`, `planner` and `survey` forget when they restart.
+  // These are on its disk, but for what `custody`, `planner` and `gossip` forget when they restart.
   pub readonly custody: Custody,
   pub readonly is_being_freed: Bool = false,
   locations: Locations,
   reserve: Int,
-  drive_count: Int,
   turns: Int = 0,
-  turns_since_write_off: Int = 0,
   planner: Planner = Planner(),
-  survey: Survey,
+  gossip: Gossip,
   // This is lost when it loses power.
   awaited: Set<Recording> = Set(),
 }
@@ -38,12 +34,12 @@ pub type Drive {
 pub fn Drive.new(place: Place, sizes: Sizes, drive_count: Int) -> Drive {
   claim result.reserve == sizes.reserve
 
+  others = List.filled_by(drive_count, id => DriveId(id)).filter(id => id != place.drive)
   Drive {
     custody: Custody(place, sizes.capacity),
     locations: Locations(place),
     reserve: sizes.reserve,
-    drive_count,
-    survey: Survey(place.drive, drive_count),
+    gossip: Gossip(others),
   }
 }
 
@@ -219,16 +215,15 @@ fn Drive.wipe(edit self, edit out: Outbox) {
   @is_being_freed = false
   @locations.wipe()
   @turns = 0
-  @turns_since_write_off = 0
   @planner = Planner()
-  @survey = Survey(@custody.place.drive, @drive_count)
-  @survey.restart()
+  @gossip = Gossip(@gossip.others)
+  @gossip.restart()
   @awaited.clear()
   out.report(:wiped)
 }
 
 fn Drive.write_off(edit self, lost: Set<DriveId>) {
-  if not @custody.written_off.has_all(lost) { @turns_since_write_off = 0 }
+  if not @custody.written_off.has_all(lost) { @gossip.hear_new_write_off() }
   @custody.write_off(lost)
   @locations.forget(lost)
 }
@@ -236,7 +231,7 @@ fn Drive.write_off(edit self, lost: Set<DriveId>) {
 fn Drive.restart(edit self) {
   @custody.restart()
   @planner.restart()
-  @survey.restart()
+  @gossip.restart()
   @awaited.clear()
 }
 
@@ -254,7 +249,7 @@ fn Drive.receive(edit self, sender: Place, message: Message, edit out: Outbox) {
     :survey_answer(news, lost) => {
       @write_off(lost)
       @learn(news)
-      @survey.hear_from(sender.drive)
+      @gossip.hear_answer(sender.drive)
     }
     :roll_call => out.send(sender.drive, :present)
     :present => {}
@@ -297,7 +292,7 @@ fn Drive.take_turn(edit self, edit out: Outbox) {
   @turns += 1
   @custody.take_turn(edit out)
 
-  plan = @planner.take_turn(@custody, @locations, @limit(), @survey.unanswered())
+  plan = @planner.take_turn(@custody, @locations, @limit(), @gossip.unanswered())
   changed = @locations.publish(@contents(plan))
   for recording in plan.drops {
     // Saying this keeps the proof quick.
@@ -311,12 +306,14 @@ fn Drive.take_turn(edit self, edit out: Outbox) {
   @awaited = Set.of(fetches)
   for recording in fetches { @ask_for_copy(recording, edit out) }
 
-  if changed is some(record) { @announce(record, edit out) }
-  needs_survey = plan.fetches.any(recording => @survey.is_needed(@locations.holders_of(recording)))
-  if needs_survey { @survey_all(edit out) } else { @ask_one_if_newer(edit out) }
-  @survey.end_turn(has_asked: needs_survey)
-  @call_roll(edit out)
-  @spread_write_offs(edit out)
+  if changed is some(record) { @gossip.announce(record, edit out) }
+  @gossip.ask_around(plan.fetches, @locations, @turns, edit out)
+  if @needs_roll_call() {
+    is_waiting = @planner.is_waiting_for_holder()
+    @gossip.call_roll(edit @locations.attendance, is_waiting, @custody.written_off, edit out)
+  }
+
+  @gossip.spread_write_offs(@custody, @locations, edit out)
 }
 
 // A copy is never said to be staying while it could be dropped, nor between two tries at that.
@@ -334,15 +331,6 @@ fn Drive.contents(self, plan: Plan) -> Contents {
   }
 }
 
-// The others would hear in time by asking around, but a new recording shouldn't wait for that.
-fn Drive.announce(self, record: Frozen<Record>, edit out: Outbox) {
-  claim if @custody.stands_by(old out) { @custody.stands_by(out) }
-
-  for peer in 0..@drive_count {
-    if peer != @custody.place.drive { out.send(peer, :newer_records([record])) }
-  }
-}
-
 // The drive may be taken away before its next turn, so it says at once which copies are gone. That
 // waits for the last open drop, since a new record for each of thousands would be slow.
 fn Drive.announce_drops(edit self, edit out: Outbox) {
@@ -352,12 +340,12 @@ fn Drive.announce_drops(edit self, edit out: Outbox) {
   leaving = last.leaving.filter(recording => @custody.copies.has(recording))
   stranded = last.stranded.intersection(@custody.copies)
   changed = @locations.publish(Contents { ..last, leaving, stranded, room: @room() })
-  if changed is some(record) { @announce(record, edit out) }
+  if changed is some(record) { @gossip.announce(record, edit out) }
 }
 
 fn Drive.may_fetch(self, recording: Recording) -> Bool {
   holders = @locations.holders_of(recording)
-  @survey.allows_fetch(holders, is_at_risk: lessens_risk(@custody.place, holders, recording.rule))
+  @gossip.allows_fetch(holders, is_at_risk: lessens_risk(@custody.place, holders, recording.rule))
 }
 
 // Each turn tries the next holder, since any of them may be unplugged.
@@ -368,60 +356,11 @@ fn Drive.ask_for_copy(self, recording: Recording, edit out: Outbox) {
   out.send(holders[@turns % holders.size].drive, :fetch(recording))
 }
 
-// Each turn asks the next of the other drives.
-fn Drive.ask_one_if_newer(self, edit out: Outbox) {
-  claim if @custody.stands_by(old out) { @custody.stands_by(out) }
-
-  others = @drive_count - 1
-  if others == 0 { return }
-  peer = (@custody.place.drive + 1 + @turns % others) % @drive_count
-  out.send(peer, :ask_if_newer(@locations.versions()))
-}
-
-fn Drive.survey_all(self, edit out: Outbox) {
-  claim if @custody.stands_by(old out) { @custody.stands_by(out) }
-
-  versions = @locations.versions()
-  for peer in 0..@drive_count {
-    if peer != @custody.place.drive { out.send(peer, :survey_question(versions)) }
-  }
-}
-
-// Who is absent matters while some drive wants rid of a copy. After a write-off it also matters to
-// a drive that's in line, or each shelved drive ahead of it would hold up the replacement. One
-// that's waiting for a holder goes on calling the absent, in place of asking for each recording.
-fn Drive.call_roll(edit self, edit out: Outbox) {
-  claim if @custody.stands_by(old out) { @custody.stands_by(out) }
-
-  is_any_leaving = @locations.records.any((_, record) => not record.contents.leaving.is_empty())
-  is_replacing = not @custody.written_off.is_empty() and @planner.is_in_line()
-  is_waiting = @planner.is_waiting_for_holder()
-  if not is_any_leaving and not is_replacing and not is_waiting { return }
-  for peer in 0..@drive_count {
-    if peer == @custody.place.drive { continue }
-    is_called = match @locations.attendance.count_silence(peer) {
-      :heard_lately | :newly_absent => false
-      :quiet => true
-      :still_absent => is_waiting and not @custody.written_off.has(peer)
-    }
-
-    if is_called { out.send(peer, :roll_call) }
-  }
-}
-
-// The word is repeated for good, since a drive that has missed it may be plugged in at any time.
-// One that has just heard it may be new off the shelf itself, so it asks all the others for news.
-fn Drive.spread_write_offs(edit self, edit out: Outbox) {
-  claim if @custody.stands_by(old out) { @custody.stands_by(out) }
-
-  if @custody.written_off.is_empty() { return }
-  turns = @turns_since_write_off
-  @turns_since_write_off += 1
-  if turns % turns_between_reminders != 0 { return }
-
-  for peer in 0..@drive_count {
-    if peer == @custody.place.drive or @custody.written_off.has(peer) { continue }
-    out.send(peer, :written_off(@custody.written_off))
-    if turns == 0 { out.send(peer, :ask_if_newer(@locations.versions())) }
-  }
+// Who is absent matters while some drive wants rid of a copy, or this one is waiting for a holder.
+// After a write-off it also matters to a drive that's in line, or each shelved drive ahead of it
+// would hold up the replacement.
+fn Drive.needs_roll_call(self) -> Bool {
+  @locations.records.any((_, record) => not record.contents.leaving.is_empty())
+    or @planner.is_waiting_for_holder()
+    or (not @custody.written_off.is_empty() and @planner.is_in_line())
 }

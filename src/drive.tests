@@ -1,3 +1,4 @@
+import ./locations { Record }
 import ./messages { Letter }
 import ./samples { place_of, session, with_absent }
 

@@ -16,7 +16,6 @@ const most_restless_turns = 32
 
 // All of this is on the drive's disk, but for the answers.
 pub type Survey {
-  others: Set<DriveId>,
   // The drives that have answered, while it's asking.
   answered: Set<DriveId>? = none,
   turns_since_restart: Int = turns_to_catch_up,
@@ -25,14 +24,7 @@ pub type Survey {
   restless_turns: Int = 0,
 }
 
-pub fn Survey.new(owner: DriveId, drive_count: Int) -> Survey {
-  var others = Set<DriveId>()
-  for drive in 0..drive_count {
-    if drive != owner { others.add(drive) }
-  }
-
-  Survey { others }
-}
+pub fn Survey.new() -> Survey { Survey {} }
 
 pub fn Survey.restart(edit self) {
   if edit @answered is some(drives) { drives.clear() }
@@ -43,10 +35,10 @@ pub fn Survey.hear_from(edit self, drive: DriveId) {
   if edit @answered is some(drives) { drives.add(drive) }
 }
 
-// The drives that it's asking, and has had no answer from.
-pub fn Survey.unanswered(self) -> Set<DriveId> {
+// While it's asking, those of the other drives that it has had no answer from.
+pub fn Survey.unanswered(self, others: [DriveId]) -> Set<DriveId> {
   some(answered) = @answered else return Set()
-  @others.difference(answered)
+  Set.of(others.filter(drive => not answered.has(drive)))
 }
 
 fn Survey.is_just_back(self) -> Bool { @turns_since_restart < turns_to_catch_up }
@@ -56,11 +48,11 @@ pub fn Survey.is_needed(self, holders: Holders) -> Bool {
   @is_just_back() or not holders.leaving.is_empty()
 }
 
-pub fn Survey.allows_fetch(self, holders: Holders, is_at_risk: Bool) -> Bool {
+pub fn Survey.allows_fetch(self, holders: Holders, is_at_risk: Bool, others: [DriveId]) -> Bool {
   if not @is_needed(holders) or @restless_turns >= most_restless_turns { return true }
   some(answered) = @answered else return false
   has_caught_up =
-    not @is_just_back() or answered.size == @others.size or @turns_asking >= turns_to_catch_up
+    not @is_just_back() or answered.size == others.size or @turns_asking >= turns_to_catch_up
   (is_at_risk or has_caught_up) and holders.all().any(holder => answered.has(holder.drive))
 }
 
