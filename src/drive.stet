@@ -212,13 +212,18 @@ fn Drive.wipe(edit self, edit out: Outbox) {
     return out.report(:wipe_refused(@custody.copies.keys().sorted_by(held => held.number)))
   }
 
-  @is_being_freed = false
+  // Only the fields that are named here outlast a wipe. The others are as on a new drive.
   @locations.wipe()
-  @turns = 0
-  @planner = Planner()
-  @gossip = Gossip(@gossip.others)
-  @gossip.restart()
-  @awaited.clear()
+  self = Drive {
+    fate: @fate,
+    pins_when_lost: @pins_when_lost,
+    custody: @custody,
+    locations: @locations,
+    reserve: @reserve,
+    gossip: Gossip(@gossip.others),
+  }
+
+  @restart()
   out.report(:wiped)
 }
 

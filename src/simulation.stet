@@ -87,6 +87,8 @@ pub fn run(scenario: Scenario, faults: Faults, seed: Int, last_tick: Size) -> Si
 pub fn Simulation.is_plugged_in(self, drive: DriveId) -> Bool { @presence[drive] is :plugged_in }
 
 fn Simulation.follow(edit self, cue: Cue) {
+  claim are_same_drives(old @network.drives, @network.drives)
+
   match cue.action {
     :record(recording) => {
       @plug_in(cue.drive)
@@ -143,6 +145,8 @@ fn Simulation.crash(edit self, drive: DriveId) {
 }
 
 fn Simulation.schedule_drive(edit self, drive: DriveId) {
+  claim are_same_drives(old @network.drives, @network.drives)
+
   match @presence[drive] {
     :plugged_in => if @happens(@faults.unplug) {
       @unplug(drive, :away_until(@tick + @rng.between(1, @faults.max_away)))
@@ -168,6 +172,8 @@ fn Simulation.next_job(edit self) -> Job? {
 }
 
 fn Simulation.do_job(edit self, job: Job) {
+  claim are_same_drives(old @network.drives, @network.drives)
+
   match job {
     :turn(drive) => @prompt(drive, :turn)
     :crash(drive) => @crash(drive)
