@@ -25,8 +25,6 @@ pub data Scenario {
   recordings: Map<Text, Recording> = Map(),
   cues: List<Cue> = [],  // in order of time
   last_tick: Tick = 0,   // a line may have a tick and no cue
-  lost_drives: Set<Text> = Set(),
-  lost_buildings: Set<BuildingId> = Set(),
 }
 
 pub fn Scenario.drive_name(self, drive: DriveId) -> Str { @drives.key_at(drive) }
@@ -53,18 +51,28 @@ table usage(word: Str) -> Str {
   else        => "a line that starts with drive, rule or at"
 }
 
+// The scenario so far, and what its lines mean for those below them.
+data Reader {
+  scenario: Scenario = Scenario {},
+  rule: Rule = default_rule,
+  // A line has freed each of these, and none has recorded on it or wiped it since.
+  freed_drives: Set<DriveId> = Set(),
+  lost_drives: Set<DriveId> = Set(),
+  lost_buildings: Set<BuildingId> = Set(),
+}
+
 pub fn parse(text: Str) -> Scenario {
-  var scenario = Scenario {}, rule = default_rule
+  var reader = Reader {}
   for index, line in text.lines() {
-    read_line(edit scenario, edit rule, line) catch problem {
+    reader.read_line(line) catch problem {
       fail BadLine { number: index + 1, problem: problem.text }
     }
   }
 
-  scenario
+  reader.scenario
 }
 
-fn read_line(edit scenario: Scenario, edit rule: Rule, line: Str) {
+fn Reader.read_line(edit self, line: Str) {
   // An editor may start a new line at one of these, which a comment here would then hide.
   if line.trim().char_list().any(c => c is '\u{b}'..='\r' | '\u{85}' | '\u{2028}' | '\u{2029}') {
     fail Problem { text: "lines have to end in LF or CR LF" }
@@ -78,45 +86,47 @@ fn read_line(edit scenario: Scenario, edit rule: Rule, line: Str) {
   match words {
     [] => {}
     ["drive", name, "in", building, "holds", capacity, "GB"] =>
-      scenario.add_drive(name, building, read_sizes(capacity, "0"))
+      @add_drive(name, building, read_sizes(capacity, "0"))
     ["drive", name, "in", building, "holds", capacity, "GB", "keeps", reserve, "GB", "free"] =>
-      scenario.add_drive(name, building, read_sizes(capacity, reserve))
+      @add_drive(name, building, read_sizes(capacity, reserve))
     ["rule", copies, "copy" | "copies", "in", buildings, "building" | "buildings"] =>
-      rule = read_rule(copies, buildings)
-    ["at", tick, "record", title, size, "GB", "on", drive] => {
-      recording = scenario.add_recording(title, read_gigabytes(size), rule)
-      scenario.add_cue(read_number(tick), drive, :record(recording))
-    }
-    ["at", _, "record", ..] => fail expected("record")
-    ["at", tick, "wipe", drive] => scenario.wipe(read_number(tick), drive)
-    ["at", tick, "lose", "all", "in", building] =>
-      scenario.lose_building(read_number(tick), building)
-    ["at", tick, "lose", drive] => scenario.lose_drive(read_number(tick), drive)
-    ["at", _, "lose", ..] => fail expected("lose")
-    ["at", tick, "write", "off", "all", "in", building, "on", other] => scenario.write_off(
-      read_number(tick),
-      scenario.drives_in(scenario.find_building(building)),
-      other,
-    )
-    ["at", tick, "write", "off", drive, "on", other] =>
-      scenario.write_off(read_number(tick), [drive], other)
-    ["at", _, "write", "off", ..] => fail expected("write off")
-    ["at", tick, verb, drive] => scenario.add_cue(read_number(tick), drive, read_action(verb))
+      @rule = read_rule(copies, buildings)
+    ["at", tick, ..] => @read_cue(tick, words[2..])
     else => fail expected(words[0])
   }
 }
 
-fn expected(word: Str) -> Problem { Problem { text: "expected {usage(word)}" } }
-
-fn read_action(verb: Str) -> Action {
-  match verb {
-    "free" => :free
-    "unplug" => :unplug
-    "plug" => :plug
-    "crash" => :crash
+// `words` are those after the tick.
+fn Reader.read_cue(edit self, tick: Str, words: [Str]) {
+  match words {
+    ["record", title, size, "GB", "on", drive] => {
+      recording = @add_recording(title, read_gigabytes(size))
+      @add_cue(read_number(tick), @find_drive(drive), :record(recording))
+    }
+    ["record", ..] => fail expected("record")
+    ["free", drive] => @add_cue(read_number(tick), @find_drive(drive), :free)
+    ["wipe", drive] => @add_cue(read_number(tick), @find_drive(drive), :wipe)
+    ["unplug", drive] => @add_cue(read_number(tick), @find_drive(drive), :unplug)
+    ["plug", drive] => @add_cue(read_number(tick), @find_drive(drive), :plug)
+    ["crash", drive] => @add_cue(read_number(tick), @find_drive(drive), :crash)
+    ["lose", drive] => @add_cue(read_number(tick), @find_drive(drive), :lose)
+    ["lose", "all", "in", building] => @lose_building(read_number(tick), @find_building(building))
+    ["lose", ..] => fail expected("lose")
+    ["write", "off", drive, "on", other] =>
+      @write_off(read_number(tick), [@find_drive(drive)], other)
+    ["write", "off", "all", "in", building, "on", other] =>
+      @write_off(read_number(tick), @drives_in(@find_building(building)), other)
+    ["write", "off", ..] => fail expected("write off")
+    [_, _] => {
+      // The line has the usual shape, so a bad tick is reported ahead of the unknown verb.
+      _ = read_number(tick)
+      fail expected("at")
+    }
     else => fail expected("at")
   }
 }
+
+fn expected(word: Str) -> Problem { Problem { text: "expected {usage(word)}" } }
 
 fn read_number(word: Str) -> u32 {
   if word.parse_digits(10) is some(digits) and u32.of(digits) is some(number) { return number }
@@ -145,8 +155,8 @@ fn read_rule(copies_word: Str, buildings_word: Str) -> Rule {
   Rule { copies, buildings }
 }
 
-fn Scenario.add_drive(edit self, name: Str, building_name: Str, sizes: Sizes) {
-  if @drives.has(name) {
+fn Reader.add_drive(edit self, name: Str, building_name: Str, sizes: Sizes) {
+  if @scenario.drives.has(name) {
     fail Problem { text: "there's already a drive called {name}" }
   }
 
@@ -155,7 +165,7 @@ fn Scenario.add_drive(edit self, name: Str, building_name: Str, sizes: Sizes) {
     fail Problem { text: "all in {building_name} was lost above" }
   }
 
-  @drives[name] = DriveSetup { building, sizes }
+  @scenario.drives[name] = DriveSetup { building, sizes }
 }
 
 // Two ways of typing a name mustn't count as separate buildings.
@@ -163,85 +173,83 @@ fn building_key(name: Str) -> Text {
   unicode.name_key(unicode.split_where(name, unicode.is_default_ignorable).join(""))
 }
 
-fn Scenario.find_building(self, name: Str) -> BuildingId {
-  number = @buildings.position(building_key(name))
+fn Reader.find_building(self, name: Str) -> BuildingId {
+  number = @scenario.buildings.position(building_key(name))
     else fail Problem { text: "no building above is called {name}" }
   BuildingId(number)
 }
 
-fn Scenario.find_or_add_building(edit self, name: Str) -> BuildingId {
+fn Reader.find_or_add_building(edit self, name: Str) -> BuildingId {
   key = building_key(name)
-  if @buildings.position(key) is some(number) { return BuildingId(number) }
-  @buildings[key] = name
-  BuildingId(@buildings.size - 1)
+  if @scenario.buildings.position(key) is some(number) { return BuildingId(number) }
+  @scenario.buildings[key] = name
+  BuildingId(@scenario.buildings.size - 1)
 }
 
-fn Scenario.add_recording(edit self, title: Str, gigabytes: Gigabytes, rule: Rule) -> Recording {
-  if @recordings.has(title) {
+fn Reader.add_recording(edit self, title: Str, gigabytes: Gigabytes) -> Recording {
+  if @scenario.recordings.has(title) {
     fail Problem { text: "there's already a recording called {title}" }
   }
 
-  recording = Recording { number: @recordings.size, gigabytes, rule }
-  @recordings[title] = recording
+  recording = Recording { number: @scenario.recordings.size, gigabytes, rule: @rule }
+  @scenario.recordings[title] = recording
   recording
 }
 
-fn Scenario.find_drive(self, name: Str) -> DriveId {
-  @drives.position(name) else fail Problem { text: "no drive above is called {name}" }
+fn Reader.find_drive(self, name: Str) -> DriveId {
+  @scenario.drives.position(name) else fail Problem { text: "no drive above is called {name}" }
 }
 
-// The names of the building's drives, in the order that they were declared.
-fn Scenario.drives_in(self, building: BuildingId) -> List<Text> {
-  @drives.keys().filter(name => @drives[name].building == building)
+// The building's drives, in the order that they were declared.
+fn Reader.drives_in(self, building: BuildingId) -> List<DriveId> {
+  List
+    .filled_by(@scenario.drives.size, drive => DriveId(drive))
+    .filter(drive => @scenario.drives.value_at(drive).building == building)
 }
 
-fn Scenario.advance_to(edit self, tick: Tick) {
-  if @last_tick > tick {
-    fail Problem { text: "tick {tick} is earlier than tick {@last_tick} above" }
+fn Reader.advance_to(edit self, tick: Tick) {
+  if @scenario.last_tick > tick {
+    fail Problem { text: "tick {tick} is earlier than tick {@scenario.last_tick} above" }
   }
 
-  @last_tick = tick
+  @scenario.last_tick = tick
 }
 
-fn Scenario.add_cue(edit self, tick: Tick, name: Str, action: Action) {
-  drive = @find_drive(name)
-  if @lost_drives.has(name) { fail Problem { text: "{name} was lost above" } }
+// Adds the cue if the lines above allow it. Of several mistakes, the first one here is reported,
+// since freeing a drive wouldn't mend a wipe that's out of order or names a lost one.
+fn Reader.add_cue(edit self, tick: Tick, drive: DriveId, action: Action) {
+  if @lost_drives.has(drive) {
+    fail Problem { text: "{@scenario.drive_name(drive)} was lost above" }
+  }
+
   @advance_to(tick)
-  @cues.push(Cue { tick, drive, action })
-}
+  if action is :wipe and not @freed_drives.has(drive) {
+    fail Problem { text: "{@scenario.drive_name(drive)} has to be freed before it's wiped" }
+  }
 
-fn Scenario.wipe(edit self, tick: Tick, name: Str) {
-  was_freed = @is_freed(@find_drive(name))
-  @add_cue(tick, name, :wipe)
-  if not was_freed {
-    fail Problem { text: "{name} has to be freed before it's wiped" }
+  @scenario.cues.push(Cue { tick, drive, action })
+  match action {
+    :free => @freed_drives.add(drive)
+    :record(_) | :wipe => @freed_drives.swap_remove(drive)
+    :lose => @lost_drives.add(drive)
+    :unplug | :plug | :crash | :write_off(_) => {}
   }
 }
 
-// A line has freed the drive, and none has recorded on it or wiped it since.
-fn Scenario.is_freed(self, drive: DriveId) -> Bool {
-  last = @cues.last_where(cue => cue.drive == drive and cue.action is :free | :record(_) | :wipe)
-  last?.action is some(:free)
-}
-
-fn Scenario.lose_drive(edit self, tick: Tick, name: Str) {
-  @add_cue(tick, name, :lose)
-  @lost_drives.add(name)
-}
-
-fn Scenario.lose_building(edit self, tick: Tick, name: Str) {
-  building = @find_building(name)
+fn Reader.lose_building(edit self, tick: Tick, building: BuildingId) {
   @advance_to(tick)
   @lost_buildings.add(building)
   for drive in @drives_in(building) {
-    if not @lost_drives.has(drive) { @lose_drive(tick, drive) }
+    if not @lost_drives.has(drive) { @add_cue(tick, drive, :lose) }
   }
 }
 
-fn Scenario.write_off(edit self, tick: Tick, names: [Text], other: Str) {
-  for name in names {
-    drive = @find_drive(name)
-    if not @lost_drives.has(name) { fail Problem { text: "no line above has lost {name}" } }
-    @add_cue(tick, other, :write_off(drive))
+fn Reader.write_off(edit self, tick: Tick, drives: [DriveId], other: Str) {
+  for drive in drives {
+    if not @lost_drives.has(drive) {
+      fail Problem { text: "no line above has lost {@scenario.drive_name(drive)}" }
+    }
+
+    @add_cue(tick, @find_drive(other), :write_off(drive))
   }
 }

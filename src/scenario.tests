@@ -85,6 +85,18 @@ test "a mistake is reported with its line" {
   expect parse("{every_kind_of_line}\n{line}") fails bad and bad == BadLine { number: 12, problem }
 }
 
+test "a line with two mistakes is always reported for the same one" {
+  (line, problem) = each(
+    ("at x erase desk", "x isn't a whole number from 0 to 4294967295"),
+    ("at x erase", "expected at TICK record|free|wipe|unplug|plug|crash|lose|write off ..."),
+    ("at x record ska 1 GB on desk", "there's already a recording called ska"),
+    ("at 4 wipe vault", "tick 4 is earlier than tick 5 above"),
+    ("at 4 free bag", "no drive above is called bag"),
+    ("at 6 write off vault on bag", "no line above has lost vault"),
+  )
+  expect parse("{every_kind_of_line}\n{line}") fails bad and bad == BadLine { number: 12, problem }
+}
+
 test "any damage is either read or reported" (position: u16, letter: Char) {
   at = Int(position) % every_kind_of_line.size
   _ = parse("{every_kind_of_line[..at]}{letter}{every_kind_of_line[at + 1..]}") catch bad {
