@@ -76,6 +76,11 @@ fn run_studio(text: Str, options: Str = no_faults) -> CommandResult {
   run_command("studio.txt {options}")
 }
 
+// Runs the studio with each seed from 1 to `seeds`, and checks each outcome.
+fn on_each_seed(seeds: Int, studio: Str, options: Str = no_faults, check: fn(CommandResult)) {
+  for seed in 1..=seeds { check(run_studio(studio, "{options} --seed {seed}")) }
+}
+
 const lone_desk = "drive desk in town holds 100 GB"
 const one_copy = "rule 1 copy in 1 building"
 
@@ -206,10 +211,9 @@ test "a copy that only an unplugged drive could take stays, and gives 4" with sc
     at 100 free console
     """
   with_files(() => {
-    for seed in 1..=10 {
-      outcome = run_studio(studio, "{no_faults} --seed {seed}")
+    on_each_seed(10, studio, outcome => {
       expect outcome.exit_code == 4 and outcome.stdout.contains("it still holds dub")
-    }
+    })
   })
 }
 
@@ -230,10 +234,9 @@ const shelved_copy = """
 
 test "a drive is freed without the pin of one that's on the shelf" with scenarios {
   with_files(() => {
-    for seed in 1..=10 {
-      outcome = run_studio(shelved_copy, "{no_faults} --seed {seed}")
+    on_each_seed(10, shelved_copy, outcome => {
       expect outcome.exit_code == 0 and outcome.stdout.contains("dub, pinned on rack, vault")
-    }
+    })
   })
 }
 
@@ -278,9 +281,7 @@ test "a drive gets its reserve back without the room of one that's on the shelf"
     at 300 record horns 30 GB on console
     """
   with_files(() => {
-    for seed in 1..=10 {
-      expect run_studio(studio, "{no_faults} --seed {seed}").exit_code == 0
-    }
+    on_each_seed(10, studio, outcome => { expect outcome.exit_code == 0 })
   })
 }
 
@@ -294,9 +295,7 @@ test "a drive is freed though every message is up to 60 ticks late" with scenari
     """
   slow = "--loss 0 --repeat 0 --delay 100 --max-delay 60 --crash 0 --unplug 0 --until 3000"
   with_files(() => {
-    for seed in 1..=10 {
-      expect run_studio(studio, "{slow} --seed {seed}").exit_code == 0
-    }
+    on_each_seed(10, studio, slow, outcome => { expect outcome.exit_code == 0 })
   })
 }
 
@@ -480,20 +479,16 @@ test "a drive that's only unplugged can't be written off" with scenarios {
 
 test "a loss that's written off and made good gives 0" with scenarios {
   with_files(() => {
-    for seed in 1..=10 {
-      outcome =
-        run_studio("{lost_vault}\nat 110 write off vault on rack", "{no_faults} --seed {seed}")
+    on_each_seed(10, "{lost_vault}\nat 110 write off vault on rack", outcome => {
       expect outcome.exit_code == 0 and outcome.stdout.contains("dub from rack")
-    }
+    })
   })
 }
 
 test "a write-off frees the copy that was pinned for the lost drive's drop" with scenarios {
   studio = "{lost_mid_drop("shuttle")}\nat 70 free rack\nat 150 write off shuttle on vault"
   with_files(() => {
-    for seed in 1..=10 {
-      expect run_studio(studio, "{no_faults} --seed {seed}").exit_code == 0
-    }
+    on_each_seed(10, studio, outcome => { expect outcome.exit_code == 0 })
   })
 }
 
@@ -512,9 +507,7 @@ test "a write-off outlasts a crash, and reaches a drive that's plugged in later"
     at 500 plug bag
     """
   with_files(() => {
-    for seed in 1..=5 {
-      expect run_studio(studio, "--until 2000 --seed {seed}").exit_code == 0
-    }
+    on_each_seed(5, studio, "--until 2000", outcome => { expect outcome.exit_code == 0 })
   })
 }
 
@@ -566,9 +559,7 @@ test "a wiped drive takes the copies that a lost one had" with scenarios {
   studio = "{trio}\n{tour}\nat 700 lose vault\nat 710 write off vault on rack"
   with_files(() => {
     expect run_studio(studio).exit_code == 1
-    for seed in 1..=5 {
-      expect run_studio("{studio}\nat 800 wipe shuttle", "{no_faults} --seed {seed}").exit_code == 0
-    }
+    on_each_seed(5, "{studio}\nat 800 wipe shuttle", outcome => { expect outcome.exit_code == 0 })
   })
 }
 
@@ -582,11 +573,10 @@ test "another drive can move its copies to a wiped one, again and again" with sc
     at 1410 free vault
     """
   with_files(() => {
-    for seed in 1..=5 {
-      expect run_studio(once, "--until 2000 --seed {seed}").exit_code == 0
-      outcome = run_studio(again, "{no_faults} --seed {seed}")
+    on_each_seed(5, once, "--until 2000", outcome => { expect outcome.exit_code == 0 })
+    on_each_seed(5, again, outcome => {
       expect outcome.exit_code == 0 and outcome.stdout.count("wiped\n") == 3
-    }
+    })
   })
 }
 
@@ -719,9 +709,7 @@ test "a drive that's just back gives its room to a recording at risk, and what's
   (gigabytes, exit_code) = each((60, 4), (120, 0))
   studio = bag_comes_back(gigabytes, leaves_by, returns_by)
   with_files(() => {
-    for seed in 1..=10 {
-      expect run_studio(studio, "{no_faults} --seed {seed}").exit_code == exit_code
-    }
+    on_each_seed(10, studio, outcome => { expect outcome.exit_code == exit_code })
   })
 }
 
@@ -746,10 +734,8 @@ test "a lost copy is replaced, though a drive was unplugged just after it droppe
   // Whether the bag is then safe to free depends on how soon it fetched horns.
   freed = studio.replace("at 102", "at 102 free bag\nat 102")
   with_files(() => {
-    for seed in 1..=10 {
-      expect run_studio(studio, "{no_faults} --seed {seed}").exit_code == 0
-      expect run_studio(freed, "{no_faults} --seed {seed}").stdout.ends_with("at risk\n  none\n")
-    }
+    on_each_seed(10, studio, outcome => { expect outcome.exit_code == 0 })
+    on_each_seed(10, freed, outcome => { expect outcome.stdout.ends_with("at risk\n  none\n") })
   })
 }
 
@@ -775,11 +761,10 @@ test "the last room goes to a recording at risk, though a freed drive was taken 
     at 500 wipe bag
     """
   with_files(() => {
-    for seed in 1..=10 {
-      outcome = run_studio(studio, "{no_faults} --seed {seed}")
+    on_each_seed(10, studio, outcome => {
       expect outcome.exit_code == 4
       expect outcome.stdout.contains("NOT safe to free: it still holds horns")
-    }
+    })
   })
 }
 
@@ -799,8 +784,6 @@ test "a spare copy makes way, so that another drive gets its reserve back" with 
     at 1000 record drums 30 GB on console
     """
   with_files(() => {
-    for seed in 1..=5 {
-      expect run_studio(studio, "{no_faults} --seed {seed}").exit_code == 0
-    }
+    on_each_seed(5, studio, outcome => { expect outcome.exit_code == 0 })
   })
 }
