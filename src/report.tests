@@ -1,4 +1,4 @@
-import ./samples { random_studio, touring_studio, unlucky_studio }
+import ./studios { small_studio, studio_with_wipes, studio_with_losses }
 import ./scenario { Action, parse }
 import ./simulation { Faults }
 
@@ -213,9 +213,9 @@ fn in_words(copies: Int, buildings: Int) -> Text {
 test "whenever a run stops, the printed drives and risks are what's really there" {
   (seed, last_tick) = (each(0..25), each(0, 20, 45, 70, 100, 150))
   scenario = each(
-    random_studio(seed),
-    unlucky_studio(seed, 60, write_off_chance: 70),
-    touring_studio(seed, 150),
+    small_studio(seed),
+    studio_with_losses(seed, 60, write_off_chance: 70),
+    studio_with_wipes(seed, 150),
   )
   faults = Faults {
     loss: 20,

@@ -1,8 +1,9 @@
 import random
 import ./recordings { BuildingId, Place, Recording }
-import ./samples {
-  brimming_studio, cramped_studio, crowded_studio, overflowing_studio, random_studio,
-  shelving_studio, swapping_studio, swapping_text, touring_studio, unlucky_studio,
+import ./studios {
+  studio_with_reserves, studio_with_bursts, studio_with_many_drives, studio_with_one_recorder,
+  small_studio, studio_with_shelving, studio_with_latecomers, script_with_latecomers,
+  studio_with_wipes, studio_with_losses,
 }
 import ./scenario { Action, parse }
 
@@ -152,7 +153,7 @@ test "under any faults, no message outlasts the longest delay" (
   faults: Faults,
   max_delay: ShortSpan,
 ) {
-  expect count_too_late(random_studio(seed), Faults { ..faults, max_delay }, seed, 20) == 0
+  expect count_too_late(small_studio(seed), Faults { ..faults, max_delay }, seed, 20) == 0
 }
 
 fn used_on(drive: DriveId, held: [(DriveId, Recording)]) -> Int {
@@ -245,7 +246,7 @@ test "under any faults, the log matches the drives and shows no harmful drop" (
   seed: Int,
   faults: Faults,
 ) {
-  scenario = random_studio(seed)
+  scenario = small_studio(seed)
   audit(scenario, run(scenario, faults, seed, 150))
 }
 
@@ -257,7 +258,7 @@ fn transfers_after(tick: Int, simulation: Simulation) -> List<Entry> {
 
 test "even crowded drives come to rest, and don't pass copies around forever" {
   seed = each(0..60)
-  scenario = random_studio(seed)
+  scenario = small_studio(seed)
   simulation = run(scenario, each(Faults {}, rough), seed, 1000)
   audit(scenario, simulation)
   expect transfers_after(800, simulation) == []
@@ -331,27 +332,27 @@ fn expect_no_useful_room(scenario: Scenario, network: Network) {
 
 test "in the end, no drive has room for a copy that would help a recording" {
   seed = each(0..100)
-  scenario = random_studio(seed)
+  scenario = small_studio(seed)
   faults = Faults { loss: 20, delay: 20, max_delay: 5 }
   expect_no_useful_room(scenario, run(scenario, faults, seed, 600).network)
 }
 
 test "no useful room is left, however often drives restart and whichever are on the shelf" {
   (seed, crash, unplug) = (each(0..4), each(0, 10, 100), each(0, 30))
-  scenario = shelving_studio(seed, drives: 10, capacity: 1000)
+  scenario = studio_with_shelving(seed, drives: 10, capacity: 1000)
   faults = Faults { crash, unplug, max_away: 3 }
   expect_no_useful_room(scenario, run(scenario, faults, seed, 600).network)
 }
 
 test "no useful room is left, even if there's too little for what's on the shelf" {
   seed = each(0..40)
-  scenario = shelving_studio(seed, drives: 5, capacity: 60)
+  scenario = studio_with_shelving(seed, drives: 5, capacity: 60)
   expect_no_useful_room(scenario, run(scenario, Faults { loss: 20 }, seed, 400).network)
 }
 
 test "no spare copy keeps out a recording at risk, and making way for one comes to an end" {
   seed = each(0..60)
-  scenario = overflowing_studio(seed)
+  scenario = studio_with_one_recorder(seed)
   simulation = run(scenario, Faults { loss: 10 }, seed, 600)
   audit(scenario, simulation)
   expect_no_useful_room(scenario, simulation.network)
@@ -548,7 +549,7 @@ fn expect_no_drive_is_held_up(scenario: Scenario, network: Network, is_room_kept
 
 test "200 ticks after the last cue, no drive waits for what those plugged in could do" {
   (seed, most_capacity) = (each(0..60), each(100, 600))
-  scenario = swapping_studio(seed, most_capacity)
+  scenario = studio_with_latecomers(seed, most_capacity)
   simulation = run(scenario, Faults {}, seed, 310)
   audit(scenario, simulation)
   expect_no_drive_is_held_up(scenario, simulation.network)
@@ -556,7 +557,7 @@ test "200 ticks after the last cue, no drive waits for what those plugged in cou
 
 test "however late the messages are, each drop that's allowed is made in the end" {
   (seed, max_delay) = (each(0..10), each(u32(10), 60, 300))
-  scenario = swapping_studio(seed, 600)
+  scenario = studio_with_latecomers(seed, 600)
   simulation = run(scenario, Faults { delay: 100, max_delay }, seed, 500 + 15 * max_delay)
   audit(scenario, simulation)
   expect_no_drive_is_held_up(scenario, simulation.network)
@@ -564,7 +565,7 @@ test "however late the messages are, each drop that's allowed is made in the end
 
 test "transfers come to an end while drives are on the shelf, and again when they're back" {
   (seed, faults) = (each(0..30), each(Faults {}, rough))
-  text = swapping_text(seed, 150)
+  text = script_with_latecomers(seed, 150)
   returns = List.filled_by(parse(text).drives.size, drive => "at 700 plug d{drive}\n")
   scenario = parse(text + returns.join(""))
   simulation = run(scenario, faults, seed, 1300)
@@ -627,7 +628,7 @@ test "a drive is freed within 200 ticks, however many roomy drives are on the sh
 test "many full drives come to rest on a slow network" {
   set_time_limit(120s)
   seed = each(0..4)
-  scenario = crowded_studio(seed)
+  scenario = studio_with_many_drives(seed)
   simulation = run(scenario, Faults { delay: 100, max_delay: 60 }, seed, 1200)
   audit(scenario, simulation)
   expect transfers_after(1000, simulation).is_empty()
@@ -705,13 +706,13 @@ test "under any faults and losses, the log matches the drives and shows no harmf
   seed: Int,
   faults: Faults,
 ) {
-  scenario = unlucky_studio(seed, 150, write_off_chance: 70)
+  scenario = studio_with_losses(seed, 150, write_off_chance: 70)
   audit(scenario, run(scenario, faults, seed, 150))
 }
 
 test "200 ticks after the write-offs, no useful room is left and no drive is held up" {
   (seed, most_capacity) = (each(0..100), each(100, 600))
-  scenario = unlucky_studio(seed, most_capacity, write_off_chance: 100)
+  scenario = studio_with_losses(seed, most_capacity, write_off_chance: 100)
   simulation = run(scenario, Faults {}, seed, 319)
   audit(scenario, simulation)
   expect_no_useful_room(scenario, simulation.network)
@@ -720,7 +721,7 @@ test "200 ticks after the write-offs, no useful room is left and no drive is hel
 
 test "after losses, transfers come to an end and each write-off reaches each drive in use" {
   (seed, faults) = (each(0..40), each(Faults {}, rough))
-  scenario = unlucky_studio(seed, 150, write_off_chance: 70)
+  scenario = studio_with_losses(seed, 150, write_off_chance: 70)
   simulation = run(scenario, faults, seed, 900)
   audit(scenario, simulation)
   expect transfers_after(700, simulation) == []
@@ -746,13 +747,13 @@ test "under any faults and wipes, the log matches the drives and shows no harmfu
   seed: Int,
   faults: Faults,
 ) {
-  scenario = touring_studio(seed, 300)
+  scenario = studio_with_wipes(seed, 300)
   audit(scenario, run(scenario, faults, seed, 150))
 }
 
 test "200 ticks after the wipes, no useful room is left and no drive is held up" {
   seed = each(0..100)
-  scenario = touring_studio(seed, 600)
+  scenario = studio_with_wipes(seed, 600)
   simulation = run(scenario, Faults {}, seed, 319)
   audit(scenario, simulation)
   expect_no_useful_room(scenario, simulation.network)
@@ -763,7 +764,7 @@ test "after wipes, transfers come to an end and no pin waits on a drive that's i
   var events = List<Event>()
   faults = each(Faults {}, rough)
   for seed in 0..40 {
-    scenario = touring_studio(seed, 150)
+    scenario = studio_with_wipes(seed, 150)
     simulation = run(scenario, faults, seed, 900)
     audit(scenario, simulation)
     expect transfers_after(700, simulation) == []
@@ -847,7 +848,7 @@ fn expect_no_move_takes_needed_room(scenario: Scenario, simulation: Simulation) 
 
 test "with no faults, a move never takes the room that a recording at risk needs" {
   seed = each(0..200)
-  scenario = cramped_studio(seed)
+  scenario = studio_with_bursts(seed)
   expect_no_move_takes_needed_room(scenario, run(scenario, Faults {}, seed, 1000))
 }
 
@@ -878,7 +879,7 @@ test "nobody counts on a copy that a drive dropped just before it was taken away
   (faults, ticks) = each((Faults {}, 200), (Faults { loss: 60 }, 600))
   var cases = 0
   for seed in 0..100 {
-    scenario = cut_off_after_drop(cramped_studio(seed), faults, seed) else continue
+    scenario = cut_off_after_drop(studio_with_bursts(seed), faults, seed) else continue
     simulation = run(scenario, faults, seed, scenario.last_tick + ticks)
     audit(scenario, simulation)
     expect_no_room_for_one_at_risk(scenario, simulation.network)
@@ -891,7 +892,7 @@ test "nobody counts on a copy that a drive dropped just before it was taken away
 
 test "no drive stays into its reserve while another could drop spares and take a copy off it" {
   seed = each(0..200)
-  scenario = brimming_studio(seed)
+  scenario = studio_with_reserves(seed)
   simulation = run(scenario, Faults {}, seed, 600)
   audit(scenario, simulation)
   expect_no_drive_is_held_up(scenario, simulation.network, is_room_kept: true)
