@@ -565,9 +565,9 @@ test "however late the messages are, each drop that's allowed is made in the end
 
 test "transfers come to an end while drives are on the shelf, and again when they're back" {
   (seed, faults) = (each(0..30), each(Faults {}, rough))
-  text = script_with_latecomers(seed, 150)
-  returns = List.filled_by(parse(text).drives.size, drive => "at 700 plug d{drive}\n")
-  scenario = parse(text + returns.join(""))
+  var script = script_with_latecomers(seed, 150)
+  for drive in 0..script.scenario().drives.size { script.cue(700, :plug, drive) }
+  scenario = script.scenario()
   simulation = run(scenario, faults, seed, 1300)
   audit(scenario, simulation)
   expect transfers_after(550, simulation).all(entry => 700 <= entry.tick <= 1150)

@@ -1,135 +1,141 @@
 // Scenarios that are drawn from a seed. Each kind is named for what it makes common.
 import random
-import ./scenario { Scenario, parse }
+import ./scenario { Scenario }
+import ./scripts { Loss, Script }
+
+// A rule of up to 3 copies, in up to this many buildings.
+fn draw_rule(edit script: Script, edit rng: random.Rng, most_buildings: Int) {
+  copies = rng.between(1, 3)
+  script.rule(copies, buildings: rng.between(1, min(copies, most_buildings)))
+}
 
 // A small studio that's often short of room or buildings. All its cues come before tick 120.
 pub fn small_studio(seed: Int) -> Scenario {
-  var rng = random.new(seed), text = ""
+  var rng = random.new(seed), script = Script()
   drives = rng.between(1, 6)
   for drive in 0..drives {
-    text.add("drive d{drive} in b{rng.below(3)} holds {rng.between(30, 150)} GB")
-    text.add(" keeps {rng.below(30)} GB free\n")
+    script.drive(
+      drive,
+      building: rng.below(3),
+      capacity: rng.between(30, 150),
+      reserve: rng.below(30),
+    )
   }
 
   for tick in 0..120 by 8 {
-    copies = rng.between(1, 3)
-    text.add("rule {copies} copies in {rng.between(1, copies)} buildings\n")
-    text.add("at {tick} record r{tick} {rng.between(1, 30)} GB on d{rng.below(drives)}\n")
-    while rng.below(5) == 0 { text.add("at {tick} free d{rng.below(drives)}\n") }
+    draw_rule(edit script, edit rng, most_buildings: 3)
+    script.record(tick, gigabytes: rng.between(1, 30), drive: rng.below(drives))
+    while rng.below(5) == 0 { script.cue(tick, :free, rng.below(drives)) }
   }
 
-  parse(text)
+  script.scenario()
 }
 
 // A studio whose drives are unplugged one after another, often just as the others hear of a new
 // recording on them. Only another recording brings one back. All its cues come before tick 120.
 pub fn studio_with_shelving(seed: Int, drives: Int, capacity: Int) -> Scenario {
-  var rng = random.new(seed), text = ""
-  for drive in 0..drives {
-    text.add("drive d{drive} in b{rng.below(3)} holds {capacity} GB\n")
-  }
+  var rng = random.new(seed), script = Script()
+  for drive in 0..drives { script.drive(drive, rng.below(3), capacity) }
 
   for tick in 10..120 by 10 {
     (copies, drive) = (rng.between(2, 3), rng.below(drives))
-    text.add("rule {copies} copies in {rng.between(1, copies)} buildings\n")
-    text.add("at {tick} record r{tick} {rng.between(1, 30)} GB on d{drive}\n")
-    if rng.below(3) == 0 { text.add("at {tick + 1} unplug d{drive}\n") }
-    for _ in 0..drives / 4 { text.add("at {tick + 1} unplug d{rng.below(drives)}\n") }
+    script.rule(copies, buildings: rng.between(1, copies))
+    script.record(tick, rng.between(1, 30), drive)
+    if rng.below(3) == 0 { script.cue(tick + 1, :unplug, drive) }
+    for _ in 0..drives / 4 { script.cue(tick + 1, :unplug, rng.below(drives)) }
   }
 
-  parse(text)
+  script.scenario()
 }
 
 // A studio that records on one drive, which wants rid of more than the others can hold. Some of
 // those end up on the shelf. All its cues come before tick 120.
 pub fn studio_with_one_recorder(seed: Int) -> Scenario {
-  var rng = random.new(seed)
-  var text = "drive d0 in b0 holds 300 GB keeps {rng.between(200, 300)} GB free\n"
+  var rng = random.new(seed), script = Script()
+  script.drive(0, building: 0, capacity: 300, reserve: rng.between(200, 300))
   others = rng.between(2, 4)
   for drive in 1..=others {
-    text.add("drive d{drive} in b{rng.between(1, 2)} holds {rng.between(30, 80)} GB\n")
+    script.drive(drive, building: rng.between(1, 2), capacity: rng.between(30, 80))
   }
 
   for tick in 0..120 by 20 {
     copies = rng.between(1, 3)
-    text.add("rule {copies} copies in {copies} buildings\n")
-    text.add("at {tick} record r{tick} {rng.between(10, 40)} GB on d0\n")
-    if rng.below(6) == 0 { text.add("at {tick} unplug d{rng.between(1, others)}\n") }
+    script.rule(copies, buildings: copies)
+    script.record(tick, gigabytes: rng.between(10, 40), drive: 0)
+    if rng.below(6) == 0 { script.cue(tick, :unplug, rng.between(1, others)) }
   }
 
-  parse(text)
+  script.scenario()
 }
 
 // A studio whose recordings go to some of its drives while the others are away. Then those come
 // back, one or two drives are shelved, and some are freed. All its cues come before tick 120.
 pub fn studio_with_latecomers(seed: Int, most_capacity: Int) -> Scenario {
-  parse(script_with_latecomers(seed, most_capacity))
+  script_with_latecomers(seed, most_capacity).scenario()
 }
 
-pub fn script_with_latecomers(seed: Int, most_capacity: Int) -> Text {
-  var rng = random.new(seed), text = ""
+pub fn script_with_latecomers(seed: Int, most_capacity: Int) -> Script {
+  var rng = random.new(seed), script = Script()
   drives = rng.between(4, 7)
   for drive in 0..drives {
     capacity = rng.between(most_capacity / 3, most_capacity)
     reserve = if rng.below(4) == 0 { max(capacity - rng.below(60), 0) } else { 0 }
-    text.add("drive d{drive} in b{rng.below(3)} holds {capacity} GB keeps {reserve} GB free\n")
+    script.drive(drive, rng.below(3), capacity, reserve)
   }
 
   early = rng.between(2, drives)
-  for drive in early..drives { text.add("at 0 unplug d{drive}\n") }
+  for drive in early..drives { script.cue(0, :unplug, drive) }
   for tick in 0..60 by 10 {
-    copies = rng.between(1, 3)
-    text.add("rule {copies} copies in {rng.between(1, min(copies, 2))} buildings\n")
-    text.add("at {tick} record r{tick} {rng.between(5, 30)} GB on d{rng.below(early)}\n")
+    draw_rule(edit script, edit rng, most_buildings: 2)
+    script.record(tick, gigabytes: rng.between(5, 30), drive: rng.below(early))
   }
 
-  for drive in early..drives { text.add("at 80 plug d{drive}\n") }
-  for _ in 0..2 { text.add("at 90 unplug d{rng.below(drives)}\n") }
-  for tick in [90, 110] { text.add("at {tick} free d{rng.below(early)}\n") }
-  text
+  for drive in early..drives { script.cue(80, :plug, drive) }
+  for _ in 0..2 { script.cue(90, :unplug, rng.below(drives)) }
+  for tick in [90, 110] { script.cue(tick, :free, rng.below(early)) }
+  script
 }
 
 // A studio whose many drives fill up with spare copies, if its network is slow. Then two of them
 // are freed. All its cues come before tick 120.
 pub fn studio_with_many_drives(seed: Int) -> Scenario {
-  var rng = random.new(seed), text = "drive d0 in b0 holds 3000 GB keeps 2900 GB free\n"
+  var rng = random.new(seed), script = Script()
+  script.drive(0, building: 0, capacity: 3000, reserve: 2900)
   drives = rng.between(12, 16)
   for drive in 1..drives {
-    text.add("drive d{drive} in b{drive % 4} holds {6600 / (drives - 3)} GB\n")
+    script.drive(drive, building: drive % 4, capacity: 6600 / (drives - 3))
   }
 
-  text.add("rule 3 copies in 2 buildings\n")
+  script.rule(copies: 3, buildings: 2)
   for tick in 0..40 {
-    text.add("at {tick} record r{tick} {rng.between(10, 90)} GB on d0\n")
+    script.record(tick, gigabytes: rng.between(10, 90), drive: 0)
   }
 
-  parse("{text}at 40 free d1\nat 40 free d2")
+  for drive in [1, 2] { script.cue(40, :free, drive) }
+  script.scenario()
 }
 
 // A studio that loses drives or buildings around the time that others are freed. Each loss is
 // written off with this percent chance. All its cues come before tick 120.
 pub fn studio_with_losses(seed: Int, most_capacity: Int, write_off_chance: Int) -> Scenario {
-  var rng = random.new(seed), text = ""
+  var rng = random.new(seed), script = Script()
   buildings =
     List.filled_by(rng.between(4, 8), drive => if drive < 2 { drive } else { rng.below(4) })
   for drive, building in buildings {
-    text.add(
-      "drive d{drive} in b{building} holds {rng.between(most_capacity / 3, most_capacity)} GB\n"
-    )
+    script.drive(drive, building, capacity: rng.between(most_capacity / 3, most_capacity))
   }
 
-  var left = List.filled_by(buildings.size, drive => drive), to_write_off = List<Text>()
+  var left = List.filled_by(buildings.size, drive => drive), to_write_off = List<Loss>()
   for tick in 0..120 by 4 {
     drive = left[rng.below(left.size)]
     match if tick < 24 { 0 } else { rng.below(12) } {
       0 => {
-        copies = rng.between(1, 3)
-        text.add("rule {copies} copies in {rng.between(1, min(copies, 2))} buildings\n")
-        text.add("at {tick} record r{tick} {rng.between(5, 30)} GB on d{drive}\n")
+        draw_rule(edit script, edit rng, most_buildings: 2)
+        script.record(tick, rng.between(5, 30), drive)
       }
-      1 => text.add("at {tick} unplug d{drive}\n")
-      2 => text.add("at {tick} plug d{drive}\n")
-      3 => text.add("at {tick} free d{drive}\n")
+      1 => script.cue(tick, :unplug, drive)
+      2 => script.cue(tick, :plug, drive)
+      3 => script.cue(tick, :free, drive)
       4 => {
         is_flood = rng.below(3) == 0
         spared = left.filter(other => if is_flood {
@@ -139,123 +145,122 @@ pub fn studio_with_losses(seed: Int, most_capacity: Int, write_off_chance: Int) 
         })
 
         if spared.size < 2 { continue }
-        lost = if is_flood { "all in b{buildings[drive]}" } else { "d{drive}" }
-        text.add("at {tick} free d{left[rng.below(left.size)]}\n")
-        text.add("at {tick + rng.between(1, 3)} lose {lost}\n")
+        loss: Loss = if is_flood { :all_in(buildings[drive]) } else { :drive(drive) }
+        script.cue(tick, :free, left[rng.below(left.size)])
+        script.lose(tick + rng.between(1, 3), loss)
         left = spared
-        if rng.below(100) < write_off_chance { to_write_off.push(lost) }
+        if rng.below(100) < write_off_chance { to_write_off.push(loss) }
       }
-      5..=6 => if to_write_off.last() is some(lost) {
-        text.add("at {tick} write off {lost} on d{drive}\n")
-      }
+      5..=6 => if to_write_off.last() is some(loss) { script.write_off(tick, loss, told: drive) }
       else => {}
     }
   }
 
   // Whoever was told may have been lost or shelved since, so this drive is told of everything.
-  for lost in to_write_off { text.add("at 119 write off {lost} on d{left[0]}\n") }
-  parse(text)
+  for loss in to_write_off { script.write_off(119, loss, told: left[0]) }
+  script.scenario()
 }
 
 // A studio whose drives keep being freed and wiped, often before they're empty. One of them may be
 // lost and written off. All its cues come before tick 120.
 pub fn studio_with_wipes(seed: Int, most_capacity: Int) -> Scenario {
-  var rng = random.new(seed), text = ""
+  var rng = random.new(seed), script = Script()
   var drives = rng.between(4, 7), freed = List<Int>()
   for drive in 0..drives {
-    text.add("drive d{drive} in b{rng.below(3)} holds {rng.between(40, most_capacity)} GB")
-    text.add(" keeps {rng.below(20)} GB free\n")
+    script.drive(
+      drive,
+      building: rng.below(3),
+      capacity: rng.between(40, most_capacity),
+      reserve: rng.below(20),
+    )
   }
 
   for tick in 0..120 by 3 {
     drive = rng.below(drives)
     match if tick < 15 { 0 } else { rng.below(12) } {
       0 => {
-        copies = rng.between(1, 3)
-        text.add("rule {copies} copies in {rng.between(1, min(copies, 2))} buildings\n")
-        text.add("at {tick} record r{tick} {rng.between(5, 30)} GB on d{drive}\n")
+        draw_rule(edit script, edit rng, most_buildings: 2)
+        script.record(tick, rng.between(5, 30), drive)
         freed.retain(other => other != drive)
       }
-      1 => text.add("at {tick} unplug d{drive}\n")
+      1 => script.cue(tick, :unplug, drive)
       2..=5 => {
-        text.add("at {tick} free d{drive}\n")
+        script.cue(tick, :free, drive)
         freed.push_unique(drive)
       }
-      6..=9 if not freed.is_empty() => text.add("at {tick} wipe d{freed.remove(0)}\n")
+      6..=9 if not freed.is_empty() => script.cue(tick, :wipe, freed.remove(0))
       else => {}
     }
 
     if tick == 60 and rng.below(2) == 0 {
       drives -= 1
-      text.add("at 60 lose d{drives}\nat 60 write off d{drives} on d0\n")
+      script.lose(60, :drive(drives))
+      script.write_off(60, :drive(drives), told: 0)
       freed.retain(other => other != drives)
     }
   }
 
-  parse(text)
+  script.scenario()
 }
 
 // A studio with too little room, whose cues come in bursts. So drives come and go in the very tick
 // that others are freed or recorded on. Drive 0 is always there, and hears all the news. The last
 // burst is at tick 900.
 pub fn studio_with_bursts(seed: Int) -> Scenario {
-  var rng = random.new(seed), text = "drive d0 in b0 holds 500 GB\n"
+  var rng = random.new(seed), script = Script()
+  script.drive(0, building: 0, capacity: 500)
   var drives = List.filled_by(rng.between(4, 9), at => at + 1), freed = Set<Int>()
   for drive in drives {
-    text.add("drive d{drive} in b{rng.between(1, 2)} holds {30 * rng.between(1, 2)} GB\n")
+    script.drive(drive, building: rng.between(1, 2), capacity: 30 * rng.between(1, 2))
   }
 
-  for drive in drives[1..] { text.add("at 0 unplug d{drive}\n") }
+  for drive in drives[1..] { script.cue(0, :unplug, drive) }
   for tick in 0..=900 by 100 {
     for number in 0..rng.between(2, 5) {
       drive = drives[rng.below(drives.size)]
       match rng.below(8) {
         0..=1 => {
           target = if rng.below(2) == 0 { 0 } else { drive }
-          text.add("at {tick} record r{tick + number} 30 GB on d{target}\n")
+          script.record(tick, gigabytes: 30, drive: target, number: tick + number)
           freed.swap_remove(target)
         }
-        2..=3 => text.add("at {tick} unplug d{drive}\n")
-        4..=5 =>
-          text.add("at {tick} {if freed.swap_remove(drive) { "wipe" } else { "plug" }} d{drive}\n")
+        2..=3 => script.cue(tick, :unplug, drive)
+        4..=5 => script.cue(tick, if freed.swap_remove(drive) { :wipe } else { :plug }, drive)
         else => {
-          text.add("at {tick} free d{drive}\n")
+          script.cue(tick, :free, drive)
           freed.add(drive)
         }
       }
     }
   }
 
-  parse(text)
+  script.scenario()
 }
 
 // A studio whose small drives fill up with copies, which become spares when the large one comes
 // back. Then one or two drives are recorded on, into their reserves, and some others are shelved.
 // All its cues come before tick 300.
 pub fn studio_with_reserves(seed: Int) -> Scenario {
-  var rng = random.new(seed), text = ""
-  (desks, drives) = (rng.between(1, 2), rng.between(5, 8))
-  for drive in 0..drives {
-    (building, sizes) = if drive < desks {
-      (0, "150 GB keeps {10 * rng.between(5, 12)} GB free")
-    } else if drive == drives - 1 {
-      (1, "500 GB")
-    } else {
-      (max(rng.below(5) - 2, 0), "{10 * rng.between(2, 6)} GB")
-    }
-
-    text.add("drive d{drive} in b{building} holds {sizes}\n")
+  var rng = random.new(seed), script = Script()
+  (desks, large) = (rng.between(1, 2), rng.between(4, 7))
+  for drive in 0..desks {
+    script.drive(drive, building: 0, capacity: 150, reserve: 10 * rng.between(5, 12))
   }
 
-  text.add("at 0 unplug d{drives - 1}\n")
+  for drive in desks..large {
+    script.drive(drive, building: max(rng.below(5) - 2, 0), capacity: 10 * rng.between(2, 6))
+  }
+
+  script.drive(large, building: 1, capacity: 500)
+  script.cue(0, :unplug, large)
   for tick in 0..300 by 25 {
-    if tick == 100 { text.add("at 100 plug d{drives - 1}\n") }
+    if tick == 100 { script.cue(100, :plug, large) }
     copies = rng.choice([1, 2, 2, 2, 2, 3]) else panic("there's a choice")
-    drive = rng.below(if tick < 100 { drives - 1 } else { desks })
-    text.add("rule {copies} copies in {min(copies, 2)} buildings\n")
-    text.add("at {tick} record r{tick} {10 * rng.between(1, 5)} GB on d{drive}\n")
-    if rng.below(12) == 0 { text.add("at {tick + 1} unplug d{rng.below(drives - 1)}\n") }
+    drive = rng.below(if tick < 100 { large } else { desks })
+    script.rule(copies, buildings: min(copies, 2))
+    script.record(tick, 10 * rng.between(1, 5), drive)
+    if rng.below(12) == 0 { script.cue(tick + 1, :unplug, rng.below(large)) }
   }
 
-  parse(text)
+  script.scenario()
 }
