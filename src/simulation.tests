@@ -1,5 +1,9 @@
 import random
-import ./recordings { BuildingId, Place, Recording }
+import ./models/endings {
+  expect_no_drive_is_held_up, expect_no_room_for_one_at_risk, expect_no_useful_room, is_shelved,
+}
+import ./models/rules { meets_rule, would_gain_from }
+import ./recordings { Place, Recording }
 import ./studios {
   studio_with_reserves, studio_with_bursts, studio_with_many_drives, studio_with_one_recorder,
   small_studio, studio_with_shelving, studio_with_latecomers, script_with_latecomers,
@@ -264,72 +268,6 @@ test "even crowded drives come to rest, and don't pass copies around forever" {
   expect transfers_after(800, simulation) == []
 }
 
-// The scenario unplugs or loses the drive, and never brings it back.
-fn is_shelved(drive: DriveId, scenario: Scenario) -> Bool {
-  scenario.cues.last_where(cue => cue.drive == drive) is some(last)
-    and last.action is :unplug | :lose
-}
-
-fn buildings_of(places: [Place]) -> Set<BuildingId> { Set.of(places.map(place => place.building)) }
-
-fn would_gain_from(building: BuildingId, recording: Recording, places: [Place]) -> Bool {
-  buildings = buildings_of(places)
-  places.size < recording.rule.copies
-    or (buildings.size < recording.rule.buildings and not buildings.has(building))
-}
-
-// How many gigabytes the drive could drop, by the pins of drives that aren't on the shelf.
-fn spare_room(id: DriveId, scenario: Scenario, network: Network) -> Int {
-  var room = 0
-  for recording in network.drives[id].custody.copies {
-    others = network.copies_of(recording)
-      .filter(place => place.drive != id and not is_shelved(place.drive, scenario))
-    if others.size >= recording.rule.copies
-        and buildings_of(others).size >= recording.rule.buildings {
-      room += recording.gigabytes
-    }
-  }
-
-  room
-}
-
-// Each drive that's in use, with each recording that it lacks and could get.
-fn possible_fetches(scenario: Scenario, network: Network) -> List<(Place, Recording)> {
-  var fetches = List<(Place, Recording)>()
-  for id, drive in network.drives {
-    if drive.is_being_freed or is_shelved(id, scenario) { continue }
-    for _, recording in scenario.recordings {
-      if drive.custody.copies.has(recording) { continue }
-      if network.copies_of(recording).all(place => is_shelved(place.drive, scenario)) { continue }
-      fetches.push((drive.custody.place, recording))
-    }
-  }
-
-  fetches
-}
-
-// That includes the room that spare copies take up.
-fn expect_no_room_for_one_at_risk(scenario: Scenario, network: Network) {
-  for (place, recording) in possible_fetches(scenario, network) {
-    room = room_on(place.drive, scenario, network) + spare_room(place.drive, scenario, network)
-    if recording.gigabytes <= room {
-      expect not would_gain_from(place.building, recording, network.copies_of(recording))
-    }
-  }
-}
-
-// No drive that's in use has room for a copy that it could get, and that would help a recording.
-fn expect_no_useful_room(scenario: Scenario, network: Network) {
-  expect_no_room_for_one_at_risk(scenario, network)
-  for (place, recording) in possible_fetches(scenario, network) {
-    lasting =
-      network.copies_of(recording).filter(holder => not network.drives[holder.drive].is_being_freed)
-    if recording.gigabytes <= room_on(place.drive, scenario, network) {
-      expect not would_gain_from(place.building, recording, lasting)
-    }
-  }
-}
-
 test "in the end, no drive has room for a copy that would help a recording" {
   seed = each(0..100)
   scenario = small_studio(seed)
@@ -479,72 +417,6 @@ test "a drive that would rather move a copy drops one, if the only room is on th
     at 60 record dub 40 GB on desk
     """)
   expect titles_on("desk", scenario, run(scenario, Faults {}, each(0..5), 260)) == ["dub"]
-}
-
-fn meets_rule(recording: Recording, places: [Place]) -> Bool {
-  places.size >= recording.rule.copies and buildings_of(places).size >= recording.rule.buildings
-}
-
-// How many gigabytes the drive is short of what it may use, which is negative if it's past that.
-fn room_on(id: DriveId, scenario: Scenario, network: Network) -> Int {
-  (drive, sizes) = (network.drives[id], scenario.drives.value_at(id).sizes)
-  (if drive.is_being_freed { 0 } else { Int(sizes.capacity) - sizes.reserve }) - drive.custody.used
-}
-
-// The drive's free room, with that of the copies that it could drop on the word of drives that are
-// plugged in and not being freed.
-fn room_to_be_had(id: DriveId, scenario: Scenario, network: Network) -> Int {
-  custody = network.drives[id].custody
-  spares = custody.copies.keys().filter(recording => {
-    keepers = network.copies_of(recording).filter(place => {
-      place.drive != id
-        and not is_shelved(place.drive, scenario)
-        and not network.drives[place.drive].is_being_freed
-    })
-
-    meets_rule(recording, keepers) and not custody.pins.any(pin => pin.recording == recording)
-  })
-
-  room_on(id, scenario, network) + spares.sum(recording => Int(recording.gigabytes))
-}
-
-// How many gigabytes the drive has to keep for recordings at risk, which it could take if all the
-// other drives were plugged in.
-fn room_kept(place: Place, scenario: Scenario, network: Network) -> Int {
-  spares = network.drives[place.drive].custody.copies.keys().filter(recording => {
-    meets_rule(recording, network.copies_of(recording).filter(other => other != place))
-  })
-
-  room = room_on(place.drive, scenario, network) + spares.sum(spare => Int(spare.gigabytes))
-  needy = scenario.recordings.values().filter(recording => {
-    places = network.copies_of(recording)
-    recording.gigabytes <= room
-      and not places.is_empty()
-      and not places.has(place)
-      and would_gain_from(place.building, recording, places)
-  })
-
-  needy.sum(recording => Int(recording.gigabytes))
-}
-
-// No drive that wants room has a copy that the drives that are plugged in could let it drop.
-fn expect_no_drive_is_held_up(scenario: Scenario, network: Network, is_room_kept: Bool = false) {
-  present = network.drives.filter(drive => not is_shelved(drive.custody.place.drive, scenario))
-  for drive in present {
-    id = drive.custody.place.drive
-    if room_on(id, scenario, network) >= 0 { continue }
-    for recording in drive.custody.copies {
-      if drive.custody.pins.any(pin => pin.recording == recording) { continue }
-      helpers = present.map(other => other.custody.place).filter(place => {
-        kept = if is_room_kept { room_kept(place, scenario, network) } else { 0 }
-        room = room_to_be_had(place.drive, scenario, network) - kept
-        place.drive != id
-          and (network.copies_of(recording).has(place) or room >= recording.gigabytes)
-      })
-
-      expect not meets_rule(recording, helpers)
-    }
-  }
 }
 
 test "200 ticks after the last cue, no drive waits for what those plugged in could do" {
@@ -890,12 +762,13 @@ test "nobody counts on a copy that a drive dropped just before it was taken away
   expect cases > 30
 }
 
+// Some of these studios end with room kept for a recording at risk, which a move may not use.
 test "no drive stays into its reserve while another could drop spares and take a copy off it" {
   seed = each(0..200)
   scenario = studio_with_reserves(seed)
   simulation = run(scenario, Faults {}, seed, 600)
   audit(scenario, simulation)
-  expect_no_drive_is_held_up(scenario, simulation.network, is_room_kept: true)
+  expect_no_drive_is_held_up(scenario, simulation.network, allows_kept_room: true)
   expect transfers_after(500, simulation) == []
 }
 
