@@ -2,14 +2,13 @@ import random
 import ./models/endings {
   expect_no_drive_is_held_up, expect_no_room_for_one_at_risk, expect_no_useful_room, is_shelved,
 }
-import ./models/rules { meets_rule, would_gain_from }
-import ./recordings { Place, Recording }
+import ./models/replay { audit, expect_no_move_takes_needed_room }
 import ./studios {
   studio_with_reserves, studio_with_bursts, studio_with_many_drives, studio_with_one_recorder,
   small_studio, studio_with_shelving, studio_with_latecomers, script_with_latecomers,
   studio_with_wipes, studio_with_losses,
 }
-import ./scenario { Action, parse }
+import ./scenario { parse }
 
 const rough = Faults {
   loss: 20,
@@ -158,92 +157,6 @@ test "under any faults, no message outlasts the longest delay" (
   max_delay: ShortSpan,
 ) {
   expect count_too_late(small_studio(seed), Faults { ..faults, max_delay }, seed, 20) == 0
-}
-
-fn used_on(drive: DriveId, held: [(DriveId, Recording)]) -> Int {
-  held.filter(other => other.0 == drive).sum(other => Int(other.1.gigabytes))
-}
-
-fn copies_on(drive: DriveId, held: [(DriveId, Recording)]) -> Set<Recording> {
-  Set.of(held.filter(other => other.0 == drive).map(other => other.1))
-}
-
-// Replays a log on a plain list of who holds what, and checks each entry against the spec.
-fn audit(scenario: Scenario, simulation: Simulation) {
-  setups = scenario.drives.values()
-  var held = List<(DriveId, Recording)>(), away = Set<DriveId>()
-  var lost = Set<DriveId>(), gone = List<(DriveId, Recording)>(), told = Set<(DriveId, DriveId)>()
-  for entry in simulation.log {
-    // Nothing happens on a drive that's lost. One that's unplugged can only be plugged in or lost.
-    expect not lost.has(entry.drive)
-    expect entry.event is :lost(_) or away.has(entry.drive) == (entry.event is :plugged_in)
-
-    match entry.event {
-      :unplugged => away.add(entry.drive)
-      :plugged_in => away.swap_remove(entry.drive)
-      :recorded(recording) => held.push((entry.drive, recording))
-      :turned_away(recording) => {
-        expect used_on(entry.drive, held) + recording.gigabytes > setups[entry.drive].sizes.capacity
-      }
-      :fetched(recording, _) => {
-        expect not held.has((entry.drive, recording))
-        held.push((entry.drive, recording))
-      }
-      :dropped(recording, witnesses) => {
-        expect held.has((entry.drive, recording))
-        held.retain(other => other != (entry.drive, recording))
-
-        // A witness that has since been lost still counts, unless this drive was told of that.
-        unheard = gone.filter(
-          other => witnesses.any(witness => witness.drive == other.0)
-            and not told.has((entry.drive, other.0))
-        )
-        left = (held + unheard).filter(other => other.1 == recording).map(other => other.0)
-        expect left.size >= recording.rule.copies
-        expect Set.of(left.map(drive => setups[drive].building)).size >= recording.rule.buildings
-        expect witnesses.all(witness => left.has(witness.drive))
-      }
-      :wiped => expect used_on(entry.drive, held) == 0
-      :wipe_refused(copies) => {
-        expect not copies.is_empty()
-        expect Set.of(copies) == copies_on(entry.drive, held)
-      }
-      :lost(copies) => {
-        expect copies == held.count(other => other.0 == entry.drive)
-        gone.append(held.filter(other => other.0 == entry.drive))
-        held.retain(other => other.0 != entry.drive)
-        lost.add(entry.drive)
-        away.add(entry.drive)
-      }
-      :wrote_off(drive) => told.add((entry.drive, drive))
-      else => {}
-    }
-
-    expect used_on(entry.drive, held) <= setups[entry.drive].sizes.capacity
-  }
-
-  for id, drive in simulation.network.drives {
-    expect drive.custody.copies == copies_on(id, held)
-    expect simulation.is_plugged_in(id) == not away.has(id)
-    expect drive.is_lost() == lost.has(id)
-    expect drive.custody.written_off.all(other => told.any(word => word.1 == other))
-  }
-
-  // Each cue that isn't an outage is played once, at its own tick and on its own drive.
-  played = simulation.log.filter_map(entry => {
-    action: Action? = match entry.event {
-      :recorded(recording) | :turned_away(recording) => :record(recording)
-      :asked_to_free => :free
-      :wiped | :wipe_refused(_) => :wipe
-      :lost(_) => :lose
-      :wrote_off(drive) => :write_off(drive)
-      else => none
-    }
-
-    Cue { tick: u32(entry.tick), drive: entry.drive, action: try action }
-  })
-
-  expect played == scenario.cues.filter(cue => cue.action is not :unplug | :plug | :crash)
 }
 
 test "under any faults, the log matches the drives and shows no harmful drop" (
@@ -658,64 +571,6 @@ test "a wiped drive replaces a lost copy within 200 ticks, however many are on t
   scenario =
     lost_beside_shelves(250, "at 20 free bag\nat 20 write off vault on bag\nat 30 wipe bag")
   expect titles_on("bag", scenario, run(scenario, Faults {}, 1, 230)) == ["dub"]
-}
-
-// `since` is none while a drive that was unplugged as it got the copy is still away.
-data Held { place: Place, recording: Recording, since: Int? }
-
-// It takes up to two ticks for the others to hear of a copy.
-fn Held.is_known_at(self, tick: Int) -> Bool { @since is some(since) and since + 2 <= tick }
-
-fn places_of(recording: Recording, held: [Held]) -> List<Place> {
-  held.filter(other => other.recording == recording).map(other => other.place)
-}
-
-// Replays a log. A drive that fetches a recording which already had its copies must still have
-// room for each one at risk that it could have fetched instead.
-fn expect_no_move_takes_needed_room(scenario: Scenario, simulation: Simulation) {
-  var held = List<Held>(), away = Set<DriveId>()
-  for entry in simulation.log {
-    setup = scenario.drives.value_at(entry.drive)
-    here = Place { drive: entry.drive, building: setup.building }
-    if entry.event is :fetched(moved, _)
-        and meets_rule(
-          moved,
-          places_of(moved, held.filter(other => other.is_known_at(entry.tick))),
-        ) {
-      used = held.sum(other => if other.place == here { Int(other.recording.gigabytes) } else { 0 })
-      room = Int(setup.sizes.capacity) - setup.sizes.reserve - used
-      kept_out = scenario.recordings.values().filter(recording => {
-        places = places_of(recording, held)
-        room - moved.gigabytes < recording.gigabytes <= room
-          and not places.has(here)
-          and places.any(place => not away.has(place.drive))
-          and would_gain_from(here.building, recording, places)
-      })
-
-      expect kept_out == []
-    }
-
-    match entry.event {
-      :unplugged => {
-        away.add(entry.drive)
-        for edit other in held {
-          if other.place == here and not other.is_known_at(entry.tick) { other.since = none }
-        }
-      }
-      :plugged_in => {
-        away.swap_remove(entry.drive)
-        for edit other in held {
-          if other.place == here and other.since is none { other.since = entry.tick }
-        }
-      }
-      :recorded(recording) | :fetched(recording, _) =>
-        held.push(Held { place: here, recording, since: entry.tick })
-      :dropped(recording, _) =>
-        held.retain(other => other.place != here or other.recording != recording)
-      :lost(_) => held.retain(other => other.place != here)
-      else => {}
-    }
-  }
 }
 
 test "with no faults, a move never takes the room that a recording at risk needs" {
