@@ -1,37 +1,14 @@
 import random
 import ./models/endings {
-  expect_no_drive_is_held_up, expect_no_room_for_one_at_risk, expect_no_useful_room, is_shelved,
+  expect_no_drive_is_held_up, expect_no_room_for_one_at_risk, expect_no_useful_room,
 }
 import ./models/replay { audit, expect_no_move_takes_needed_room }
-import ./studios {
-  studio_with_reserves, studio_with_bursts, studio_with_many_drives, studio_with_one_recorder,
-  small_studio, studio_with_shelving, studio_with_latecomers, script_with_latecomers,
-  studio_with_wipes, studio_with_losses,
-}
+import ./runs/helpers { roomy, rough, titles_on, transfers_after }
 import ./scenario { parse }
-
-const rough = Faults {
-  loss: 20,
-  repeat: 20,
-  delay: 30,
-  max_delay: 15,
-  crash: 3,
-  unplug: 3,
-  max_away: 15,
+import ./studios {
+  small_studio, studio_with_bursts, studio_with_latecomers, studio_with_losses,
+  studio_with_one_recorder, studio_with_reserves, studio_with_shelving, studio_with_wipes,
 }
-
-// The desk is too small for all that's recorded on it, and the bag gets freed.
-const roomy = """
-  drive desk in studio holds 100 GB keeps 60 GB free
-  drive rack in studio holds 400 GB
-  drive bag in van holds 400 GB
-  drive vault in annex holds 400 GB
-  at 0 record one 50 GB on desk
-  at 0 record two 40 GB on desk
-  at 0 record three 70 GB on bag
-  at 200 record four 60 GB on desk
-  at 200 free bag
-  """
 
 const pair = """
   drive desk in studio holds 100 GB
@@ -167,20 +144,6 @@ test "under any faults, the log matches the drives and shows no harmful drop" (
   audit(scenario, run(scenario, faults, seed, 150))
 }
 
-fn transfers_after(tick: Int, simulation: Simulation) -> List<Entry> {
-  simulation.log.filter(
-    entry => entry.tick > tick and entry.event is :fetched(_, _) | :dropped(_, _)
-  )
-}
-
-test "even crowded drives come to rest, and don't pass copies around forever" {
-  seed = each(0..60)
-  scenario = small_studio(seed)
-  simulation = run(scenario, each(Faults {}, rough), seed, 1000)
-  audit(scenario, simulation)
-  expect transfers_after(800, simulation) == []
-}
-
 test "in the end, no drive has room for a copy that would help a recording" {
   seed = each(0..100)
   scenario = small_studio(seed)
@@ -269,32 +232,6 @@ test "the last room goes to a recording that's at risk, and not to freeing a dri
   expect vault.custody.copies.map(recording => scenario.title(recording)) == ["dub"]
 }
 
-// The crate keeps trying to drop dub to make room, which needs the bag's pin or a copy on the rack.
-test "a drop that keeps being refused doesn't have another drive fetch and drop at each try" {
-  scenario = parse("""
-    drive rack in studio holds 150 GB
-    drive vault in annex holds 110 GB
-    drive crate in studio holds 90 GB
-    drive bag in studio holds 110 GB keeps 80 GB free
-    at 0 unplug vault
-    rule 3 copies in 3 buildings
-    at 0 record ska 40 GB on rack
-    rule 2 copies in 2 buildings
-    at 40 record dub 20 GB on bag
-    at 40 free rack
-    at 50 record mento 30 GB on bag
-    rule 1 copy in 1 building
-    at 60 record horns 20 GB on bag
-    rule 3 copies in 2 buildings
-    at 60 record drums 10 GB on rack
-    rule 1 copy in 1 building
-    at 61 record bass 50 GB on rack
-    at 62 record organ 40 GB on vault
-    at 62 unplug bag
-    """)
-  expect transfers_after(300, run(scenario, Faults {}, 1, 400)) == []
-}
-
 test "a drive with another way to make room leaves the last spare copy to one being freed" {
   scenario = parse("""
     drive desk in studio holds 100 GB keeps 60 GB free
@@ -308,11 +245,6 @@ test "a drive with another way to make room leaves the last spare copy to one be
     at 30 plug vault
     """)
   expect run(scenario, Faults { delay: 50 }, each(0..10), 200).network.drives[1].custody.used == 0
-}
-
-fn titles_on(name: Str, scenario: Scenario, simulation: Simulation) -> List<Text> {
-  id = scenario.drives.position(name) else panic("the scenario has no such drive")
-  simulation.network.drives[id].custody.copies.map(held => "{scenario.title(held)}").sorted()
 }
 
 // The desk would rather move dub than take the shuttle's chance of dropping ska. The shuttle can't
@@ -346,16 +278,6 @@ test "however late the messages are, each drop that's allowed is made in the end
   simulation = run(scenario, Faults { delay: 100, max_delay }, seed, 500 + 15 * max_delay)
   audit(scenario, simulation)
   expect_no_drive_is_held_up(scenario, simulation.network)
-}
-
-test "transfers come to an end while drives are on the shelf, and again when they're back" {
-  (seed, faults) = (each(0..30), each(Faults {}, rough))
-  var script = script_with_latecomers(seed, 150)
-  for drive in 0..script.scenario().drives.size { script.cue(700, :plug, drive) }
-  scenario = script.scenario()
-  simulation = run(scenario, faults, seed, 1300)
-  audit(scenario, simulation)
-  expect transfers_after(550, simulation).all(entry => 700 <= entry.tick <= 1150)
 }
 
 // Dub's copies are on the desk and the shelf when the shelf is unplugged.
@@ -410,15 +332,6 @@ test "a drive is freed within 200 ticks, however many roomy drives are on the sh
   expect titles_on("desk", scenario, run(scenario, Faults {}, each(0..3), 250)) == []
 }
 
-test "many full drives come to rest on a slow network" {
-  set_time_limit(120s)
-  seed = each(0..4)
-  scenario = studio_with_many_drives(seed)
-  simulation = run(scenario, Faults { delay: 100, max_delay: 60 }, seed, 1200)
-  audit(scenario, simulation)
-  expect transfers_after(1000, simulation).is_empty()
-}
-
 test "a lost drive's drop is off, and its pins on the others stay" {
   expect drops_and_pins("at 54 lose desk") == ([], [0])
 }
@@ -437,19 +350,6 @@ test "a drive that's lost while it happens to be unplugged doesn't come back" {
   simulation = run(parse("{pair}\nat 1 lose desk"), faults, each(0..5), 50)
   expect simulation.log.filter(entry => entry.drive == 0).map(entry => entry.event)
     is [:recorded(_), :unplugged, :lost(1)]
-}
-
-test "the word goes on spreading after the drive that was told is lost too" {
-  scenario = parse("""
-    {roomy}
-    at 210 unplug vault
-    at 210 lose desk
-    at 220 write off desk on rack
-    at 400 lose rack
-    at 410 plug vault
-    """)
-  vault = run(scenario, rough, each(0..10), 600).network.drives[3]
-  expect vault.custody.written_off.keys() == [0]
 }
 
 // Dub's copies are on the desk and the vault, and only the bag is left to replace the vault's. The
@@ -504,26 +404,6 @@ test "200 ticks after the write-offs, no useful room is left and no drive is hel
   expect_no_drive_is_held_up(scenario, simulation.network)
 }
 
-test "after losses, transfers come to an end and each write-off reaches each drive in use" {
-  (seed, faults) = (each(0..40), each(Faults {}, rough))
-  scenario = studio_with_losses(seed, 150, write_off_chance: 70)
-  simulation = run(scenario, faults, seed, 900)
-  audit(scenario, simulation)
-  expect transfers_after(700, simulation) == []
-
-  written_off = Set.of(scenario.cues.filter_map(cue => if cue.action is :write_off(lost) {
-    lost
-  } else {
-    none
-  }))
-
-  for id, drive in simulation.network.drives {
-    if is_shelved(id, scenario) { continue }
-    expect drive.custody.written_off == written_off
-    expect drive.custody.pins.all(pin => not written_off.has(pin.drive))
-  }
-}
-
 test "a wipe takes no pinned copy, and calls off no drop" {
   expect drops_and_pins(each("at 54 free bag\nat 54 wipe bag", "at 54 wipe desk")) == ([0], [0])
 }
@@ -543,27 +423,6 @@ test "200 ticks after the wipes, no useful room is left and no drive is held up"
   audit(scenario, simulation)
   expect_no_useful_room(scenario, simulation.network)
   expect_no_drive_is_held_up(scenario, simulation.network)
-}
-
-test "after wipes, transfers come to an end and no pin waits on a drive that's in use" {
-  var events = List<Event>()
-  faults = each(Faults {}, rough)
-  for seed in 0..40 {
-    scenario = studio_with_wipes(seed, 150)
-    simulation = run(scenario, faults, seed, 900)
-    audit(scenario, simulation)
-    expect transfers_after(700, simulation) == []
-    for id, drive in simulation.network.drives {
-      expect is_shelved(id, scenario)
-        or drive.custody.pins.all(pin => is_shelved(pin.drive, scenario))
-    }
-
-    events.append(simulation.log.map(entry => entry.event))
-  }
-
-  // Both kinds of wipe have to come up often.
-  expect events.count(event => event is :wiped) > 40
-  expect events.count(event => event is :wipe_refused(_)) > 40
 }
 
 test "a wiped drive replaces a lost copy within 200 ticks, however many are on the shelf" {
@@ -625,40 +484,4 @@ test "no drive stays into its reserve while another could drop spares and take a
   audit(scenario, simulation)
   expect_no_drive_is_held_up(scenario, simulation.network, allows_kept_room: true)
   expect transfers_after(500, simulation) == []
-}
-
-// Drives 0 and 1 have the sessions. The others know that, but fetch nothing until tick 30, when new
-// recordings put them back in service.
-fn sessions_on_shelf(rule: Str, sessions: Int, cues: Str) -> Scenario {
-  drives = List.filled_by(5, drive => "drive d{drive} in b{drive % 3} holds 1000 GB\n")
-  records = List.filled_by(sessions, number => "at 0 record r{number} 1 GB on d0\n")
-  parse("""
-    {drives.join("")}
-    {rule}
-    at 0 free d2
-    at 0 free d3
-    at 0 free d4
-    {records.join("")}
-    at 20 unplug d1
-    {cues}
-    at 30 record a 1 GB on d2
-    at 30 record b 1 GB on d3
-    at 30 record c 1 GB on d4
-    at 400 plug d1
-    """)
-}
-
-test "waiting for the shelf takes about as many messages for 100 recordings as for one" {
-  (rule, cues) = each(
-    ("", "at 30 lose d0\nat 30 write off d0 on d2"),
-    ("", "at 20 free d0\nat 30 unplug d0"),
-    ("rule 3 copies in 3 buildings", "at 30 unplug d0"),
-  )
-  sent = [1, 100].map(sessions => {
-    scenario = sessions_on_shelf(rule, sessions, cues)
-    expect_no_useful_room(scenario, run(scenario, Faults {}, 1, 440).network)
-    [200, 399].map(tick => run(scenario, Faults {}, 1, tick).network.next_ticket)
-  })
-
-  expect sent[1][1] - sent[1][0] <= 2 * (sent[0][1] - sent[0][0])
 }
