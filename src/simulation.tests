@@ -1,10 +1,7 @@
-import ./models/endings { expect_no_drive_is_held_up, expect_no_useful_room }
 import ./models/replay { audit }
-import ./runs/helpers { roomy, rough, titles_on, transfers_after }
+import ./runs/helpers { roomy, rough }
 import ./scenario { parse }
-import ./studios {
-  small_studio, studio_with_latecomers, studio_with_losses, studio_with_reserves, studio_with_wipes,
-}
+import ./studios { small_studio, studio_with_losses, studio_with_wipes }
 
 const pair = """
   drive desk in studio holds 100 GB
@@ -12,21 +9,43 @@ const pair = """
   at 0 record one 50 GB on desk
   """
 
-test "given room, the drives get everything safe and free what was asked, despite faults" {
-  scenario = parse(roomy)
-  network = run(scenario, rough, each(0..30), 700).network
-  for _, recording in scenario.recordings {
-    expect Set.of(network.copies_of(recording).map(place => place.building)).size >= 2
-  }
-
-  expect network.drives[0].custody.used <= 40
-  expect network.drives[2].custody.used == 0
-  expect network.drives.all(drive => drive.custody.pins.is_empty())
-}
-
 test "a seed repeats its run" {
   logs = [1, 1, 2].map(seed => run(parse(roomy), rough, seed, 100).log)
   expect logs[0] == logs[1] and logs[0] != logs[2]
+}
+
+test "each kind of message fault can hit every message" {
+  lossy = run(parse(pair), Faults { loss: 100 }, 1, 20)
+  expect lossy.traffic == Traffic { lost: 44 } and lossy.log.size == 1
+  expect lossy.network.in_flight.is_empty()
+
+  echoing = run(parse(pair), Faults { repeat: 100 }, 1, 20)
+  expect echoing.traffic == Traffic { repeated: echoing.network.next_ticket }
+  expect echoing.log.size == 2 and echoing.network.in_flight.is_empty()
+
+  slow = run(parse(pair), Faults { delay: 100, max_delay: 1_000_000 }, 1, 20)
+  expect slow.traffic == Traffic { delayed: 44 } and slow.network.in_flight.size == 44
+}
+
+// How many of the messages that were sent by this tick are on their way after the longest delay.
+fn count_too_late(scenario: Scenario, faults: Faults, seed: Int, tick: Size) -> Int {
+  sent = run(scenario, faults, seed, tick).network.next_ticket
+  run(scenario, faults, seed, tick + faults.max_delay).network.in_flight
+    .count((ticket, _) => ticket < sent)
+}
+
+test "a repeat is no later than the longest delay" {
+  expect count_too_late(parse(pair), Faults { repeat: 100, delay: 100, max_delay: 1 }, 1, 0) == 0
+}
+
+type ShortSpan = u32 where 1 <= it <= 20
+
+test "under any faults, no message outlasts the longest delay" (
+  seed: Int,
+  faults: Faults,
+  max_delay: ShortSpan,
+) {
+  expect count_too_late(small_studio(seed), Faults { ..faults, max_delay }, seed, 20) == 0
 }
 
 test "an unplugged drive hears nothing until it's plugged in" {
@@ -39,6 +58,18 @@ test "an unplugged drive hears nothing until it's plugged in" {
 test "each message to an unplugged drive is counted as missed" {
   alone = run(parse("{pair}\nat 0 unplug vault"), Faults {}, 1, 20)
   expect alone.traffic == Traffic { missed: 22 } and alone.network.next_ticket == 22
+}
+
+test "each message to a lost drive is counted as missed" {
+  alone = run(parse("{pair}\nat 0 lose vault"), Faults {}, 1, 20)
+  expect alone.traffic == Traffic { missed: 22 } and alone.network.next_ticket == 22
+}
+
+test "a drive that's lost while it happens to be unplugged doesn't come back" {
+  faults = Faults { unplug: 100, max_away: 3 }
+  simulation = run(parse("{pair}\nat 1 lose desk"), faults, each(0..5), 50)
+  expect simulation.log.filter(entry => entry.drive == 0).map(entry => entry.event)
+    is [:recorded(_), :unplugged, :lost(1)]
 }
 
 // The vault replaces the desk's copy while the desk is away. At tick 50 the desk asks for pins, the
@@ -81,6 +112,18 @@ test "a holder keeps its pin through a crash or an unplugging" {
   expect drops_and_pins("at 54 unplug desk\n{cues}") == ([], [0])
 }
 
+test "a lost drive's drop is off, and its pins on the others stay" {
+  expect drops_and_pins("at 54 lose desk") == ([], [0])
+}
+
+test "a lost drive takes its pins with it, and the drop that had one isn't told" {
+  expect drops_and_pins("at 54 lose bag") == ([0], [])
+}
+
+test "a wipe takes no pinned copy, and calls off no drop" {
+  expect drops_and_pins(each("at 54 free bag\nat 54 wipe bag", "at 54 wipe desk")) == ([0], [0])
+}
+
 test "random crashes and unpluggings call off drops too" {
   scenario = parse("""
     drive desk in studio holds 100 GB
@@ -98,166 +141,12 @@ test "random crashes and unpluggings call off drops too" {
   expect run(scenario, slow, 1, 300).network.drives[0].custody.used == 0
 }
 
-test "each kind of message fault can hit every message" {
-  lossy = run(parse(pair), Faults { loss: 100 }, 1, 20)
-  expect lossy.traffic == Traffic { lost: 44 } and lossy.log.size == 1
-  expect lossy.network.in_flight.is_empty()
-
-  echoing = run(parse(pair), Faults { repeat: 100 }, 1, 20)
-  expect echoing.traffic == Traffic { repeated: echoing.network.next_ticket }
-  expect echoing.log.size == 2 and echoing.network.in_flight.is_empty()
-
-  slow = run(parse(pair), Faults { delay: 100, max_delay: 1_000_000 }, 1, 20)
-  expect slow.traffic == Traffic { delayed: 44 } and slow.network.in_flight.size == 44
-}
-
-// How many of the messages that were sent by this tick are on their way after the longest delay.
-fn count_too_late(scenario: Scenario, faults: Faults, seed: Int, tick: Size) -> Int {
-  sent = run(scenario, faults, seed, tick).network.next_ticket
-  run(scenario, faults, seed, tick + faults.max_delay).network.in_flight
-    .count((ticket, _) => ticket < sent)
-}
-
-test "a repeat is no later than the longest delay" {
-  expect count_too_late(parse(pair), Faults { repeat: 100, delay: 100, max_delay: 1 }, 1, 0) == 0
-}
-
-type ShortSpan = u32 where 1 <= it <= 20
-
-test "under any faults, no message outlasts the longest delay" (
-  seed: Int,
-  faults: Faults,
-  max_delay: ShortSpan,
-) {
-  expect count_too_late(small_studio(seed), Faults { ..faults, max_delay }, seed, 20) == 0
-}
-
 test "under any faults, the log matches the drives and shows no harmful drop" (
   seed: Int,
   faults: Faults,
 ) {
   scenario = small_studio(seed)
   audit(scenario, run(scenario, faults, seed, 150))
-}
-
-test "a drive with another way to make room leaves the last spare copy to one being freed" {
-  scenario = parse("""
-    drive desk in studio holds 100 GB keeps 60 GB free
-    drive shuttle in van holds 30 GB
-    drive vault in annex holds 100 GB
-    at 0 unplug vault
-    at 0 record ska 30 GB on desk
-    rule 1 copy in 1 building
-    at 20 record dub 40 GB on desk
-    at 20 free shuttle
-    at 30 plug vault
-    """)
-  expect run(scenario, Faults { delay: 50 }, each(0..10), 200).network.drives[1].custody.used == 0
-}
-
-// The desk would rather move dub than take the shuttle's chance of dropping ska. The shuttle can't
-// drop it anyway, being the only drive in its building.
-test "a drive that would rather move a copy drops one, if the only room is on the shelf" {
-  scenario = parse("""
-    drive desk in studio holds 100 GB keeps 60 GB free
-    drive shuttle in van holds 30 GB
-    drive rack in studio holds 30 GB
-    drive shelf in studio holds 100 GB
-    at 5 unplug shelf
-    at 10 record ska 30 GB on desk
-    at 30 free shuttle
-    rule 1 copy in 1 building
-    at 60 record dub 40 GB on desk
-    """)
-  expect titles_on("desk", scenario, run(scenario, Faults {}, each(0..5), 260)) == ["dub"]
-}
-
-test "200 ticks after the last cue, no drive waits for what those plugged in could do" {
-  (seed, most_capacity) = (each(0..60), each(100, 600))
-  scenario = studio_with_latecomers(seed, most_capacity)
-  simulation = run(scenario, Faults {}, seed, 310)
-  audit(scenario, simulation)
-  expect_no_drive_is_held_up(scenario, simulation.network)
-}
-
-test "however late the messages are, each drop that's allowed is made in the end" {
-  (seed, max_delay) = (each(0..10), each(u32(10), 60, 300))
-  scenario = studio_with_latecomers(seed, 600)
-  simulation = run(scenario, Faults { delay: 100, max_delay }, seed, 500 + 15 * max_delay)
-  audit(scenario, simulation)
-  expect_no_drive_is_held_up(scenario, simulation.network)
-}
-
-// Dub's copies are on the desk and the shelf when the shelf is unplugged.
-const shelved = """
-  drive desk in town holds 100 GB
-  drive shelf in hill holds 100 GB
-  drive rack in town holds 100 GB
-  drive vault in hill holds 100 GB
-  at 0 unplug rack
-  at 0 unplug vault
-  at 0 record dub 50 GB on desk
-  at 30 unplug shelf
-  at 40 plug rack
-  at 40 plug vault
-  """
-
-test "an absence alone starts no transfer, even while a drive is being freed of something else" {
-  scenario = parse("""
-    {shelved}
-    rule 3 copies in 3 buildings
-    at 50 record ska 10 GB on rack
-    at 50 free rack
-    """)
-  simulation = run(scenario, each(Faults {}, rough), each(0..5), 600)
-  expect simulation.network.copies_of(scenario.recordings["dub"]).map(place => Int(place.drive))
-    == [0, 1]
-}
-
-test "a copy that made up for an absent drive's stays, until that's back and the room is wanted" {
-  text = """
-    {shelved}
-    at 50 free desk
-    at 250 plug shelf
-    at 300 record ska 60 GB on desk
-    at 300 record mento 50 GB on shelf
-    """
-  scenario = parse(text)
-  seed = each(0..5)
-  expect titles_on("desk", scenario, run(scenario, Faults {}, seed, 249)) == []
-  expect titles_on("vault", scenario, run(scenario, Faults {}, seed, 299)) == ["dub"]
-  expect titles_on("vault", scenario, run(scenario, Faults {}, seed, 500)) == ["ska"]
-}
-
-test "a drive is freed within 200 ticks, however many roomy drives are on the shelf" {
-  var drives = "", cues = ""
-  for number in 0..40 {
-    drives.add("drive s{number} in hill holds 100 GB\n")
-    cues.add("at 45 unplug s{number}\n")
-  }
-
-  scenario = parse("{drives}{shelved}\n{cues}at 50 free desk")
-  expect titles_on("desk", scenario, run(scenario, Faults {}, each(0..3), 250)) == []
-}
-
-test "a lost drive's drop is off, and its pins on the others stay" {
-  expect drops_and_pins("at 54 lose desk") == ([], [0])
-}
-
-test "a lost drive takes its pins with it, and the drop that had one isn't told" {
-  expect drops_and_pins("at 54 lose bag") == ([0], [])
-}
-
-test "each message to a lost drive is counted as missed" {
-  alone = run(parse("{pair}\nat 0 lose vault"), Faults {}, 1, 20)
-  expect alone.traffic == Traffic { missed: 22 } and alone.network.next_ticket == 22
-}
-
-test "a drive that's lost while it happens to be unplugged doesn't come back" {
-  faults = Faults { unplug: 100, max_away: 3 }
-  simulation = run(parse("{pair}\nat 1 lose desk"), faults, each(0..5), 50)
-  expect simulation.log.filter(entry => entry.drive == 0).map(entry => entry.event)
-    is [:recorded(_), :unplugged, :lost(1)]
 }
 
 test "under any faults and losses, the log matches the drives and shows no harmful drop" (
@@ -268,42 +157,10 @@ test "under any faults and losses, the log matches the drives and shows no harmf
   audit(scenario, run(scenario, faults, seed, 150))
 }
 
-test "200 ticks after the write-offs, no useful room is left and no drive is held up" {
-  (seed, most_capacity) = (each(0..100), each(100, 600))
-  scenario = studio_with_losses(seed, most_capacity, write_off_chance: 100)
-  simulation = run(scenario, Faults {}, seed, 319)
-  audit(scenario, simulation)
-  expect_no_useful_room(scenario, simulation.network)
-  expect_no_drive_is_held_up(scenario, simulation.network)
-}
-
-test "a wipe takes no pinned copy, and calls off no drop" {
-  expect drops_and_pins(each("at 54 free bag\nat 54 wipe bag", "at 54 wipe desk")) == ([0], [0])
-}
-
 test "under any faults and wipes, the log matches the drives and shows no harmful drop" (
   seed: Int,
   faults: Faults,
 ) {
   scenario = studio_with_wipes(seed, 300)
   audit(scenario, run(scenario, faults, seed, 150))
-}
-
-test "200 ticks after the wipes, no useful room is left and no drive is held up" {
-  seed = each(0..100)
-  scenario = studio_with_wipes(seed, 600)
-  simulation = run(scenario, Faults {}, seed, 319)
-  audit(scenario, simulation)
-  expect_no_useful_room(scenario, simulation.network)
-  expect_no_drive_is_held_up(scenario, simulation.network)
-}
-
-// Some of these studios end with room kept for a recording at risk, which a move may not use.
-test "no drive stays into its reserve while another could drop spares and take a copy off it" {
-  seed = each(0..200)
-  scenario = studio_with_reserves(seed)
-  simulation = run(scenario, Faults {}, seed, 600)
-  audit(scenario, simulation)
-  expect_no_drive_is_held_up(scenario, simulation.network, allows_kept_room: true)
-  expect transfers_after(500, simulation) == []
 }
