@@ -11,7 +11,7 @@ pub type Prospect =
   | spare                // The copies that are staying are enough.
   | movable              // The others could replace it in their free room.
   | shared_with_leavers  // Dropping it may leave another drive stuck with its own.
-  | movable_over_spares  // They could if they dropped spares.
+  | movable_over_spares  // The others could replace it if they dropped spares.
   | refused              // Its drop is resting.
   | needs_absent_drive
   | stuck
