@@ -1,30 +1,67 @@
 # Safe to Free This Drive
 
-A studio's sessions are spread over drives that are often unplugged. The drives trade records of who
-holds what, fetch whatever is short of copies, and drop a copy only once enough others are freshly
-confirmed and pinned. This program has the rules that each drive follows, and simulates them under
-crashes and unreliable messages. It touches no real drive.
+This program tells you whether a studio's drive could be emptied and taken away without leaving any
+recording short of copies. You describe the drives, and what happens to them, in a *scenario*. The
+program plays that out under crashes and unreliable messages, and prints a report. It touches no real
+drive.
 
-    stet build -o tmp/safe-to-free
-    tmp/safe-to-free examples/kingston.txt --seed 2
-    tmp/safe-to-free examples/kingston.txt --seed 7 --loss 60 --crash 10 --verbose
+## A first run
+This scenario is examples/shuttle.txt. A session called dub needs two copies in two buildings. The
+engineer asks for the shuttle to be freed while the vault is still unplugged. Time is counted in *ticks*.
 
-These are some of the lines that the first run prints:
+```scenario
+drive rack    in town holds 500 GB
+drive shuttle in hill holds 100 GB
+drive vault   in hill holds 500 GB
+rule 2 copies in 2 buildings
+at 0  unplug vault
+at 0  record dub 60 GB on shuttle
+at 50 free shuttle
+at 80 plug vault
+```
 
-    Timeline
-      170  shuttle  to be freed
-      186  shuttle  drop refused  blue-mountain-master: needs 3 copies in 2 buildings; pinned on console, rack; vault didn't answer
-      232  vault    fetched       sunday-dub from shuttle
-      235  shuttle  dropped       sunday-dub, pinned on rack, vault
+These commands build the program and run it:
 
-    Drives
-      vault    stony-hill     500 of 500 GB  5 recordings, unplugged
-      shuttle  stony-hill       0 of 250 GB  0 recordings, SAFE TO FREE
+```sh
+stet build -o tmp/safe-to-free
+tmp/safe-to-free examples/shuttle.txt
+```
 
-    Recordings at risk
-      none
+It prints this report, and exits with 0:
 
-`--help` lists the faults and their default rates, and the same seed gives the same run.
+```report
+Timeline
+    0  shuttle  recorded     dub, 60 GB
+   23  rack     fetched      dub from shuttle
+   50  shuttle  to be freed
+  112  vault    fetched      dub from rack
+  116  shuttle  dropped      dub, pinned on rack, vault
+
+Faults
+  drives    11 crashes, 13 unpluggings
+  messages  816 sent, 88 lost, 36 repeated, 138 delayed, 190 missed while unplugged
+
+Drives
+  rack     town  60 of 500 GB  1 recording, unplugged
+  shuttle  hill   0 of 100 GB  0 recordings, SAFE TO FREE
+  vault    hill  60 of 500 GB  1 recording
+
+Recordings at risk
+  none
+```
+
+The drives trade records of who holds what, and fetch whatever is short of copies. A drive drops its
+own copy only once enough others have freshly confirmed theirs and *pinned* them, which is a promise to
+keep them until that drop is settled. So the shuttle kept dub until the vault was back and had a copy.
+
+The crashes, the lost messages and the other unpluggings are random faults, and the same seed gives the
+same run. `--help` lists the faults and their default rates. A run stops 200 ticks after the scenario's
+last, or at the tick that `--until` gives, and the report shows the drives and the risks as they are
+then. This command runs a larger studio on a worse network:
+
+```sh
+tmp/safe-to-free examples/kingston.txt --seed 7 --loss 60 --crash 10 --verbose
+```
 
 | Exit code | Meaning |
 |-|-|
@@ -51,15 +88,19 @@ A run takes up to twice as long if their only copies wait on the shelf after a l
 | `at 50 write off DRIVE on OTHER` | Tells OTHER that a lost drive won't be back, and plugs OTHER in. |
 
 In those last two, `all in BUILDING` may stand for DRIVE. `lose all in` skips the drives that are
-already lost, and no drive may be declared in that building afterward. Only a lost drive can be
-written off, and nothing else can be done with one. It may be written off more than once.
+already lost, and its tick counts even if they all are. No drive may be declared in that building
+afterward. Only a lost drive can be written off, and nothing else can be done with one. It may be
+written off more than once.
 
 Only a freed drive can be wiped: of the `free`, `record` and `wipe` lines above that name it, the last
 has to be a `free`.
 
-Names are single words, ticks come in order, numbers go up to 4294967295, and `#` starts a comment.
-Lines end in LF or CR LF. Buildings are the same if their names differ only in case, in invisible
-characters, or in how an accent is encoded.
+A drive is there from tick 0, wherever it's declared.
+
+Names are single words, ticks come in order, and numbers go up to 4294967295. `#` starts a comment, even
+inside a word, so `free desk#2` frees the drive `desk`. Lines end in LF or CR LF. Buildings are the same
+if their names differ only in case, in invisible characters, or in how an accent is encoded. The limits
+below have the exceptions.
 
 ## How a copy is dropped
 1. A drive that needs room numbers a new drop, and asks the holders in its records for pins.
@@ -82,10 +123,11 @@ only the absent drive can help, the copy stays. None of this changes the four st
 If a drive falls silent while it's giving up a copy, the others can't tell whether it still has that.
 They make an extra copy if the recording would be short without it.
 
-src/custody.stet has those steps, src/patience.stet the wait, and src/attendance.stet the guess at who
-is absent. src/planner.stet and src/fetching.stet choose what to move, src/survey.stet has a drive ask
-for news first, and src/drive.stet joins them into a node. src/network.stet states the rules about all
-the drives together.
+src/custody.stet has those steps, src/patience.stet has the wait, and src/attendance.stet guesses who is
+absent. src/planner.stet chooses what to move, with src/shedding.stet for what to give up, and
+src/fetching.stet and src/intake.stet for what to take. src/gossip.stet asks for news and spreads it, and
+src/drive.stet joins them all into a node. src/network.stet states the rules about all the drives
+together.
 
 ## When a drive is lost
 The report stops counting a lost drive's copies at once, but to the other drives it's only absent. They

@@ -1,5 +1,5 @@
 #!/bin/sh
-# Runs the built program, $PROGRAM, on the example that README.md shows.
+# Runs the built program, $PROGRAM, on the larger example.
 set -eu
 example="$(dirname "$0")/../examples/kingston.txt"
 
