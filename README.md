@@ -151,23 +151,45 @@ freed. The wipe doesn't wait, and the exit code goes by the drive's verdict as u
 `free` the drive once more and `wipe` it later.
 
 ## Limits
+A drive is *on the shelf* when it stays unplugged for a long time. A *move* replaces a copy that another
+drive wants rid of.
+
+### Reading a report
+- A run with a refused wipe can exit with 0, if the drive empties later. Only the timeline shows that it
+  never went back in service.
+- A row says `LOST, written off` even if no drive in use has heard that, as when the one that was told is
+  unplugged or lost at once. The engineer then has to say it again.
+- Copies on unplugged drives count toward a recording's rule, but toward a drop only once confirmed.
+- Look-alike punctuation makes two buildings, as in `king's` and `king’s`. So do `İzmir` and `izmir`.
+- The verdict "safe to free" is the simulation's, which can see that none of the drive's requests for a
+  pin is still on its way. Real drives would need a limit on how late a message can be.
+
+### What the drives know
 - A drive that hasn't heard a write-off can't know that a holder was lost after confirming, so its drop
   may go ahead. That's the only way that a drop can leave a recording short.
-- Copies on unplugged drives count toward a recording's rule, but toward a drop only once confirmed.
 - A drive that's just back puts off a move for up to 8 ticks of asking the others for news, so that a
   recording at risk gets the room first. It can't allow for one that no plugged-in drive knows of, or
   whose news keeps getting lost. Nor can any drive allow for news from the very tick of its move, or for
   a loss that isn't written off.
 - A copy that a shelved drive has dropped still counts, if every drive that heard it was leaving is lost
-  or on the shelf too.
+  or on the shelf too. A write-off doesn't have shelved copies made again.
 - A real drive has to carry three things through a reformat: its count of drops, its write-offs and its
   own record.
+
+### How room is used
 - Drives don't reshuffle needed copies to make room. So a tight archive can stay at risk, or a drive
-  stay unfreed, where another layout fits. The example's shuttle does in about 5 seeds of 100.
+  stay unfreed, where another layout fits. The shuttle in examples/kingston.txt stays unfreed on about
+  5 seeds of 100.
+- Second copies in the wrong building can block each other for good. Two recordings may each fill one
+  building while the other's drives are unplugged, and both then stay at risk.
+- Room that's kept for a recording on the shelf can hold up a move or a reserve. So a drive can stay
+  NOT safe to free, though another has room for its last copy.
+- Roomy drives on the shelf delay a new recording's second copy, since a drive that's plugged in waits
+  for those ahead of it in line. With dozens of them, that can take longer than a run's usual 200 ticks.
+- When the only holder of a recording comes back, many waiting drives may each take a copy.
 - A recording that doesn't fit is turned away, and doesn't wait, even if its drive has spare copies.
-  It's listed as at risk.
-- The verdict "safe to free" is the simulation's, which can see that none of the drive's requests for a
-  pin is still on its way. Real drives would need a limit on how late a message can be.
+  It's listed as at risk. With the default faults, examples/kingston.txt turns a session away on about
+  3 seeds of 100.
 
 ## What's proved
 These hold at each step of the network, for any number of drives, whatever their records say, however
@@ -218,25 +240,29 @@ a verdict or count as lost. The report's proofs stop at its rows. Looking up nam
 and printing them are only tested.
 
 ## What's only tested
-- That anything gets done: given room, recordings reach their rules, drives are freed, pins are
-  released and transfers come to an end. That includes slow networks, and drives that are absent or
-  have come back. Drives that never dropped a copy would pass the proofs.
-- That a write-off reaches every drive, that they then leave the lost drive's copies and room out of
-  their plans, and that 200 ticks without faults are enough to replace those copies. That includes a drive
-  being taken away in the tick after a drop.
-- That, without faults, a move never takes the room that a recording at risk needs, and no drive stays
-  into its reserve while another could drop spares and take a copy off it.
-- That a wiped drive fetches copies again, and that the others can move theirs to it.
-- That the others hear what a freed drive gave up, so that they can be freed after it's taken away.
-- Merging location records, telling who is absent, choosing what to fetch and drop, and how long a drop
-  waits and rests.
-- Reading scenarios and options, which includes telling buildings apart and handing each drive its
-  reserve. Choosing the last tick, and exit codes 2 and 3.
-- That the simulation plays each cue, draws each kind of fault, keeps to `--max-delay`, and leaves an
-  unplugged drive idle. That a drive is lost just when the scenario says so.
-- That the timeline tells what happened. It's replayed on a plain list, and compared with the drives.
-- The printed text, with its counts and reasons. Its drives and recordings at risk are compared with a
+Drives that never dropped a copy would pass the proofs, so it's only tested that anything gets done:
+- Given room, recordings reach their rules, drives are freed, pins are released and transfers come to an
+  end. That includes slow networks, and drives that are absent or have come back.
+- A write-off reaches every drive, and they then leave the lost drive's copies and room out of their
+  plans. Without faults, 200 ticks are enough to replace those copies, even if a drive is taken away in
+  the tick after a drop.
+- Without faults, a move never takes the room that a recording at risk needs, and no drive stays into
+  its reserve while another could drop spares and take a copy off it. NOTES.md has the exceptions.
+- A wiped drive fetches copies again, and the others can move theirs to it.
+- The others hear what a freed drive gave up, so that they can be freed after it's taken away.
+
+These jobs are only tested too:
+- The drives merge location records, tell who is absent, choose what to fetch and drop, and time each
+  drop's wait and rest.
+- The command reads the scenario and the options, tells buildings apart, hands each drive its reserve and
+  chooses the last tick. It exits with 2 or 3 when it should.
+- The simulation plays each cue, draws each kind of fault, keeps to `--max-delay`, and leaves an
+  unplugged drive idle. A drive is lost just when the scenario says so.
+- The timeline tells what happened. It's replayed on a plain list, and compared with the drives.
+- The printed text has the right counts and reasons. Its drives and recordings at risk are compared with a
   plain model, for runs that stop at many different ticks.
+
+The tests of whole runs are in src/runs, and the plain models that judge them are in src/models.
 
 ## What's checked as it runs
 Indexes, sums and four of the code's own assumptions are checked on each use: that a drop being
